@@ -1,0 +1,22 @@
+import ./furniture { Crate, Row }
+import ./produce { Produce }
+
+pub type DailySales = Int where 0 <= it <= 5000, "Enter a whole number from 0 to 5000."
+
+// One crate of one produce, as the manager has asked for it.
+pub data Section {
+  key id: Int,
+  row: Row,
+  produce: Produce,
+  crate: Crate,
+  daily_sales: DailySales,
+  wants_mist: Bool = false,
+  is_marked_dry: Bool = false,
+}
+
+pub fn Section.new(id: Int, row: Row, produce: Produce, crate: Crate) -> Section {
+  Section { id, row, produce, crate, daily_sales: produce.habits().daily_sales }
+}
+
+// Produce that rots when it's wet always has the mark, and the manager can give it to any other.
+pub fn Section.stays_dry(self) -> Bool { @is_marked_dry or @produce.water == :dry }
