@@ -1,0 +1,43 @@
+import ./helpers { crate_of, misted }
+import ./layout { lay_out }
+import ./section { Section }
+
+fn wet_crates(stand: Stand, tilt: Tilt, sections: [Section]) -> Text {
+  spots = lay_out(stand, sections)
+  spots.filter(spot => is_wet(spot, spots, stand, tilt)).map(spot => spot.code()).join(" ")
+}
+
+test "spray drifts to the next crate, but no further and never uphill" {
+  sections = [
+    misted(crate_of(:lettuces)),
+    crate_of(:carrots, width: :half),
+    crate_of(:peaches),
+    crate_of(:figs, row: 1),
+  ]
+
+  expect wet_crates(:island, 10, sections) == "A1 A2"
+}
+
+test "a nozzle stays shut beside produce that's dry by nature or by its mark" {
+  lettuces = misted(crate_of(:lettuces))
+  lemons = crate_of(:lemons)
+  expect wet_crates(:bench, 0, [lettuces, lemons]) == "A1 A2"
+  expect wet_crates(:bench, 0, [lettuces, Section { ..lemons, is_marked_dry: true }]) == ""
+  expect wet_crates(:bench, 0, [crate_of(:peaches), lettuces]) == ""
+}
+
+test "spray that drifts past a corner shuts the nozzle too" {
+  sections = [crate_of(:carrots), crate_of(:figs), misted(crate_of(:lettuces, row: 1))]
+  expect wet_crates(:island, 0, sections) == ""
+}
+
+test "from 20 degrees, water runs all the way down" {
+  lettuces = misted(crate_of(:lettuces, row: 2))
+  expect wet_crates(:tiers, 19, [crate_of(:peaches), lettuces]) == "C1"
+  expect wet_crates(:tiers, 20, [crate_of(:peaches), lettuces]) == ""
+  expect wet_crates(:tiers, 20, [crate_of(:carrots), lettuces]) == "A1 C1"
+}
+
+test "a cart has no water" {
+  expect wet_crates(:cart, 0, [misted(crate_of(:lettuces))]) == ""
+}
