@@ -1,0 +1,36 @@
+// How long produce lasts, given its neighbors, the mist and the heat of the shop.
+import ./layout { Spot }
+import ./produce { Produce }
+
+// The hours from when a piece goes on the stand until it has to be thrown out.
+pub type Life = Size where it >= 1
+
+pub table Climate | label: Str  | life_percent: Size {
+  cool            | "Cool"      | 150
+  warm            | "Warm"      | 100
+  heatwave        | "Heat wave" | 60
+}
+
+// A produce's usual life already allows for its own gas.
+pub fn ripens(source: Produce, target: Produce) -> Bool {
+  source != target and source.ethylene is :gives | :both and target.ethylene is :suffers | :both
+}
+
+pub fn ripening_neighbors(target: Spot, spots: [Spot]) -> List<Spot> {
+  spots.filter(
+    spot => spot.touches(target) and ripens(spot.section.produce, target.section.produce)
+  )
+}
+
+// Mist adds half to the life of thirsty produce, and ripening neighbors take a third off.
+pub fn shelf_life(
+  produce: Produce,
+  climate: Climate,
+  is_wet: Bool = false,
+  is_ripened: Bool = false,
+) -> Life {
+  var hours = produce.habits().life * climate.life_percent / 100
+  if is_wet and produce.water == :thirsty { hours = hours * 3 / 2 }
+  if is_ripened { hours = hours * 2 / 3 }
+  hours
+}
