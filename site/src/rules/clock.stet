@@ -1,0 +1,39 @@
+// Shop time. An `hour` counts from opening on the first day, and goes on through the nights. An
+// `oclock` is a time of day.
+
+pub const opens_at = 8
+pub const hours_open = 12
+pub const max_days = 6
+
+pub type Days = Int where 1 <= it <= max_days
+
+// The times at which the manager can add a refill round. There's always one at opening.
+pub type RoundTime = Int where opens_at < it < opens_at + hours_open
+
+pub fn round_times() -> List<RoundTime> {
+  List.filled_by(hours_open - 1, i => RoundTime(opens_at + 1 + i))
+}
+
+pub fn day_of(hour: Size) -> Int { hour / 24 + 1 }
+pub fn oclock_of(hour: Size) -> Int { (hour + opens_at) % 24 }
+
+pub fn time_text(oclock: Int) -> Text { "{oclock.zero_pad(2)}:00" }
+pub fn hour_text(hour: Size) -> Text { "Day {day_of(hour)}, {time_text(oclock_of(hour))}" }
+
+// Closing time on the last day.
+pub fn last_hour(days: Days) -> Size { (days - 1) * 24 + hours_open }
+
+// Each hour at which a shopper could see the stand, from opening to closing.
+pub fn open_hours(days: Days) -> List<Size> {
+  per_day = hours_open + 1
+  List.filled_by(days * per_day, i => Size(i / per_day * 24 + i % per_day))
+}
+
+pub fn is_round(hour: Size, rounds: [RoundTime]) -> Bool {
+  oclock_of(hour) == opens_at or rounds.any(oclock => oclock == oclock_of(hour))
+}
+
+expect open_hours(2)[11..15].map(hour_text)
+  == ["Day 1, 19:00", "Day 1, 20:00", "Day 2, 08:00", "Day 2, 09:00"]
+
+expect open_hours(3).last() == last_hour(3)
