@@ -22,6 +22,10 @@ fn Forecast.bruised_by(self, hour: Size) -> Int { @sales_by(hour) * @bruising / 
 // All the pieces that would have left the crate by this hour, if it never ran out.
 pub fn Forecast.taken_by(self, hour: Size) -> Int { @sales_by(hour) + @bruised_by(hour) }
 
+pub proof fn Forecast.never_falls(self, hour: u16) {
+  claim @taken_by(hour) <= @taken_by(Int(hour) + 1)
+}
+
 // The demand from this hour to the next.
 pub fn Forecast.during(self, hour: Size) -> Demand {
   claim result.wanted + result.bruised == @taken_by(hour + 1) - @taken_by(hour)

@@ -2,8 +2,8 @@
 import ./layout { Spot }
 import ./produce { Produce }
 
-// The hours from when a piece goes on the stand until it has to be thrown out.
-pub type Life = Size where it >= 1
+// The hours from when a piece goes on the stand until it has to be thrown out, up to a year.
+pub type Life = Int where 1 <= it <= 365 * 24
 
 pub table Climate | label: Str  | life_percent: Size {
   cool            | "Cool"      | 150

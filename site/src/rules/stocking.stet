@@ -1,0 +1,81 @@
+// Plays out the trading of one crate, and decides what each round puts in it.
+import ./clock { Days, RoundTime, is_round, last_hour }
+import ./forecast { Forecast }
+import ./ledger { Ledger }
+import ./ripening { Life }
+
+// How far a round tops a crate up.
+pub table Policy | label: Str {
+  what_sells     | "Only what will sell"
+  heaped         | "As high as it can go"
+}
+
+pub data Terms {
+  capacity: Size,
+  life: Life,
+  forecast: Forecast,
+  rounds: List<RoundTime>,
+  policy: Policy,
+}
+
+// The pieces that shoppers will take before anything that's put out at this hour spoils.
+fn Terms.sellable(self, hour: Size) -> Int {
+  @forecast.taken_by(hour + @life) - @forecast.taken_by(hour)
+}
+
+fn Terms.level(self, hour: Size) -> Size {
+  match @policy {
+    :what_sells => min(@capacity, @sellable(hour))
+    :heaped => @capacity
+  }
+}
+
+// Returns the ledger for each hour of these days, as it is after that hour's round.
+pub fn play_out(terms: Terms, days: Days) -> List<Ledger> {
+  claim result.size == last_hour(days) + 1
+  claim every ledger in result { ledger.remaining <= terms.capacity }
+
+  // Stock only arrives at opening and on a round, so a sheet of the rounds misses none of it.
+  claim result[0].refills == 0
+  claim every hour in 1..result.size {
+    result[hour].opening == result[0].opening
+      and (is_round(hour, terms.rounds) or result[hour].refills == result[hour - 1].refills)
+  }
+
+  // Every piece has left the crate by the end of its life.
+  claim every hour in terms.life..result.size {
+    result[hour].gone() >= result[hour - terms.life].received()
+  }
+
+  claim if terms.policy == :what_sells {
+    every ledger in result { ledger.spoiled == 0 }
+  }
+
+  var ledger = Ledger(terms.level(0))
+  var ledgers: List<Ledger> = [ledger]
+  for hour in 1..=last_hour(days) {
+    invariant ledgers.size == hour and ledger == ledgers[hour - 1]
+    invariant every past in ledgers { past.remaining <= terms.capacity }
+    invariant every past in 1..hour {
+      ledgers[past].opening == ledgers[0].opening
+        and (is_round(past, terms.rounds) or ledgers[past].refills == ledgers[past - 1].refills)
+    }
+
+    // Whatever is left of each hour's stock will still be taken before it spoils.
+    invariant if terms.policy == :what_sells {
+      every past in 0..hour {
+        demand = terms.forecast.taken_by(past + terms.life) - terms.forecast.taken_by(hour - 1)
+        ledgers[past].spoiled == 0
+          and ledgers[past].received() - ledger.gone() <= min(ledger.remaining, max(0, demand))
+      }
+    }
+
+    proof terms.forecast.never_falls(u16(hour - 1 + terms.life))
+    ledger.trade(terms.forecast.during(hour - 1))
+    if hour >= terms.life { ledger.spoil_first(ledgers[hour - terms.life].received()) }
+    if is_round(hour, terms.rounds) { ledger.top_up(terms.level(hour)) }
+    ledgers.push(ledger)
+  }
+
+  ledgers
+}

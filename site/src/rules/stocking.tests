@@ -1,0 +1,62 @@
+// A hundred a day sell 4, 7, 10, 11, 8, 5, 5, 6, 9, 13, 14 and 8 in the hours from 08:00.
+const usual = Terms {
+  capacity: 60,
+  life: 100,
+  forecast: Forecast { daily_sales: 100, bruising: 0 },
+  rounds: [],
+  policy: :what_sells,
+}
+
+test "sales hollow out a crate, and a round fills it again" {
+  day = play_out(Terms { ..usual, rounds: [12] }, 1)
+  expect day.map(it => it.remaining) == [60, 56, 49, 39, 60, 52, 47, 42, 36, 27, 14, 0, 0]
+  expect (day[12].opening, day[12].refills, day[12].sold, day[12].missed) == (60, 32, 92, 8)
+}
+
+test "a crate that's heaped wastes what a careful one never puts out" {
+  terms = Terms { ..usual, capacity: 150, life: 26 }
+  careful = play_out(terms, 2)[36]
+  expect (careful.opening, careful.sold, careful.spoiled) == (111, 200, 0)
+
+  heaped = play_out(Terms { ..terms, policy: :heaped }, 2)
+  expect (heaped[25].spoiled, heaped[26].spoiled, heaped[36].sold) == (0, 39, 200)
+}
+
+// The model keeps the hour at which each piece arrived, where the real code keeps only totals.
+test "the ledgers match a crate of single pieces" (
+  capacity: u8,
+  hours: u8,
+  sales: u8,
+  rounds: List<RoundTime>,
+  policy: Policy,
+) {
+  life = Int(hours) % 50 + 1
+  forecast = Forecast { daily_sales: sales, bruising: 7 }
+  var crate = Deque<Int>()
+  var received = 0, sold = 0, bruised = 0, spoiled = 0, missed = 0
+  for hour, ledger in play_out(Terms { capacity, life, forecast, rounds, policy }, 4) {
+    while crate.first() is some(arrival) and hour - arrival >= life {
+      _ = crate.pop_front()
+      spoiled += 1
+    }
+
+    if hour % 24 == 0 or rounds.any(oclock => oclock == hour % 24 + 8) {
+      ahead = List.filled_by(life, i => forecast.during(hour + i)).sum(it => it.wanted + it.bruised)
+      while crate.size < capacity and (policy == :heaped or crate.size < ahead) {
+        crate.push_back(hour)
+        received += 1
+      }
+    }
+
+    expect (ledger.received(), ledger.remaining) == (received, crate.size)
+    expect (ledger.sold, ledger.missed) == (sold, missed)
+    expect (ledger.bruised, ledger.spoiled) == (bruised, spoiled)
+    for _ in 0..forecast.during(hour).wanted {
+      if crate.pop_front() is none { missed += 1 } else { sold += 1 }
+    }
+
+    for _ in 0..forecast.during(hour).bruised {
+      if crate.pop_front() is not none { bruised += 1 }
+    }
+  }
+}
