@@ -1,4 +1,5 @@
 // The stands, and the crates that go on them.
+import json { Json }
 
 pub const max_tilt = 30
 pub const max_rows = 3
@@ -39,6 +40,11 @@ pub fn Depth.highest_false_bottom(self) -> Size { @cm - lip_cm }
 
 pub data Crate { width: Width, depth: Depth, false_bottom_cm: Size = 0 }
   where false_bottom_cm <= depth.highest_false_bottom()
+
+Stand is Json
+Width is Json
+Depth is Json
+Crate is Json
 
 // The false bottom is lowered if it wouldn't fit the new depth.
 pub fn Crate.with_depth(self, depth: Depth) -> Crate {

@@ -1,4 +1,5 @@
 // What can go on a stand. The figures are planning estimates for ripe produce in a warm shop.
+import json { Json }
 
 pub type Millimeters = Int where 1 <= it <= 400
 pub type Percent = Int where 0 <= it <= 100
@@ -30,6 +31,8 @@ pub table Produce | label: Str  | slate: Str   | water: Water | ethylene: Ethyle
   radishes        | "Radishes"  | "Radis"      | :thirsty     | :neither
   onions          | "Onions"    | "Oignons"    | :dry         | :neither
 }
+
+Produce is Json
 
 // One piece as it lies in a crate. `height` is what a layer adds to a pile, and `bears` is the
 // deepest pile that leaves the bottom layer unharmed. A bunch of radishes is one piece.

@@ -1,4 +1,5 @@
 // How long produce lasts, given its neighbors, the mist and the heat of the shop.
+import json { Json }
 import ./layout { Spot }
 import ./produce { Produce }
 
@@ -10,6 +11,8 @@ pub table Climate | label: Str  | life_percent: Size {
   warm            | "Warm"      | 100
   heatwave        | "Heat wave" | 60
 }
+
+Climate is Json
 
 // A produce's usual life already allows for its own gas.
 pub fn ripens(source: Produce, target: Produce) -> Bool {

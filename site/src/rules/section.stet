@@ -1,3 +1,4 @@
+import json { Json }
 import ./furniture { Crate, Row }
 import ./produce { Produce }
 
@@ -13,6 +14,8 @@ pub data Section {
   wants_mist: Bool = false,
   is_marked_dry: Bool = false,
 }
+
+Section is Json
 
 pub fn Section.new(id: Int, row: Row, produce: Produce, crate: Crate) -> Section {
   Section { id, row, produce, crate, daily_sales: produce.habits().daily_sales }

@@ -1,4 +1,5 @@
 // Plays out the trading of one crate, and decides what each round puts in it.
+import json { Json }
 import ./clock { Days, RoundTime, is_round, last_hour }
 import ./forecast { Forecast }
 import ./ledger { Ledger }
@@ -9,6 +10,8 @@ pub table Policy | label: Str {
   what_sells     | "Only what will sell"
   heaped         | "As high as it can go"
 }
+
+Policy is Json
 
 pub data Terms {
   capacity: Size,

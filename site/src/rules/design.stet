@@ -1,0 +1,84 @@
+// Everything that the manager chooses. It's all that is saved, and it may ask for anything, since
+// the rules are kept when it's turned into a plan.
+import json { Json }
+import ./clock { Days, RoundTime, round_times }
+import ./furniture { Crate, Row, Stand, Tilt, Width }
+import ./layout { Spot, lay_out }
+import ./produce { Produce }
+import ./ripening { Climate }
+import ./section { Section }
+import ./stocking { Policy }
+
+pub data Design {
+  stand: Stand,
+  tilt: Tilt,
+  sections: List<Section> = [],
+  days: Days = 3,
+  rounds: List<RoundTime> = [],
+  climate: Climate = :warm,
+  policy: Policy = :what_sells,
+} where has_unique_ids(sections)
+
+Design is Json
+
+fn has_unique_ids(sections: [Section]) -> Bool {
+  sections.all(section => sections.count(other => other.id == section.id) == 1)
+}
+
+pub fn Design.spots(self) -> List<Spot> { lay_out(@stand, @sections) }
+
+// The sections that the stand has no room for. They aren't stocked.
+pub fn Design.left_out(self) -> List<Section> {
+  spots = @spots()
+  @sections.filter(section => not spots.any(spot => spot.section.id == section.id))
+}
+
+pub fn Design.free_cm(self, row: Row) -> Int {
+  if row >= @stand.rows { return 0 }
+  @stand.width_cm - @spots().filter(spot => spot.row() == row).sum(spot => spot.right() - spot.left)
+}
+
+// A section to add to this row, with a produce that isn't in the design yet if there is one.
+pub fn Design.new_section(self, row: Row) -> Section? {
+  width = try [Width.standard, :half].first_where(it => it.cm <= @free_cm(row))
+  unused = Produce.all.first_where(produce => not @sections.any(it => it.produce == produce))
+  var id = 1
+  while @sections.any(section => section.id == id) { id += 1 }
+  Section(id, row, unused else Produce.peaches, Crate {
+    width,
+    depth: :medium,
+    false_bottom_cm: 12,
+  })
+}
+
+// Replaces the section that has this id, or else adds it at the end of its row.
+pub fn Design.with_section(self, section: Section) -> Design {
+  var sections = @sections
+  if sections.find_where(it => it.id == section.id) is some(at) {
+    sections[at] = section
+  } else {
+    sections.push(section)
+  }
+
+  Design { ..self, sections }
+}
+
+pub fn Design.without(self, ids: [Int]) -> Design {
+  Design { ..self, sections: @sections.filter(section => not ids.has(section.id)) }
+}
+
+// Each of the two takes the other's row, and its turn in that row.
+pub fn Design.with_swap(self, first: Section, second: Section) -> Design {
+  sections = @sections.map(section => {
+    if section.id == first.id { return Section { ..second, row: first.row } }
+    if section.id == second.id { return Section { ..first, row: second.row } }
+    section
+  })
+
+  Design { ..self, sections }
+}
+
+pub fn Design.with_round(self, oclock: RoundTime, is_made: Bool) -> Design {
+  rounds = round_times().filter(time => if time == oclock { is_made } else { @rounds.has(time) })
+  Design { ..self, rounds }
+}
