@@ -1,0 +1,84 @@
+// One crate on the stand, with all that happens to it.
+import ./clock { last_hour, open_hours }
+import ./design { Design }
+import ./forecast { Forecast }
+import ./layout { Spot }
+import ./ledger { Ledger }
+import ./misting
+import ./pile { Pile }
+import ./produce { Percent, Produce }
+import ./ripening { ripening_neighbors, shelf_life }
+import ./stocking { Terms, play_out }
+
+// `ledgers` has an entry for each hour, including those of the night.
+pub type Display {
+  pub readonly spot: Spot,
+  pub readonly pile: Pile,
+  pub readonly is_spraying: Bool,
+  pub readonly is_wet: Bool,
+  pub readonly terms: Terms,
+  pub readonly ledgers: List<Ledger>,
+}
+  claim @ledgers.size >= 1 and @pile.produce == @spot.section.produce
+  claim every ledger in @ledgers {
+    @pile.depth_of(ledger.remaining) <= @spot.section.produce.piece().bears
+  }
+
+// `spots` is the whole layout of the design.
+pub fn Display.new(spot: Spot, spots: [Spot], design: Design) -> Display {
+  claim result.spot == spot and result.ledgers.size == last_hour(design.days) + 1
+  claim result.pile.crate == spot.section.crate and result.pile.tilt == design.tilt
+  claim result.is_spraying == misting.is_open(spot, spots, design.stand, design.tilt)
+  claim if spots.has(spot) and spot.section.stays_dry() { not result.is_wet }
+  claim if design.policy == :what_sells {
+    every ledger in result.ledgers { ledger.spoiled == 0 }
+  }
+
+  section = spot.section
+  pile = Pile(section.produce, section.crate, design.tilt)
+  is_wet = misting.is_wet(spot, spots, design.stand, design.tilt)
+  is_ripened = not ripening_neighbors(spot, spots).is_empty()
+  terms = Terms {
+    capacity: pile.capacity(),
+    life: shelf_life(section.produce, design.climate, is_wet, is_ripened),
+    forecast: Forecast {
+      daily_sales: section.daily_sales,
+      bruising: section.produce.habits().bruising,
+    },
+    rounds: design.rounds,
+    policy: design.policy,
+  }
+
+  is_spraying = misting.is_open(spot, spots, design.stand, design.tilt)
+  Display { spot, pile, is_spraying, is_wet, terms, ledgers: play_out(terms, design.days) }
+}
+
+pub fn Display.id(self) -> Int { @spot.section.id }
+pub fn Display.produce(self) -> Produce { @spot.section.produce }
+pub fn Display.closing(self) -> Ledger { @ledgers[@ledgers.size - 1] }
+
+pub fn Display.fullness_at(self, hour: Size) -> Percent { @pile.fullness(@ledgers[hour].remaining) }
+
+pub fn Display.average_fullness(self, design: Design) -> Int {
+  hours = open_hours(design.days)
+  hours.sum(hour => Int(@fullness_at(hour))) / hours.size
+}
+
+// The pieces that staff bring at this hour. At hour 0, that's the opening stock.
+pub fn Display.brought_at(self, hour: Size) -> Int {
+  if hour == 0 { return @ledgers[0].opening }
+  @ledgers[hour].refills - @ledgers[hour - 1].refills
+}
+
+// The pieces in the crate that are in the last quarter of their life.
+pub fn Display.tired_at(self, hour: Size) -> Int {
+  arrived_by = hour - @terms.life * 3 / 4
+  if arrived_by < 0 { return 0 }
+  max(0, @ledgers[arrived_by].received() - @ledgers[hour].gone())
+}
+
+// What this crate would waste if it were kept looking full with fruit alone.
+pub fn Display.solid_heap_waste(self, design: Design) -> Int {
+  terms = Terms { ..@terms, capacity: @pile.solid_heap(), policy: :heaped }
+  play_out(terms, design.days)[last_hour(design.days)].waste()
+}

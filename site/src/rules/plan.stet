@@ -1,0 +1,51 @@
+// A design with the rules applied. The picture, the figures and the setup sheet all read a Plan.
+import ./clock { is_round, open_hours }
+import ./design { Design }
+import ./display { Display }
+import ./ledger { Ledger, total }
+import ./misting { reaches }
+
+pub type Plan { pub readonly design: Design, pub readonly displays: List<Display> }
+  claim every display in @displays { not (display.is_wet and display.spot.section.stays_dry()) }
+  claim every nozzle in @displays {
+    every target in @displays {
+      if nozzle.is_spraying and reaches(nozzle.spot, target.spot, @design.tilt) {
+        not target.spot.section.is_marked_dry and target.spot.section.produce.water != :dry
+      }
+    }
+  }
+
+pub fn Plan.new(design: Design) -> Plan {
+  claim result.design == design
+
+  spots = design.spots()
+  Plan { design, displays: spots.map(spot => Display(spot, spots, design)) }
+}
+
+pub fn Plan.display(self, id: Int) -> read Display? { @displays.first_where(it => it.id() == id) }
+
+// The displays in the order of their codes.
+pub fn Plan.in_order(self) -> List<Display> { @displays.sorted_by(it => it.spot.row()) }
+
+pub fn Plan.ledger_at(self, hour: Size) -> Ledger { total(@displays.map(it => it.ledgers[hour])) }
+
+// A wide crate counts for more than a narrow one, and a bare shelf counts as empty.
+pub fn Plan.fullness_at(self, hour: Size) -> Int {
+  covered = @displays.sum(it => it.fullness_at(hour) * it.pile.crate.width.cm)
+  covered / (@design.stand.rows * @design.stand.width_cm)
+}
+
+pub fn Plan.average_fullness(self) -> Int {
+  hours = open_hours(@design.days)
+  hours.sum(hour => @fullness_at(hour)) / hours.size
+}
+
+// The first of these is hour 0, when the opening stock is put out.
+pub fn Plan.round_hours(self) -> List<Size> {
+  open_hours(@design.days).filter(hour => is_round(hour, @design.rounds))
+}
+
+// The weight of some pieces from each display.
+pub fn Plan.grams(self, pieces: fn(Display) -> Int) -> Int {
+  @displays.sum(display => pieces(display) * display.produce().piece().grams)
+}

@@ -1,0 +1,50 @@
+import ./clock { Days, RoundTime, last_hour }
+import ./furniture { Stand, Tilt }
+import ./helpers { crate_of, misted, numbered }
+import ./section { Section }
+import ./stocking { Policy }
+
+fn bench_of(sections: [Section]) -> Plan {
+  Plan(Design { stand: :bench, tilt: 10, sections: numbered(sections) })
+}
+
+test "a crate's life comes from its own mist and its own neighbors" {
+  plan = bench_of([
+    misted(crate_of(:radishes)), crate_of(:lettuces), crate_of(:melons), crate_of(:carrots),
+  ])
+  expect plan.displays.map(it => it.is_spraying) == [true, false, false, false]
+  expect plan.displays.map(it => it.terms.life) == [30, 20, 72, 48]
+}
+
+test "the stand's fullness goes by width, and counts bare shelf" {
+  expect bench_of([crate_of(:onions, width: :double), crate_of(:lemons)]).fullness_at(0) == 75
+  expect bench_of([]).average_fullness() == 0
+}
+
+test "slow peaches tire after 27 hours, and a solid heap of them is mostly wasted" {
+  plan = bench_of([Section { ..crate_of(:peaches), daily_sales: 10 }])
+  peaches = plan.displays[0]
+
+  // It opens with 20, and 12 have sold by 11:00 on the second day.
+  expect (peaches.brought_at(0), peaches.tired_at(26), peaches.tired_at(27)) == (20, 0, 8)
+
+  // A heap of 80 sells 20 before it spoils. Either way, one is bruised on the third day.
+  expect (peaches.closing().waste(), peaches.solid_heap_waste(plan.design)) == (1, 61)
+}
+
+test "the rounds bring every piece that's sold, wasted or left" (
+  stand: Stand,
+  tilt: Tilt,
+  sections: List<Section>,
+  days: Days,
+  rounds: List<RoundTime>,
+  policy: Policy,
+) {
+  plan = Plan(Design { stand, tilt, sections: numbered(sections), days, rounds, policy })
+  for display in plan.displays {
+    closing = display.ledgers[last_hour(days)]
+    brought = plan.round_hours().sum(hour => display.brought_at(hour))
+    expect brought == closing.sold + closing.bruised + closing.spoiled + closing.remaining
+    expect closing.sold + closing.missed == days * display.spot.section.daily_sales
+  }
+}
