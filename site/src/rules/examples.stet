@@ -1,0 +1,84 @@
+// Designs to start from.
+import ./design { Design }
+import ./furniture { Crate, Depth, Row, Width }
+import ./produce { Produce }
+import ./section { Section }
+
+pub table Example | label: Str {
+  summer          | "Summer wall"
+  greens          | "Misted greens"
+  cart            | "Peach cart, the old way"
+  empty           | "Empty stand"
+}
+
+pub fn Example.design(self) -> Design {
+  match self {
+    :summer => Design { stand: :tiers, tilt: 18, rounds: [11, 16], sections: summer_sections() }
+    :greens => Design { stand: :island, tilt: 24, rounds: [12, 17], sections: greens_sections() }
+    :cart => Design {
+      stand: :cart,
+      tilt: 12,
+      rounds: [14],
+      policy: :heaped,
+      sections: cart_sections(),
+    }
+    :empty => Design { stand: :island, tilt: 15, rounds: [11, 16] }
+  }
+}
+
+fn summer_sections() -> List<Section> {
+  in_rows([
+    [medium(:apricots, :standard, 16), medium(:peaches, :double, 14), deep(:figs, :standard, 6)],
+    [medium(:melons, :wide, 5), medium(:tomatoes, :wide, 14), medium(:avocados, :standard, 14)],
+    [
+      medium(:lemons, :standard, 14), medium(:peppers, :standard, 12),
+      medium(:apples, :standard, 12), misted(medium(:lettuces, :standard, 6)),
+    ],
+  ])
+}
+
+fn greens_sections() -> List<Section> {
+  in_rows([
+    [
+      medium(:radishes, :standard, 14), medium(:carrots, :double, 16),
+      medium(:eggplants, :standard, 11),
+    ],
+    [
+      misted(medium(:lettuces, :wide, 5)),
+      medium(:peppers, :wide, 11),
+      misted(medium(:cucumbers, :standard, 11)),
+    ],
+  ])
+}
+
+fn cart_sections() -> List<Section> {
+  slow_peaches = Section { ..deep(:peaches, :double, 0), daily_sales: 40 }
+  in_rows([
+    [slow_peaches, deep(:figs, :standard, 0)],
+    [deep(:melons, :standard, 0), deep(:apricots, :standard, 0), deep(:bananas, :standard, 0)],
+  ])
+}
+
+fn medium(produce: Produce, width: Width, false_bottom_cm: Size) -> Section {
+  Section(0, 0, produce, Crate { width, depth: :medium, false_bottom_cm })
+}
+
+fn deep(produce: Produce, width: Width, false_bottom_cm: Size) -> Section {
+  Section(0, 0, produce, Crate { width, depth: :deep, false_bottom_cm })
+}
+
+fn misted(section: Section) -> Section { Section { ..section, wants_mist: true } }
+
+// Gives each section its row and its id.
+fn in_rows(rows: [List<Section>]) -> List<Section> {
+  var sections = List<Section>()
+  for row, members in rows {
+    for section in members {
+      sections.push(Section { ..section, id: sections.size + 1, row: Row(row) })
+    }
+  }
+
+  sections
+}
+
+expect Example.all.all(example => example.design().left_out().is_empty())
