@@ -1,0 +1,36 @@
+// Which hour the page is showing.
+import ./editor
+import ./rules/clock { open_hours }
+
+const time_per_hour = 450ms
+
+var wanted_step = 0
+pub var is_playing = false
+
+pub live hours = open_hours(editor.design.days)
+pub live last_step = @hours.size - 1
+
+// The plan may have been shortened since a step was chosen.
+pub live step = min(@wanted_step, @last_step)
+pub live hour = @hours[@step]
+
+pub fn go_to(chosen: Int) {
+  @is_playing = false
+  @wanted_step = chosen.clamp(0, @last_step)
+}
+
+pub fn toggle() {
+  if not @is_playing and @step == @last_step { @wanted_step = 0 }
+  @is_playing = not @is_playing
+}
+
+task advance {
+  run while @is_playing
+
+  while @step < @last_step {
+    await sleep(time_per_hour)
+    @wanted_step = min(@step + 1, @last_step)
+  }
+
+  @is_playing = false
+}
