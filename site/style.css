@@ -18,3 +18,39 @@ body { background: var(--paper) }
   background: var(--card);
   box-shadow: 0 1px 3px rgb(60 40 10 / 0.07);
 }
+
+/* The frame */
+
+.app { max-width: 88rem; margin: auto; padding: 0 1.25rem 2rem }
+.app > main { display: grid; grid-template-columns: minmax(0, 1fr) 24rem; gap: 1rem; align-items: start; padding: 0 }
+.app > main > * { grid-column: 1 }
+.stage { overflow: hidden }
+
+.masthead { display: flex; flex-wrap: wrap; align-items: center; gap: 0.5rem 0.6rem; padding: 0.6rem 0 }
+.masthead hgroup { display: block; flex: 1 0 15rem; margin: 0 }
+.masthead h1 { margin: 0; font-size: 1.3rem; line-height: 1.2 }
+.masthead p { margin: 0; font-size: 0.85rem }
+.masthead .row { --gap: 0.25rem }
+
+/* The settings */
+
+.app > main > .sidebar { grid-area: 1 / 2 / span 3; position: sticky; top: 1rem; display: flex; flex-direction: column; max-height: calc(100dvh - 5rem) }
+.sidebar [role=tablist] { flex: none; gap: 0; padding: 0.25rem 1rem 0 }
+.sidebar [role=tab] { flex: 1; justify-content: center }
+.sidebar [role=tabpanel] { display: grid; gap: 1rem; margin: 0; padding: 1rem; overflow-y: auto }
+.hint { margin: 0.4rem 0 0; color: var(--muted-foreground); font-size: 0.8rem }
+.slider > span { display: flex; justify-content: space-between }
+
+.choices { display: grid; grid-template-columns: repeat(var(--columns), minmax(0, 1fr)); gap: 0.3rem; margin: 0; padding: 0; border: 0 }
+.choices legend { margin-bottom: 0.3rem; padding: 0; font-size: inherit; font-weight: 500 }
+.choices button { flex-direction: column; gap: 0; width: 100%; height: auto; padding: 0.35rem 0.2rem; box-shadow: none; opacity: 1 }
+.choices button[aria-pressed=true] { border-color: var(--primary); background: var(--chosen); box-shadow: inset 0 0 0 1px var(--primary); color: var(--foreground) }
+.choices small { color: var(--muted-foreground); font-weight: 400 }
+.choices .profile { width: 4.5rem; height: auto; fill: var(--primary) }
+.profile circle { fill: var(--card); stroke: var(--peach); stroke-width: 2 }
+
+@media (max-width: 62rem) {
+  .app { padding-inline: 0.6rem }
+  .app > main { grid-template-columns: minmax(0, 1fr) }
+  .app > main > .sidebar { grid-area: auto; position: static; max-height: none }
+}

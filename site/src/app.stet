@@ -1,14 +1,39 @@
 import site
+import widgets/shortcuts { Command }
+import widgets/toasts
+import widgets/tooltips
 import ./editor
 import ./playback
 import ./scene/scene { Scene }
 import ./views/figures { Balance, Outcome }
+import ./views/sidebar { Sidebar }
 import ./views/timeline { Timeline }
+import ./views/toolbar { Toolbar }
 
 const config = site.Config { base: "./" }
 
+type Shortcut = undo | redo | play
+
+const commands = [
+  Command { id: Shortcut.undo, label: "Undo", keys: "mod+z" },
+  Command { id: Shortcut.redo, label: "Redo", keys: "mod+shift+z" },
+  Command { id: Shortcut.play, label: "Play or pause", keys: "p" },
+]
+
+var listener = shortcuts.Listener()
+
+fn press(key: KeyEvent) {
+  shortcut = @listener.press(key, commands) else return
+  match shortcut {
+    :undo => editor.step_back()
+    :redo => editor.step_forward()
+    :play => playback.toggle()
+  }
+}
+
 view Page() {
-  <div class="app">
+  <div class="app" on.keydown={press(event)}>
+    <Toolbar/>
     <main>
       <section class="panel stage" aria-label="The stand, hour by hour">
         <Outcome/>
@@ -16,6 +41,9 @@ view Page() {
         <Timeline/>
         <Balance/>
       </section>
+      <Sidebar/>
     </main>
+    <toasts.ToastList/>
+    <tooltips.Tooltips/>
   </div>
 }

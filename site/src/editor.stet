@@ -1,9 +1,42 @@
 // The design that's being edited, which is saved in the browser, and the plan that follows from it.
 import storage
+import extra/undo { History }
+import ./rules/design { Design }
 import ./rules/examples { Example }
 import ./rules/plan { Plan }
 
-live saved = storage.slot("design", Example.summer.design())
+pub type Slider = tilt | days
+
+var history = History<Design>.new()
+
+// The slider that's being dragged. Its moves are undone as one step.
+var sliding: Slider? = none
+
+// Undo mustn't erase what another tab has done.
+live saved = storage.slot("design", Example.summer.design(), on.outside_change: @history.clear())
 
 pub live design = @saved.value
 pub live plan = Plan(@design)
+pub live can_undo = @history.can_undo()
+pub live can_redo = @history.can_redo()
+
+pub fn set(changed: Design, slider: Slider? = none) {
+  if changed == @design { return }
+  if slider is none or slider != @sliding { @history.record(@design) }
+  @sliding = slider
+  @saved.set(changed)
+}
+
+pub fn release_slider() { @sliding = none }
+
+pub fn step_back() {
+  var restored = copy @design
+  if @history.undo(edit restored) { @saved.set(restored) }
+  release_slider()
+}
+
+pub fn step_forward() {
+  var restored = copy @design
+  if @history.redo(edit restored) { @saved.set(restored) }
+  release_slider()
+}

@@ -8,7 +8,7 @@ import ./ripening { Life }
 // How far a round tops a crate up.
 pub table Policy | label: Str {
   what_sells     | "Only what will sell"
-  heaped         | "As high as it can go"
+  heaped         | "All that fits"
 }
 
 Policy is Json

@@ -1,0 +1,78 @@
+import test_tabs { css, open_tab }
+import ./fixtures { bench, open_with }
+
+with test_tabs
+
+test "a steep tilt takes a layer off the peaches, and is still there after a reload" {
+  tab = open_with(bench)
+  tab.click("Stand")
+  tab.type("Tilt", "25")
+  tab.reload()
+  expect tab.count(css("[data-produce=peaches] .piece")) == 40
+}
+
+test "a whole drag of a slider is one step to undo, and the next drag is another" {
+  tab = open_with(bench)
+  tab.click("Stand")
+  width = tab.bounding_box("Tilt").width
+  for end in [width - 1.0, 1.0] {
+    tab.point_at("Tilt", width / 2.0, 8.0)
+    tab.pointer_down()
+    tab.point_at("Tilt", end, 8.0)
+    tab.pointer_up()
+  }
+
+  expect tab.value("Tilt") == "0"
+  tab.click("Undo")
+  expect tab.value("Tilt") == "30"
+  tab.press("ctrl+z")
+  expect tab.value("Tilt") == "10" and tab.is_disabled("Undo")
+  tab.click("Redo")
+  expect tab.value("Tilt") == "30"
+}
+
+test "a round can be added and taken away" {
+  tab = open_with(bench)
+  tab.click("Refills")
+  tab.click("17:00")
+  expect tab.count(css(".bar.round")) == 6
+  tab.click("17:00")
+  tab.click("14:00")
+  expect tab.count(css(".bar.round")) == 2
+}
+
+test "shortening the plan while a later day is playing goes to its last hour" {
+  tab = open_with(bench)
+  tab.type("Hour", "20")
+  tab.click("Play")
+  tab.click("Refills")
+  tab.type("Days to plan", "1")
+  expect tab.is_visible("Day 1, 20:00")
+}
+
+test "starting from an example can be undone" {
+  tab = open_with(bench)
+  tab.click("Start from")
+  tab.click("Empty stand")
+  expect tab.count(css(".piece")) == 0
+  tab.click("Undo")
+  expect tab.count(css(".piece")) == 176
+}
+
+test "two tabs share a design, and neither can undo the other's change" {
+  first = open_with(bench)
+  second = open_tab("/")
+  first.click("Stand")
+  first.type("Tilt", "5")
+  second.click("Stand")
+  second.click("Heat wave")
+  expect second.value("Tilt") == "5"
+  expect first.attribute("Heat wave", "aria-pressed") == "true" and first.is_disabled("Undo")
+}
+
+test "a saved design that can't be read gives way to the first example" {
+  tab = open_tab("/")
+  tab.store(:local, "design", `{"stand":"bench","tilt":80}`)
+  tab.reload()
+  expect tab.count(css(".crate")) == 10
+}
