@@ -40,6 +40,15 @@ body { background: var(--paper) }
 .sidebar [role=tabpanel] { display: grid; gap: 1rem; margin: 0; padding: 1rem; overflow-y: auto }
 .hint { margin: 0.4rem 0 0; color: var(--muted-foreground); font-size: 0.8rem }
 .slider > span { display: flex; justify-content: space-between }
+.beside { grid-template-columns: 1fr 5.5rem; align-items: center }
+.beside input { text-align: right }
+.beside input:invalid { border-color: var(--destructive) }
+
+.code { padding: 0.1em 0.4em; border-radius: 5px; background: var(--chosen); color: var(--primary-text); font-weight: 700 }
+.crate-heading { display: flex; align-items: center; gap: 0.5rem }
+.crate-heading [aria-label=Produce] { flex: 1; height: 2.8rem; font: 600 1.1rem var(--font-heading) }
+.crate-heading [aria-label=Produce] span { flex: 1; text-align: left }
+.produce-list small { margin-left: auto; padding-left: 0.5rem }
 
 .choices { display: grid; grid-template-columns: repeat(var(--columns), minmax(0, 1fr)); gap: 0.3rem; margin: 0; padding: 0; border: 0 }
 .choices legend { margin-bottom: 0.3rem; padding: 0; font-size: inherit; font-weight: 500 }

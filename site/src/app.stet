@@ -5,6 +5,7 @@ import widgets/tooltips
 import ./editor
 import ./playback
 import ./scene/scene { Scene }
+import ./selection
 import ./views/figures { Balance, Outcome }
 import ./views/sidebar { Sidebar }
 import ./views/timeline { Timeline }
@@ -37,7 +38,13 @@ view Page() {
     <main>
       <section class="panel stage" aria-label="The stand, hour by hour">
         <Outcome/>
-        <Scene plan={editor.plan} hour={playback.hour}/>
+        <Scene
+          plan={editor.plan}
+          hour={playback.hour}
+          chosen_id={selection.section?.id}
+          on.choose={selection.choose(value)}
+          on.add={selection.add_crate(value)}
+        />
         <Timeline/>
         <Balance/>
       </section>

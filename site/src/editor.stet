@@ -1,11 +1,12 @@
 // The design that's being edited, which is saved in the browser, and the plan that follows from it.
 import storage
 import extra/undo { History }
+import widgets/toasts
 import ./rules/design { Design }
 import ./rules/examples { Example }
 import ./rules/plan { Plan }
 
-pub type Slider = tilt | days
+pub type Slider = tilt | days | false_bottom
 
 var history = History<Design>.new()
 
@@ -22,6 +23,14 @@ pub live can_redo = @history.can_redo()
 
 pub fn set(changed: Design, slider: Slider? = none) {
   if changed == @design { return }
+  pushed_off = changed.left_out().size - @design.left_out().size
+  if pushed_off > 0 {
+    toasts.show(
+      "That leaves no room for {pushed_off.with_noun("crate", "crates")}.",
+      kind: :warning,
+    )
+  }
+
   if slider is none or slider != @sliding { @history.record(@design) }
   @sliding = slider
   @saved.set(changed)

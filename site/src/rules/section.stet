@@ -21,5 +21,11 @@ pub fn Section.new(id: Int, row: Row, produce: Produce, crate: Crate) -> Section
   Section { id, row, produce, crate, daily_sales: produce.habits().daily_sales }
 }
 
+// The old produce's sales say nothing about a new one's, so those start over.
+pub fn Section.with_produce(self, produce: Produce) -> Section {
+  if produce == @produce { return self }
+  Section { ..self, produce, daily_sales: produce.habits().daily_sales }
+}
+
 // Produce that rots when it's wet always has the mark, and the manager can give it to any other.
 pub fn Section.stays_dry(self) -> Bool { @is_marked_dry or @produce.water == :dry }

@@ -1,13 +1,16 @@
 // The shopper's view of a plan at one hour.
 import ../rules/clock { oclock_of }
 import ../rules/display { Display }
+import ../rules/furniture { Row }
 import ../rules/plan { Plan }
 import ./camera { Shelf, picture_height, picture_width }
 import ./crates { FilledCrate }
+import ./labels { AddButton, CrateButton }
 import ./shop { Frame, Shop, WallClock }
 
-pub view Scene(plan: Plan, hour: Size) {
-  live design = plan.design
+pub view Scene(plan: Plan, hour: Size, chosen_id: Int?, on.choose: Int, on.add: Row) {
+  live stand = plan.design.stand
+  live shelves = List.filled_by(@stand.rows, row => Shelf(@stand, plan.design.tilt, row))
   live displays = far_to_near(plan)
 
   <svg
@@ -19,15 +22,31 @@ pub view Scene(plan: Plan, hour: Size) {
     <g aria-hidden="true">
       <Shop/>
       <WallClock oclock={oclock_of(hour)}/>
-      <Frame stand={@design.stand} tilt={@design.tilt}/>
+      <Frame stand={@stand} tilt={plan.design.tilt}/>
       for display in @displays key display.id() {
-        <FilledCrate
-          display={display}
-          shelf={Shelf(@design.stand, @design.tilt, display.spot.row())}
-          hour={hour}
-        />
+        <FilledCrate display={display} shelf={@shelves[display.spot.row()]} hour={hour}/>
       }
     </g>
+    for display in plan.in_order() key display.id() {
+      <CrateButton
+        display={display}
+        shelf={@shelves[display.spot.row()]}
+        hour={hour}
+        is_chosen={display.id() == chosen_id}
+        on.press={on.choose(display.id())}
+      />
+    }
+    for row, shelf in @shelves key row {
+      free = plan.design.free_cm(Row(row))
+      if free == 0 { continue }
+      <AddButton
+        shelf={shelf}
+        row={row}
+        left={F64(@stand.width_cm - free)}
+        right={F64(@stand.width_cm)}
+        on.press={on.add(Row(row))}
+      />
+    }
   </svg>
 }
 

@@ -2,23 +2,27 @@
 import ../rules/furniture { Stand, Tilt }
 import ./camera { Shelf, crate_length, floor_y, front_y, picture_height, picture_width }
 
+// The shop runs on past both sides of the picture, in case its frame is wider.
+const shop_left = -picture_width
+const shop_width = picture_width * 3.0
+
 pub view Shop() {
   <defs>
     <pattern id="tiles" width="64" height="56" patternUnits="userSpaceOnUse">
       <path class="grout" d="M0 0H64M0 28H64M16 0V28M48 28V56"/>
     </pattern>
-    <radialGradient id="lamplight" cy="0.4" r="0.75">
+    <radialGradient id="lamplight" gradientUnits="userSpaceOnUse" cx="500" cy="250" r="700">
       <stop offset="0.3" stop-color="#fffaf0"/>
       <stop offset="1" stop-color="#e6d8bd"/>
     </radialGradient>
   </defs>
-  <rect fill="url(#lamplight)" width={picture_width} height={picture_height}/>
-  <rect fill="url(#tiles)" width={picture_width} height="500"/>
-  <rect class="floor" y="500" width={picture_width} height={picture_height - 500.0}/>
-  <rect class="skirting" y="490" width={picture_width} height="12"/>
-  for stripe in 0..20 {
+  <rect fill="url(#lamplight)" x={shop_left} width={shop_width} height={picture_height}/>
+  <rect fill="url(#tiles)" x={shop_left} width={shop_width} height="500"/>
+  <rect class="floor" y="500" x={shop_left} width={shop_width} height={picture_height - 500.0}/>
+  <rect class="skirting" y="490" x={shop_left} width={shop_width} height="12"/>
+  for stripe in -20..40 {
     <path class="awning-shadow" d="M{stripe * 50} 0v30a25 16 0 0 0 50 0V0Z"/>
-    <path class="awning" class.pale={stripe % 2 == 1} d="M{stripe * 50} 0v22a25 16 0 0 0 50 0V0Z"/>
+    <path class="awning" class.pale={stripe % 2 != 0} d="M{stripe * 50} 0v22a25 16 0 0 0 50 0V0Z"/>
   }
 }
 

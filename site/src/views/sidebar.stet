@@ -1,12 +1,7 @@
 import widgets/tabs
+import ../selection { Panel }
+import ./crate_settings { CrateSettings }
 import ./stand_settings { RefillSettings, StandSettings }
-
-table Panel | label: Str {
-  stand     | "Stand"
-  refills   | "Refills"
-}
-
-var panel = Panel.stand
 
 pub view Sidebar() {
   <aside class="panel sidebar" aria-label="Settings">
@@ -14,13 +9,18 @@ pub view Sidebar() {
       id="settings"
       aria-label="Settings"
       items={Panel.all}
-      selected={@panel}
-      on.select={@panel = value}
+      selected={selection.panel}
+      on.select={selection.show(value)}
     >
       view label(tab) { {tab.label} }
     </tabs.Tabs>
     <tabs.Panel id="settings">
-      match @panel {
+      match selection.panel {
+        :crate => if selection.section is some(section) {
+          <CrateSettings key={section.id} section={section}/>
+        } else {
+          <p class="empty">"The stand is bare. Press a + on one of its shelves to add a crate."</p>
+        }
         :stand => <StandSettings/>
         :refills => <RefillSettings/>
       }

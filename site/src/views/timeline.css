@@ -1,7 +1,7 @@
 .timeline { display: flex; flex-wrap: wrap; align-items: center; gap: 0.5rem 0.9rem; padding: 0.7rem 1rem 0.4rem }
 .play { width: 2.9rem; height: 2.9rem; padding: 0; border: 0; border-radius: 50%; background: var(--peach); color: white; font-size: 1.2rem }
 .play :global(svg) { fill: currentColor }
-.now { display: grid; width: 7.8rem; margin: 0; line-height: 1.3; white-space: nowrap }
+.now { display: grid; width: 8.4rem; margin: 0; line-height: 1.3; white-space: nowrap }
 .now strong { font: 600 1.15rem var(--font-heading) }
 .now span, small, .legend { color: var(--muted-foreground); font-size: 0.8rem }
 .track { position: relative; flex: 1 1 17rem; border-radius: 4px }

@@ -1,0 +1,75 @@
+// What lies over the picture: each crate's slate, and the places to press.
+import ../rules/display { Display }
+import ../rules/layout { row_letter }
+import ./camera { Shelf, crate_length, outline }
+
+pub view CrateButton(display: Display, shelf: Shelf, hour: Size, is_chosen: Bool, on.press) {
+  live left = F64(display.spot.left)
+  live right = F64(display.spot.right())
+  live rim = F64(display.pile.crate.depth.cm)
+  live pieces = display.ledgers[hour].remaining
+  live hook = shelf.point((@left + @right) / 2.0, 0.0, @rim)
+
+  <Button
+    label="{display.produce().label} in {display.spot.code()}, {@pieces.with_noun("piece", "pieces")}"
+    aria-pressed={is_chosen}
+    on.press={on.press()}
+  >
+    <polygon class="edge" points={silhouette(shelf, @left, @right, @rim)}/>
+    <g transform="translate({@hook.x} {@hook.y + 2.0})">
+      <Slate
+        name={display.produce().slate}
+        pieces={@pieces}
+        room={(@right - @left) * @hook.scale - 6.0}
+      />
+    </g>
+  </Button>
+}
+
+fn silhouette(shelf: Shelf, left: F64, right: F64, rim: F64) -> Text {
+  outline([
+    shelf.point(left, 0.0, rim - 8.0),
+    shelf.point(left, 0.0, rim),
+    shelf.point(left, crate_length, rim),
+    shelf.point(right, crate_length, rim),
+    shelf.point(right, 0.0, rim),
+    shelf.point(right, 0.0, rim - 8.0),
+  ])
+}
+
+// A slate shrinks if its crate is too narrow for it.
+view Slate(name: Str, pieces: Int, room: F64) {
+  live width = F64(name.char_count()) * 9.0 + 52.0
+
+  <g class="slate" transform="scale({min(1.0, room / @width)})">
+    <rect x={-@width / 2.0} width={@width} height="24" rx="3"/>
+    <text y="17">"{name} " <tspan>{pieces}</tspan></text>
+  </g>
+}
+
+// The bare end of a shelf.
+pub view AddButton(shelf: Shelf, row: Int, left: F64, right: F64, on.press) {
+  live middle = shelf.point((left + right) / 2.0, crate_length / 2.0, 4.0)
+
+  <Button label="Fill the gap in row {row_letter(row)}" on.press={on.press()}>
+    <g class="add" transform="translate({@middle.x} {@middle.y})">
+      <circle r="21"/>
+      <path d="M-9 0H9M0 -9V9"/>
+    </g>
+  </Button>
+}
+
+view Button(label: Str, on.press, children: view(), ...g) {
+  <g
+    class="target"
+    role="button"
+    tabindex="0"
+    aria-label={label}
+    on.click={on.press()}
+    on.keydown.enter={on.press()}
+    on.keydown.space.prevent={on.press()}
+    ...
+  >
+    children()
+  </g>
+}

@@ -1,0 +1,29 @@
+// What the settings panel is showing.
+import ./editor
+import ./rules/furniture { Row }
+
+pub table Panel | label: Str {
+  crate         | "Crate"
+  stand         | "Stand"
+  refills       | "Refills"
+}
+
+pub var panel = Panel.crate
+var chosen_id: Int? = none
+
+// If the chosen section has been removed, the first one takes its place.
+pub live section =
+  editor.design.sections.first_where(it => it.id == @chosen_id) else editor.design.sections.first()
+
+pub fn show(wanted: Panel) { @panel = wanted }
+
+pub fn choose(id: Int) {
+  @chosen_id = id
+  @panel = :crate
+}
+
+pub fn add_crate(row: Row) {
+  added = editor.design.new_section(row) else return
+  editor.set(editor.design.with_section(added))
+  choose(added.id)
+}

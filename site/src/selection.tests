@@ -1,0 +1,59 @@
+import test_tabs { BrowserTab, css }
+import ./fixtures { bench, open_with }
+
+with test_tabs
+
+fn slates(tab: BrowserTab) -> List<Text> { tab.texts(css(".slate")) }
+
+test "a crate is chosen in the picture, and only that one is changed" {
+  tab = open_with(bench)
+  tab.click("Stand")
+  tab.click("Lemons in A2, 96 pieces")
+  tab.click("30 cm")
+  expect slates(tab) == ["Pêches 80", "Citrons 48"]
+  tab.type("False bottom", "0")
+  expect slates(tab) == ["Pêches 80", "Citrons 120"]
+  tab.press_in("Peaches in A1, 80 pieces", "enter")
+  tab.click("12 cm")
+  expect tab.value("False bottom") == "8"
+}
+
+test "a new produce brings its usual sales, but picking the same one again keeps the manager's" {
+  tab = open_with(bench)
+  for (produce, sales) in [("Peaches", "100"), ("Melons", "30")] {
+    tab.click("Produce")
+    tab.click(css("[role=option][aria-label={produce}]"))
+    expect tab.value("Expected sales, in pieces a day") == sales
+  }
+}
+
+test "only whole sales in range are taken, and they go to the crate that they were typed for" {
+  tab = open_with(bench)
+  for typed in ["", "-3", "2.5", "lots", "5001"] {
+    tab.type("Expected sales, in pieces a day", typed)
+    tab.press("enter")
+    expect tab.is_disabled("Undo")
+  }
+
+  tab.type("Expected sales, in pieces a day", "10")
+  tab.click("Lemons in A2, 96 pieces")
+  expect slates(tab) == ["Pêches 20", "Citrons 96"]
+  expect tab.value("Expected sales, in pieces a day") == "50"
+}
+
+test "crates are added until the shelf is full, and widening one then pushes the last off" {
+  tab = open_with(bench)
+  for _ in 0..2 { tab.click("Fill the gap in row A") }
+  expect tab.count(css(".crate")) == 4 and not tab.is_visible("Fill the gap in row A")
+  tab.click("90 cm")
+  expect tab.is_visible("That leaves no room for 1 crate.")
+  expect tab.is_visible("There's no room for this crate, so it isn't stocked.")
+  tab.click("30 cm")
+  expect tab.count(css(".crate")) == 4
+}
+
+test "removing every crate leaves a hint" {
+  tab = open_with(bench)
+  for _ in 0..2 { tab.click("Remove this crate") }
+  expect tab.has_text(css(".sidebar"), "The stand is bare.")
+}

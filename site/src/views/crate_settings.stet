@@ -1,0 +1,113 @@
+// The choices for one section.
+import icons { Icon }
+import widgets/menus
+import ../editor
+import ../rules/furniture { Crate, Depth, Width }
+import ../rules/produce { Produce }
+import ../rules/section { Section }
+import ./choices { Choices }
+import ./picture { Picture }
+
+fn save(section: Section) { editor.set(editor.design.with_section(section)) }
+
+pub view CrateSettings(section: Section) {
+  live display = editor.plan.display(section.id)
+
+  <div class="crate-heading">
+    if @display is some(display) { <span class="code">{display.spot.code()}</span> }
+    <ProducePicker chosen={section.produce} on.pick={save(section.with_produce(value))}/>
+    <button
+      class="ghost icon"
+      aria-label="Remove this crate"
+      data-tip="Remove this crate"
+      on.click={editor.set(editor.design.without([section.id]))}
+    >
+      <Icon name={icons.trash_2}/>
+    </button>
+  </div>
+  if @display is none {
+    <p class="alert warning">"There's no room for this crate, so it isn't stocked."</p>
+  }
+  <CrateSize section={section}/>
+  <label class="beside">
+    "Expected sales, in pieces a day"
+    <input
+      inputmode="numeric"
+      value={section.daily_sales}
+      on.change={save(Section { ..section, daily_sales: value })}
+    />
+  </label>
+}
+
+view ProducePicker(chosen: Produce, on.pick: Produce) {
+  <menus.Select aria-label="Produce" popup_class="produce-list">
+    view label() {
+      <Picture produce={chosen} size={32}/> <span>{chosen.label}</span>
+    }
+    for produce in Produce.all {
+      <menus.Option
+        aria-label={produce.label}
+        selected={produce == chosen}
+        on.click={on.pick(produce)}
+      >
+        <Picture produce={produce} size={26}/>
+        {produce.label}
+        <small class="muted">{temperament(produce)}</small>
+      </menus.Option>
+    }
+  </menus.Select>
+}
+
+fn temperament(produce: Produce) -> Text {
+  water = match produce.water {
+    :dry => "stays dry"
+    :thirsty => "likes mist"
+    :either => ""
+  }
+
+  gas = match produce.ethylene {
+    :gives => "ripens others"
+    :suffers => "sensitive"
+    :both => "ripens others, sensitive"
+    :neither => ""
+  }
+
+  [water, gas].filter(it => not it.is_empty()).join(", ")
+}
+
+view CrateSize(section: Section) {
+  live crate = section.crate
+
+  fn resize(resized: Crate, slider: editor.Slider? = none) {
+    editor.set(editor.design.with_section(Section { ..section, crate: resized }), slider)
+  }
+
+  <Choices
+    legend="Width"
+    items={Width.all}
+    chosen={@crate.width}
+    on.choose={resize(Crate { ..@crate, width: value })}
+  >
+    view label(width) { "{width.cm} cm" }
+  </Choices>
+  <Choices
+    legend="Depth"
+    items={Depth.all}
+    chosen={@crate.depth}
+    on.choose={resize(@crate.with_depth(value))}
+  >
+    view label(depth) { "{depth.cm} cm" }
+  </Choices>
+  <label class="slider">
+    <span>"False bottom" <b>"{@crate.false_bottom_cm} cm"</b></span>
+    <input
+      type="range"
+      aria-label="False bottom"
+      min="0"
+      max={@crate.depth.highest_false_bottom()}
+      value={@crate.false_bottom_cm}
+      on.input={resize(@crate.with_false_bottom(value), slider: :false_bottom)}
+      on.change={editor.release_slider()}
+    />
+  </label>
+}
