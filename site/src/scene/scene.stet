@@ -6,6 +6,7 @@ import ../rules/plan { Plan }
 import ./camera { Shelf, picture_height, picture_width }
 import ./crates { FilledCrate }
 import ./labels { AddButton, CrateButton }
+import ./mist { Mist }
 import ./shop { Frame, Shop, WallClock }
 
 pub view Scene(plan: Plan, hour: Size, chosen_id: Int?, on.choose: Int, on.add: Row) {
@@ -24,7 +25,9 @@ pub view Scene(plan: Plan, hour: Size, chosen_id: Int?, on.choose: Int, on.add: 
       <WallClock oclock={oclock_of(hour)}/>
       <Frame stand={@stand} tilt={plan.design.tilt}/>
       for display in @displays key display.id() {
-        <FilledCrate display={display} shelf={@shelves[display.spot.row()]} hour={hour}/>
+        shelf = @shelves[display.spot.row()]
+        <FilledCrate display={display} shelf={shelf} hour={hour}/>
+        <Mist display={display} shelf={shelf} has_water={@stand.has_water}/>
       }
     </g>
     for display in plan.in_order() key display.id() {

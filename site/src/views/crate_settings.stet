@@ -6,6 +6,7 @@ import ../rules/furniture { Crate, Depth, Width }
 import ../rules/produce { Produce }
 import ../rules/section { Section }
 import ./choices { Choices }
+import ./mist_settings { MistSettings }
 import ./picture { Picture }
 
 fn save(section: Section) { editor.set(editor.design.with_section(section)) }
@@ -37,6 +38,7 @@ pub view CrateSettings(section: Section) {
       on.change={save(Section { ..section, daily_sales: value })}
     />
   </label>
+  <MistSettings section={section} on.save={save(value)}/>
 }
 
 view ProducePicker(chosen: Produce, on.pick: Produce) {
