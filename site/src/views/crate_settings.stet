@@ -2,10 +2,12 @@
 import icons { Icon }
 import widgets/menus
 import ../editor
+import ../playback
 import ../rules/furniture { Crate, Depth, Width }
 import ../rules/produce { Produce }
 import ../rules/section { Section }
 import ./choices { Choices }
+import ./cutaway { Cutaway }
 import ./mist_settings { MistSettings }
 import ./picture { Picture }
 
@@ -26,7 +28,9 @@ pub view CrateSettings(section: Section) {
       <Icon name={icons.trash_2}/>
     </button>
   </div>
-  if @display is none {
+  if @display is some(display) {
+    <Cutaway display={display} hour={playback.hour}/>
+  } else {
     <p class="alert warning">"There's no room for this crate, so it isn't stocked."</p>
   }
   <CrateSize section={section}/>

@@ -2,13 +2,7 @@
 import ../editor
 import ../playback
 import ../rules/clock { last_hour }
-
-pub fn kilograms(grams: Int) -> Text {
-  tenths = (grams + 50) / 100
-  "{(tenths / 10).with_commas()}.{tenths % 10} kg"
-}
-
-expect [0, 149, 150, 1_234_560].map(kilograms) == ["0.0 kg", "0.1 kg", "0.2 kg", "1,234.6 kg"]
+import ./units { kilograms }
 
 // How the whole run turns out.
 pub view Outcome() {
