@@ -74,5 +74,5 @@ test "a saved design that can't be read gives way to the first example" {
   tab = open_tab("/")
   tab.store(:local, "design", `{"stand":"bench","tilt":80}`)
   tab.reload()
-  expect tab.count(css(".crate")) == 10
+  expect tab.count(css(".crate")) == 11
 }

@@ -7,7 +7,7 @@ import ./ledger { Ledger }
 import ./misting
 import ./pile { Pile }
 import ./produce { Percent, Produce }
-import ./ripening { ripening_neighbors, shelf_life }
+import ./ripening { is_ripened, shelf_life }
 import ./stocking { Terms, play_out }
 
 // `ledgers` has an entry for each hour, including those of the night.
@@ -37,10 +37,9 @@ pub fn Display.new(spot: Spot, spots: [Spot], design: Design) -> Display {
   section = spot.section
   pile = Pile(section.produce, section.crate, design.tilt)
   is_wet = misting.is_wet(spot, spots, design.stand, design.tilt)
-  is_ripened = not ripening_neighbors(spot, spots).is_empty()
   terms = Terms {
     capacity: pile.capacity(),
-    life: shelf_life(section.produce, design.climate, is_wet, is_ripened),
+    life: shelf_life(section.produce, design.climate, is_wet, is_ripened(spot, spots)),
     forecast: Forecast {
       daily_sales: section.daily_sales,
       bruising: section.produce.habits().bruising,

@@ -26,13 +26,17 @@ pub fn Example.design(self) -> Design {
   }
 }
 
+// The figs and the eggplants are badly placed on purpose, so that a first visit has checks to try.
 fn summer_sections() -> List<Section> {
   in_rows([
-    [medium(:apricots, :standard, 16), medium(:peaches, :double, 14), deep(:figs, :standard, 6)],
-    [medium(:melons, :wide, 5), medium(:tomatoes, :wide, 14), medium(:avocados, :standard, 14)],
+    [medium(:apricots, :standard, 16), medium(:peaches, :double, 14), medium(:figs, :standard, 5)],
     [
-      medium(:lemons, :standard, 14), medium(:peppers, :standard, 12),
-      medium(:apples, :standard, 12), misted(medium(:lettuces, :standard, 6)),
+      medium(:tomatoes, :standard, 14), medium(:melons, :standard, 5),
+      medium(:lemons, :standard, 14), medium(:eggplants, :standard, 12),
+    ],
+    [
+      medium(:apples, :standard, 12), medium(:peppers, :standard, 12),
+      medium(:radishes, :standard, 14), misted(medium(:lettuces, :standard, 6)),
     ],
   ])
 }

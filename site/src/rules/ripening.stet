@@ -25,15 +25,19 @@ pub fn ripening_neighbors(target: Spot, spots: [Spot]) -> List<Spot> {
   )
 }
 
+pub fn is_ripened(target: Spot, spots: [Spot]) -> Bool {
+  not ripening_neighbors(target, spots).is_empty()
+}
+
 // Mist adds half to the life of thirsty produce, and ripening neighbors take a third off.
 pub fn shelf_life(
   produce: Produce,
   climate: Climate,
   is_wet: Bool = false,
-  is_ripened: Bool = false,
+  gets_gas: Bool = false,
 ) -> Life {
   var hours = produce.habits().life * climate.life_percent / 100
   if is_wet and produce.water == :thirsty { hours = hours * 3 / 2 }
-  if is_ripened { hours = hours * 2 / 3 }
+  if gets_gas { hours = hours * 2 / 3 }
   hours
 }

@@ -14,7 +14,7 @@ test "only a different produce that touches the crate and gives off gas ripens i
 test "heat, mist and neighbors each change a shelf life" {
   expect Climate.all.map(climate => shelf_life(:lettuces, climate)) == [30, 20, 12]
   expect shelf_life(:lettuces, :warm, is_wet: true) == 30
-  expect shelf_life(:lettuces, :warm, is_ripened: true) == 13
-  expect shelf_life(:lettuces, :warm, is_wet: true, is_ripened: true) == 20
+  expect shelf_life(:lettuces, :warm, gets_gas: true) == 13
+  expect shelf_life(:lettuces, :warm, is_wet: true, gets_gas: true) == 20
   expect shelf_life(:lemons, :warm, is_wet: true) == 240
 }

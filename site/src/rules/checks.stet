@@ -1,0 +1,62 @@
+// What the manager should know about a plan. None of these breaks a rule, but some are the price
+// that the plan paid to keep one.
+import ./design { Design }
+import ./display { Display }
+import ./layout { Spot }
+import ./misting { is_open }
+import ./pile { Pile }
+import ./plan { Plan }
+import ./ripening { is_ripened }
+
+// A pile that can never look this full is too low for its crate.
+const heaped_percent = 90
+
+// A crate that looks less full than this on average is thin.
+const thin_percent = 70
+
+pub table Trouble | title: Str {
+  crushing        | "Crushing depth"
+  ripening        | "Ripening neighbors"
+  blocked_mist    | "Mist held back"
+  sells_out       | "Sells out"
+  spoils          | "Spoils unsold"
+  looks_thin      | "Looks thin"
+}
+
+pub data Finding { trouble: Trouble, display: Display }
+
+pub fn findings(plan: Plan) -> List<Finding> {
+  spots = plan.design.spots()
+  displays = plan.in_order()
+  var found = List<Finding>()
+  for trouble in Trouble.all {
+    for display in displays {
+      if has_trouble(trouble, display, spots, plan.design) {
+        found.push(Finding { trouble, display })
+      }
+    }
+  }
+
+  found
+}
+
+fn has_trouble(trouble: Trouble, display: Display, spots: [Spot], design: Design) -> Bool {
+  match trouble {
+    :crushing => stops_short(display.pile)
+    :ripening => is_ripened(display.spot, spots)
+    :blocked_mist => is_blocked(display.spot, spots, design)
+    :sells_out => display.closing().missed > 0
+    :spoils => display.closing().spoiled > 0
+
+    // A pile that stops short looks thin too, but has already been reported.
+    :looks_thin => display.average_fullness(design) < thin_percent and not stops_short(display.pile)
+  }
+}
+
+pub fn stops_short(pile: Pile) -> Bool {
+  pile.is_limited_by_crushing() and pile.fullness(pile.capacity()) < heaped_percent
+}
+
+pub fn is_blocked(spot: Spot, spots: [Spot], design: Design) -> Bool {
+  spot.section.wants_mist and not is_open(spot, spots, design.stand, design.tilt)
+}
