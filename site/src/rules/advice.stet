@@ -1,0 +1,149 @@
+// Looks for one change that helps with a finding, by trying the likely ones. A fix is only another
+// design, so it can't break a rule.
+import ./checks { Finding, is_blocked }
+import ./clock { round_times, time_text }
+import ./design { Design }
+import ./display { Display }
+import ./furniture { Crate, Tilt, Width }
+import ./layout { Spot }
+import ./pile { Pile }
+import ./produce { Produce }
+import ./ripening { is_ripened }
+import ./section { Section }
+
+// A change that lowers a crate's cost by less than this isn't worth offering.
+const least_gain = 3
+
+pub data Fix { label: Text, design: Design }
+
+pub fn fix_for(finding: Finding, design: Design) -> Fix? {
+  display = finding.display
+  section = display.spot.section
+  match finding.trouble {
+    :crushing => raise_pile(section, display.pile, design)
+    :ripening => best_swap(section, design, (spot, spots) => is_ripened(spot, spots))
+    :blocked_mist => {
+      swap = best_swap(section, design, (spot, spots) => is_blocked(spot, spots, design))
+      unmisted = design.with_section(Section { ..section, wants_mist: false })
+      swap else Fix { label: "Turn its mist off", design: unmisted }
+    }
+    :sells_out => best_restock(display, design, it => it.closing().missed)
+    :spoils => best_restock(display, design, it => it.closing().spoiled)
+    :looks_thin => best_restock(display, design, it => 100 - it.average_fullness(design))
+  }
+}
+
+// For each number of layers, the crate with the highest false bottom that still holds them.
+fn snug_crates(produce: Produce, crate: Crate, tilt: Tilt) -> Map<Int, Crate> {
+  var crates = Map<Int, Crate>()
+  for cm in 0..=crate.depth.highest_false_bottom() {
+    raised = crate.with_false_bottom(cm)
+    crates[Pile(produce, raised, tilt).layers] = raised
+  }
+
+  crates
+}
+
+fn raise_pile(section: Section, pile: Pile, design: Design) -> Fix? {
+  crates = snug_crates(pile.produce, pile.crate, pile.tilt)
+  change_crate(section, try crates.get(pile.layers), design)
+}
+
+fn change_crate(section: Section, crate: Crate, design: Design) -> Fix {
+  bottom = if crate.false_bottom_cm == 0 {
+    "no false bottom"
+  } else {
+    "a false bottom of {crate.false_bottom_cm} cm"
+  }
+
+  Fix {
+    label: if crate.width == section.crate.width {
+      "Use {bottom}"
+    } else {
+      "Use a {crate.width.cm} cm crate with {bottom}"
+    },
+    design: design.with_section(Section { ..section, crate }),
+  }
+}
+
+fn clashes(design: Design) -> Int {
+  spots = design.spots()
+  spots.count(spot => is_ripened(spot, spots))
+    + spots.count(spot => is_blocked(spot, spots, design))
+}
+
+// A swap has to cure this section, push no crate off the stand, and leave fewer clashes.
+fn best_swap(section: Section, design: Design, is_troubled: fn(Spot, [Spot]) -> Bool) -> Fix? {
+  var best: Fix? = none
+  var fewest = clashes(design)
+  for other in design.spots() {
+    swapped = design.with_swap(section, other.section)
+    spots = swapped.spots()
+    if spots.any(spot => spot.section.id == section.id and is_troubled(spot, spots)) { continue }
+
+    count = clashes(swapped)
+    if count < fewest and not pushes_off(design, swapped) {
+      fewest = count
+      best = Fix { label: "Swap with the {other.name()}", design: swapped }
+    }
+  }
+
+  best
+}
+
+// Each percent of sales that's missed or spoiled counts as three points of fullness.
+fn cost(display: Display, design: Design) -> Int {
+  closing = display.closing()
+  lost = (300 * (closing.missed + closing.spoiled)).ceil_div(max(1, closing.sold + closing.missed))
+  lost + 100 - display.average_fullness(design)
+}
+
+// Of the changes that lessen `harm`, returns the one that leaves the crate best off overall.
+fn best_restock(display: Display, design: Design, harm: fn(Display) -> Int) -> Fix? {
+  clashes_now = clashes(design)
+  var best: Fix? = none
+  var to_beat = cost(display, design) - least_gain + 1
+  for fix in restocking_options(display.spot.section, design) {
+    spots = fix.design.spots()
+    spot = spots.first_where(it => it.section.id == display.id()) else continue
+    tried = Display(spot, spots, fix.design)
+    if harm(tried) >= harm(display) or cost(tried, design) >= to_beat { continue }
+    if clashes(fix.design) > clashes_now or pushes_off(design, fix.design) { continue }
+
+    to_beat = cost(tried, design)
+    best = fix
+  }
+
+  best
+}
+
+// Even narrowing a crate can do this, by letting on a wide one that had been left out.
+fn pushes_off(before: Design, after: Design) -> Bool {
+  spots = before.spots()
+  after.left_out().any(section => spots.any(spot => spot.section.id == section.id))
+}
+
+fn restocking_options(section: Section, design: Design) -> List<Fix> {
+  var options = List<Fix>()
+  room = section.crate.width.cm + design.free_cm(section.row)
+  for width in reverse Width.all {
+    if width.cm > room { continue }
+    for _, crate in snug_crates(section.produce, Crate { ..section.crate, width }, design.tilt) {
+      options.push(change_crate(section, crate, design))
+    }
+  }
+
+  options.push(Fix {
+    label: "Top up with only what will sell",
+    design: Design { ..design, policy: :what_sells },
+  })
+
+  for oclock in round_times() {
+    options.push(Fix {
+      label: "Add a round at {time_text(oclock)}",
+      design: design.with_round(oclock, true),
+    })
+  }
+
+  options
+}

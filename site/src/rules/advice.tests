@@ -1,0 +1,62 @@
+import ./checks { Trouble, findings, stops_short }
+import ./furniture { Stand }
+import ./helpers { crate_of, misted, numbered }
+import ./plan { Plan }
+import ./stocking { Policy }
+
+fn bench_of(sections: [Section]) -> Design {
+  Design { stand: :bench, tilt: 10, sections: numbered(sections) }
+}
+
+fn advice(trouble: Trouble, design: Design) -> Text? {
+  found = findings(Plan(design))
+  finding = found.first_where(it => it.trouble == trouble) else panic("the trouble wasn't found")
+  fix_for(finding, design)?.label
+}
+
+test "a swap puts something between two crates that clash" {
+  expect advice(:ripening, bench_of([crate_of(:peaches), crate_of(:kiwis), crate_of(:lemons)]))
+    == "Swap with the lemons (A3)"
+  expect advice(:blocked_mist, bench_of([
+    crate_of(:onions), misted(crate_of(:radishes)), crate_of(:lemons),
+  ])) == "Swap with the lemons (A3)"
+}
+
+test "with nowhere to move, there's no swap" {
+  design = bench_of([crate_of(:peaches), misted(crate_of(:lettuces))])
+  expect advice(:ripening, design) is none
+  expect advice(:blocked_mist, design) == "Turn its mist off"
+}
+
+test "a slow seller gets a narrower crate, and a fast one a wider" {
+  var figs = crate_of(:figs)
+  figs.crate = figs.crate.with_false_bottom(8)
+  expect advice(:looks_thin, bench_of([figs])) == "Use a 30 cm crate with a false bottom of 8 cm"
+  expect advice(:sells_out, bench_of([Section { ..crate_of(:peaches), daily_sales: 90 }]))
+    == "Use a 120 cm crate with a false bottom of 8 cm"
+}
+
+test "a pile that stops short can always be raised without losing a piece" (
+  section: Section,
+  tilt: Tilt,
+) {
+  pile = Pile(section.produce, section.crate, tilt)
+  fix = raise_pile(section, pile, Design { stand: :tiers, tilt, sections: [section] })
+    else panic("no fix")
+  raised = Pile(section.produce, fix.design.sections[0].crate, tilt)
+  expect not stops_short(raised) and raised.capacity() == pile.capacity()
+}
+
+test "every fix changes something, and takes no crate off the stand" (
+  stand: Stand,
+  tilt: Tilt,
+  sections: [Section; 6],
+  policy: Policy,
+) {
+  design = Design { stand, tilt, sections: numbered(sections), days: 2, policy }
+  for finding in findings(Plan(design)) {
+    fix = fix_for(finding, design) else continue
+    ids = fix.design.spots().map(spot => spot.section.id)
+    expect fix.design != design and design.spots().all(spot => ids.has(spot.section.id))
+  }
+}
