@@ -38,10 +38,12 @@ body { background: var(--paper) }
 .sidebar [role=tablist] { flex: none; gap: 0; padding: 0.25rem 1rem 0 }
 .sidebar [role=tab] { flex: 1; justify-content: center }
 .sidebar [role=tabpanel] { display: grid; gap: 1rem; margin: 0; padding: 1rem; overflow-y: auto }
+.count { min-width: 1.5em; padding: 0 0.35em; border-radius: 1em; background: #ffc233; color: #3a2510; font: 700 0.8rem/1.5 var(--font-sans) }
+.switches { display: grid; grid-template-columns: 2fr 3fr }
 .hint { margin: 0.4rem 0 0; color: var(--muted-foreground); font-size: 0.8rem }
 .slider > span { display: flex; justify-content: space-between }
-.beside { grid-template-columns: 1fr 5.5rem; align-items: center }
-.beside input { text-align: right }
+.beside { display: flex; justify-content: space-between; align-items: center }
+.beside input { width: 5.5rem; text-align: right }
 .beside input:invalid { border-color: var(--destructive) }
 
 .code { padding: 0.1em 0.4em; border-radius: 5px; background: var(--chosen); color: var(--primary-text); font-weight: 700 }

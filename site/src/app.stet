@@ -42,6 +42,8 @@ view Page() {
           plan={editor.plan}
           hour={playback.hour}
           chosen_id={selection.section?.id}
+          flagged_ids={editor.findings.map(it => it.display.id())}
+          on.check={selection.show(:checks)}
           on.choose={selection.choose(value)}
           on.add={selection.add_crate(value)}
         />

@@ -2,6 +2,7 @@
 import storage
 import extra/undo { History }
 import widgets/toasts
+import ./rules/checks
 import ./rules/design { Design }
 import ./rules/examples { Example }
 import ./rules/plan { Plan }
@@ -18,12 +19,15 @@ live saved = storage.slot("design", Example.summer.design(), on.outside_change: 
 
 pub live design = @saved.value
 pub live plan = Plan(@design)
+pub live findings = checks.findings(@plan)
+pub live left_out = @design.left_out()
+pub live warnings = @findings.size + min(1, @left_out.size)
 pub live can_undo = @history.can_undo()
 pub live can_redo = @history.can_redo()
 
 pub fn set(changed: Design, slider: Slider? = none) {
   if changed == @design { return }
-  pushed_off = changed.left_out().size - @design.left_out().size
+  pushed_off = changed.left_out().size - @left_out.size
   if pushed_off > 0 {
     toasts.show(
       "That leaves no room for {pushed_off.with_noun("crate", "crates")}.",

@@ -6,10 +6,13 @@ pub table Panel | label: Str {
   crate         | "Crate"
   stand         | "Stand"
   refills       | "Refills"
+  checks        | "Checks"
 }
 
 pub var panel = Panel.crate
-var chosen_id: Int? = none
+
+// The page is about peaches, so it opens on them.
+var chosen_id = editor.design.sections.first_where(it => it.produce == :peaches)?.id
 
 // If the chosen section has been removed, the first one takes its place.
 pub live section =

@@ -47,6 +47,18 @@ view Slate(name: Str, pieces: Int, room: F64) {
   </g>
 }
 
+// Marks a crate that a check has something to say about.
+pub view WarningButton(display: Display, shelf: Shelf, on.press) {
+  live pin = shelf.point(F64(display.spot.right()) - 7.0, 9.0, F64(display.pile.crate.depth.cm))
+
+  <Button label="See the checks for {display.spot.code()}" on.press={on.press()}>
+    <g class="pin" transform="translate({@pin.x} {@pin.y})">
+      <circle r="15"/>
+      <path d="M0 -7V1M0 7v0.1"/>
+    </g>
+  </Button>
+}
+
 // The bare end of a shelf.
 pub view AddButton(shelf: Shelf, row: Int, left: F64, right: F64, on.press) {
   live middle = shelf.point((left + right) / 2.0, crate_length / 2.0, 4.0)

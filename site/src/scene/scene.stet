@@ -5,11 +5,19 @@ import ../rules/furniture { Row }
 import ../rules/plan { Plan }
 import ./camera { Shelf, picture_height, picture_width }
 import ./crates { FilledCrate }
-import ./labels { AddButton, CrateButton }
+import ./labels { AddButton, CrateButton, WarningButton }
 import ./mist { Mist }
 import ./shop { Frame, Shop, WallClock }
 
-pub view Scene(plan: Plan, hour: Size, chosen_id: Int?, on.choose: Int, on.add: Row) {
+pub view Scene(
+  plan: Plan,
+  hour: Size,
+  chosen_id: Int?,
+  flagged_ids: [Int],
+  on.choose: Int,
+  on.add: Row,
+  on.check,
+) {
   live stand = plan.design.stand
   live shelves = List.filled_by(@stand.rows, row => Shelf(@stand, plan.design.tilt, row))
   live displays = far_to_near(plan)
@@ -38,6 +46,13 @@ pub view Scene(plan: Plan, hour: Size, chosen_id: Int?, on.choose: Int, on.add: 
         is_chosen={display.id() == chosen_id}
         on.press={on.choose(display.id())}
       />
+      if flagged_ids.has(display.id()) {
+        <WarningButton
+          display={display}
+          shelf={@shelves[display.spot.row()]}
+          on.press={on.check()}
+        />
+      }
     }
     for row, shelf in @shelves key row {
       free = plan.design.free_cm(Row(row))

@@ -1,5 +1,7 @@
 import widgets/tabs
+import ../editor
 import ../selection { Panel }
+import ./checklist { Checklist }
 import ./crate_settings { CrateSettings }
 import ./stand_settings { RefillSettings, StandSettings }
 
@@ -12,7 +14,10 @@ pub view Sidebar() {
       selected={selection.panel}
       on.select={selection.show(value)}
     >
-      view label(tab) { {tab.label} }
+      view label(tab) {
+        {tab.label}
+        if tab == :checks and editor.warnings > 0 { <span class="count">{editor.warnings}</span> }
+      }
     </tabs.Tabs>
     <tabs.Panel id="settings">
       match selection.panel {
@@ -23,6 +28,7 @@ pub view Sidebar() {
         }
         :stand => <StandSettings/>
         :refills => <RefillSettings/>
+        :checks => <Checklist/>
       }
     </tabs.Panel>
   </aside>

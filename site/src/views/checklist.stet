@@ -1,0 +1,59 @@
+// The plan's findings, each with a fix if one was found.
+import icons { Icon }
+import ../editor
+import ../rules/advice { fix_for }
+import ../rules/checks { Finding }
+import ../rules/section { Section }
+import ../selection
+import ./picture { Picture }
+import ./wording { describe, listed }
+
+pub view Checklist() {
+  if editor.warnings == 0 {
+    <div class="all-clear">
+      <Icon name={icons.circle_check}/>
+      <h2>"Nothing to mend"</h2>
+      <p>"No pile is too deep, no neighbor ripens another, and nothing sells out or spoils."</p>
+    </div>
+  }
+  <ul class="findings" tabindex="-1">
+    if not editor.left_out.is_empty() { <LeftOut sections={editor.left_out}/> }
+    for finding in editor.findings key "{finding.trouble.name} {finding.display.id()}" {
+      <Advice finding={finding}/>
+    }
+  </ul>
+}
+
+view LeftOut(sections: [Section]) {
+  <li>
+    <h2>"No room"</h2>
+    <p>
+      "The {listed(sections.map(it => Text(it.produce.name)))} don't fit, so they aren't stocked. You can move them under Layout."
+    </p>
+    <div class="row">
+      <button
+        class="small fix"
+        on.click={editor.set(editor.design.without(sections.map(it => it.id)))}
+      >
+        "Remove them"
+      </button>
+    </div>
+  </li>
+}
+
+view Advice(finding: Finding) {
+  live fix = fix_for(finding, editor.design)
+
+  <li>
+    <h2><Picture produce={finding.display.produce()} size={28}/>{finding.trouble.title}</h2>
+    <p>{describe(finding, editor.design)}</p>
+    <div class="row">
+      if @fix is some(fix) {
+        <button class="small fix" on.click={editor.set(fix.design)}>{fix.label}</button>
+      }
+      <button class="small ghost" on.click={selection.choose(finding.display.id())}>
+        "Edit {finding.display.spot.code()}"
+      </button>
+    </div>
+  </li>
+}

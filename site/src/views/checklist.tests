@@ -1,0 +1,59 @@
+import test_tabs { BrowserTab, css, open_tab }
+import ../fixtures { bench, open_with }
+import ../rules/design { Design }
+import ../rules/section { Section }
+
+with test_tabs
+
+fn sentences(tab: BrowserTab) -> List<Text> {
+  tab.click(css("[role=tab]:last-child"))
+  tab.texts(css(".findings p"))
+}
+
+test "following the fixes clears the first example" {
+  tab = open_tab("/")
+  expect tab.count(css(".pin")) == 2 and tab.texts(css(".count")) == ["2"]
+  tab.click("See the checks for A3")
+  expect tab.texts(css(".findings p")) == [
+    "The figs (A3) bear only 9.5 cm, so at this tilt the pile stops at 1 layer and looks 54% full at best.",
+    "The eggplants (B4) last 40 hours instead of 60, because of gas from the figs (A3).",
+  ]
+
+  tab.click("Use a false bottom of 16 cm")
+  for _ in 0..2 { tab.click(css(".findings li:first-child .fix")) }
+  expect tab.is_visible("Nothing to mend") and tab.count(css(".pin, .count")) == 0
+}
+
+test "selling out is reported with its time" {
+  tab = open_with(Design { ..bench, rounds: [] })
+  expect sentences(tab)[0]
+    == "The peaches (A1) first run out by 19:00 on day 1, and miss 44 sales in all."
+}
+
+test "spoiling is reported with its count" {
+  slow = bench.with_section(Section { ..bench.sections[0], daily_sales: 10 })
+  tab = open_with(Design { ..slow, policy: :heaped })
+  expect sentences(tab)
+    == ["The peaches (A1) are overstocked, and 60 will spoil before they can sell."]
+}
+
+test "a shut nozzle names what it would wet, and its crate can be opened from there" {
+  tab = open_with(bench.with_section(Section { ..bench.sections[1], wants_mist: true }))
+  expect sentences(tab) == ["The lemons (A2) get no mist, since it would wet the peaches (A1)."]
+  tab.click("Edit A2")
+  expect tab.is_checked("Mist")
+}
+
+test "a smaller stand keeps the crates that don't fit, until they're removed" {
+  tab = open_tab("/")
+  tab.click("Stand")
+  tab.click("Island 2 × 240 cm")
+  tab.click("Three tiers 3 × 240 cm")
+  expect tab.count(css(".crate")) == 11
+  tab.click("Island 2 × 240 cm")
+  expect sentences(tab)[0].starts_with("The apples, peppers, radishes and lettuces don't fit")
+  tab.click("Remove them")
+  tab.click("Stand")
+  tab.click("Three tiers 3 × 240 cm")
+  expect tab.count(css(".crate")) == 7
+}

@@ -1,0 +1,56 @@
+// Findings in words, for the checklist and the setup sheet.
+import ../rules/checks { Finding }
+import ../rules/clock { day_of, oclock_of, time_text }
+import ../rules/design { Design }
+import ../rules/display { Display }
+import ../rules/layout { Spot }
+import ../rules/misting { dry_in_reach }
+import ../rules/ripening { ripening_neighbors, shelf_life }
+import ./units { centimeters }
+
+pub fn listed(items: [Text]) -> Text {
+  if items.size < 2 { return items.join("") }
+  "{items[..items.size - 1].join(", ")} and {items[items.size - 1]}"
+}
+
+expect listed(["figs"]) == "figs" and listed(["figs", "pears", "kiwis"]) == "figs, pears and kiwis"
+
+fn names(spots: [Spot]) -> Text { listed(spots.map(spot => spot.name())) }
+
+pub fn describe(finding: Finding, design: Design) -> Text {
+  display = finding.display
+  predicate = match finding.trouble {
+    :crushing => crushing(display)
+    :ripening => ripened(display, design)
+    :blocked_mist => unmisted(display.spot, design)
+    :sells_out => sold_out(display)
+    :spoils => "are overstocked, and {display.closing().spoiled} will spoil before they can sell"
+    :looks_thin => "look only {display.average_fullness(design)}% full on average"
+  }
+
+  "The {display.spot.name()} {predicate}."
+}
+
+fn crushing(display: Display) -> Text {
+  pile = display.pile
+  "bear only {centimeters(pile.produce.piece().bears)}, so at this tilt the pile stops at "
+    + "{pile.layers.with_noun("layer", "layers")} and looks {pile.fullness(pile.capacity())}% full at best"
+}
+
+fn ripened(display: Display, design: Design) -> Text {
+  undisturbed = shelf_life(display.produce(), design.climate, display.is_wet)
+  "last {display.terms.life} hours instead of {undisturbed}, "
+    + "because of gas from the {names(ripening_neighbors(display.spot, design.spots()))}"
+}
+
+fn unmisted(spot: Spot, design: Design) -> Text {
+  if not design.stand.has_water { return "get no mist, since this stand has no water" }
+  if spot.section.stays_dry() { return "get no mist, since they're kept dry" }
+  "get no mist, since it would wet the {names(dry_in_reach(spot, design.spots(), design.tilt))}"
+}
+
+fn sold_out(display: Display) -> Text {
+  hour = display.ledgers.find_where(it => it.missed > 0) else panic("no sale was missed")
+  "first run out by {time_text(oclock_of(hour))} on day {day_of(hour)}, "
+    + "and miss {display.closing().missed.with_noun("sale", "sales")} in all"
+}
