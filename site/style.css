@@ -19,6 +19,11 @@ body { background: var(--paper) }
   box-shadow: 0 1px 3px rgb(60 40 10 / 0.07);
 }
 
+.padded { display: grid; grid-template-columns: minmax(0, 1fr); gap: 0.5rem; padding: 1rem }
+.padded > header { display: flex; flex-wrap: wrap; align-items: baseline; gap: 0 0.75rem; margin-bottom: 0.2rem }
+.padded > header h2 { margin: 0; font-size: 1.1rem }
+.padded > header p { margin: 0; color: var(--muted-foreground); font-size: 0.85rem }
+
 /* The frame */
 
 .app { max-width: 88rem; margin: auto; padding: 0 1.25rem 2rem }
@@ -59,6 +64,16 @@ body { background: var(--paper) }
 .choices small { color: var(--muted-foreground); font-weight: 400 }
 .choices .profile { width: 4.5rem; height: auto; fill: var(--primary) }
 .profile circle { fill: var(--card); stroke: var(--peach); stroke-width: 2 }
+
+/* The layout board */
+
+.shelf { display: grid; grid-template-columns: 1.6rem minmax(0, 1fr) 5.6rem; align-items: center; gap: 0.5rem; text-align: center }
+.shelf ul { min-height: 3.3rem; padding: 0.3rem; gap: 0.3rem; border-radius: 10px; background: var(--paper) }
+.shelf li { padding-block: 0.25rem }
+.crate-chip { display: flex; align-items: center; gap: 0.4rem; line-height: 1.2; text-align: left }
+.crate-chip small { display: block; color: var(--muted-foreground) }
+.crate-chip.left-out img { filter: grayscale(1) }
+.crate-chip.left-out small { color: var(--destructive) }
 
 @media (max-width: 62rem) {
   .app { padding-inline: 0.6rem }

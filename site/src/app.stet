@@ -7,6 +7,7 @@ import ./playback
 import ./scene/scene { Scene }
 import ./selection
 import ./views/figures { Balance, Outcome }
+import ./views/layout_board { LayoutBoard }
 import ./views/sidebar { Sidebar }
 import ./views/timeline { Timeline }
 import ./views/toolbar { Toolbar }
@@ -51,6 +52,7 @@ view Page() {
         <Balance/>
       </section>
       <Sidebar/>
+      <LayoutBoard/>
     </main>
     <toasts.ToastList/>
     <tooltips.Tooltips/>
