@@ -4,11 +4,13 @@ import widgets/toasts
 import widgets/tooltips
 import ./editor
 import ./playback
+import ./rules/clock { hour_text }
 import ./scene/scene { Scene }
 import ./selection
 import ./views/figures { Balance, Outcome }
 import ./views/layout_board { LayoutBoard }
 import ./views/sidebar { Sidebar }
+import ./views/stock_table { StockTable }
 import ./views/timeline { Timeline }
 import ./views/toolbar { Toolbar }
 
@@ -53,6 +55,10 @@ view Page() {
       </section>
       <Sidebar/>
       <LayoutBoard/>
+      <section class="panel padded">
+        <header><h2>"Every piece"</h2><p>{hour_text(playback.hour)}</p></header>
+        <StockTable plan={editor.plan} hour={playback.hour}/>
+      </section>
     </main>
     <toasts.ToastList/>
     <tooltips.Tooltips/>

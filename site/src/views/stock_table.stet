@@ -1,0 +1,55 @@
+// Each crate's ledger at one hour.
+import fields { Fields }
+import extra/data_table { column }
+import ../rules/display { Display }
+import ../rules/plan { Plan }
+
+data Line is Fields {
+  crate: Text,
+  opening: Int,
+  refilled: Int,
+  sold: Int,
+  bruised: Int,
+  spoiled: Int,
+  remaining: Int,
+  fullness: Int,
+}
+
+pub fn crate_title(display: Display) -> Text { "{display.spot.code()} {display.produce().label}" }
+
+fn line_for(display: Display, hour: Size) -> Line {
+  ledger = display.ledgers[hour]
+  Line {
+    crate: crate_title(display),
+    opening: ledger.opening,
+    refilled: ledger.refills,
+    sold: ledger.sold,
+    bruised: ledger.bruised,
+    spoiled: ledger.spoiled,
+    remaining: ledger.remaining,
+    fullness: display.fullness_at(hour),
+  }
+}
+
+pub view StockTable(plan: Plan, hour: Size) {
+  live columns = [
+    column("crate", "Crate"),
+    column("opening", "Opening"),
+    column("refilled", "+ Refilled"),
+    column("sold", "= Sold"),
+    column("bruised", "+ Bruised"),
+    column("spoiled", "+ Spoiled"),
+    column("remaining", "+ Remaining"),
+    column("fullness", "% full"),
+  ]
+  live lines = plan.in_order().map(display => line_for(display, hour))
+  live table = data_table.table(@lines, line => line.crate, @columns)
+
+  <data_table.Table
+    table={@table}
+    label="Stock"
+    class="stock pin-first"
+    cards={false}
+    empty="There are no crates yet."
+  />
+}
