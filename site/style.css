@@ -80,3 +80,9 @@ body { background: var(--paper) }
   .app > main { grid-template-columns: minmax(0, 1fr) }
   .app > main > .sidebar { grid-area: auto; position: static; max-height: none }
 }
+
+@media print {
+  body { background: white }
+  .app { padding: 0 }
+  .app:has(dialog[open]) > :not(dialog) { display: none }
+}

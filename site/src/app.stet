@@ -7,6 +7,7 @@ import ./playback
 import ./rules/clock { hour_text }
 import ./scene/scene { Scene }
 import ./selection
+import ./sheet/sheet { SetupSheet }
 import ./views/figures { Balance, Outcome }
 import ./views/layout_board { LayoutBoard }
 import ./views/sidebar { Sidebar }
@@ -25,6 +26,12 @@ const commands = [
 ]
 
 var listener = shortcuts.Listener()
+var is_sheet_open = false
+
+fn open_sheet() {
+  playback.pause()
+  @is_sheet_open = true
+}
 
 fn press(key: KeyEvent) {
   shortcut = @listener.press(key, commands) else return
@@ -37,7 +44,7 @@ fn press(key: KeyEvent) {
 
 view Page() {
   <div class="app" on.keydown={press(event)}>
-    <Toolbar/>
+    <Toolbar on.open_sheet={open_sheet()}/>
     <main>
       <section class="panel stage" aria-label="The stand, hour by hour">
         <Outcome/>
@@ -60,6 +67,7 @@ view Page() {
         <StockTable plan={editor.plan} hour={playback.hour}/>
       </section>
     </main>
+    if @is_sheet_open { <SetupSheet on.close={@is_sheet_open = false}/> }
     <toasts.ToastList/>
     <tooltips.Tooltips/>
   </div>

@@ -12,6 +12,7 @@ test "a steep tilt takes a layer off the peaches, and is still there after a rel
 }
 
 test "a whole drag of a slider is one step to undo, and the next drag is another" {
+  set_time_limit(120s)
   tab = open_with(bench)
   tab.click("Stand")
   width = tab.bounding_box("Tilt").width

@@ -14,8 +14,10 @@ pub live last_step = @hours.size - 1
 pub live step = min(@wanted_step, @last_step)
 pub live hour = @hours[@step]
 
+pub fn pause() { @is_playing = false }
+
 pub fn go_to(chosen: Int) {
-  @is_playing = false
+  pause()
   @wanted_step = chosen.clamp(0, @last_step)
 }
 

@@ -6,7 +6,7 @@ import ../rules/checks { Finding }
 import ../rules/section { Section }
 import ../selection
 import ./picture { Picture }
-import ./wording { describe, listed }
+import ./wording { describe, describe_left_out }
 
 pub view Checklist() {
   if editor.warnings == 0 {
@@ -27,9 +27,7 @@ pub view Checklist() {
 view LeftOut(sections: [Section]) {
   <li>
     <h2>"No room"</h2>
-    <p>
-      "The {listed(sections.map(it => Text(it.produce.name)))} don't fit, so they aren't stocked. You can move them under Layout."
-    </p>
+    <p>"{describe_left_out(sections)} You can move them under Layout."</p>
     <div class="row">
       <button
         class="small fix"

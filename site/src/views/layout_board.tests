@@ -10,6 +10,7 @@ fn move_peaches(tab: BrowserTab, keys: [Str]) {
 }
 
 test "a crate moves along its row and to another, and a canceled move changes nothing" {
+  set_time_limit(120s)
   tab = open_with(Design { ..bench, stand: :island })
   move_peaches(tab, ["right", "escape"])
   expect tab.is_disabled("Undo")

@@ -31,7 +31,7 @@ fn line_for(display: Display, hour: Size) -> Line {
   }
 }
 
-pub view StockTable(plan: Plan, hour: Size) {
+pub view StockTable(plan: Plan, hour: Size, sortable: Bool = true) {
   live columns = [
     column("crate", "Crate"),
     column("opening", "Opening"),
@@ -41,7 +41,7 @@ pub view StockTable(plan: Plan, hour: Size) {
     column("spoiled", "+ Spoiled"),
     column("remaining", "+ Remaining"),
     column("fullness", "% full"),
-  ]
+  ].map(it => data_table.Column { ..it, sortable })
   live lines = plan.in_order().map(display => line_for(display, hour))
   live table = data_table.table(@lines, line => line.crate, @columns)
 

@@ -14,7 +14,7 @@ fn start_from(example: Example) {
   playback.go_to(0)
 }
 
-pub view Toolbar() {
+pub view Toolbar(on.open_sheet) {
   <header class="masthead">
     <img src="./produce/peaches.svg" alt="" width="44" height="44"/>
     <hgroup>
@@ -46,6 +46,9 @@ pub view Toolbar() {
           <menus.MenuItem on.click={start_from(example)}>{example.label}</menus.MenuItem>
         }
       </menus.Menu>
+      <button class="primary" disabled={editor.plan.displays.is_empty()} on.click={on.open_sheet()}>
+        <Icon name={icons.clipboard_list}/>"Setup sheet"
+      </button>
     </div>
   </header>
 }

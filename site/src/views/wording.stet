@@ -6,9 +6,10 @@ import ../rules/display { Display }
 import ../rules/layout { Spot }
 import ../rules/misting { dry_in_reach }
 import ../rules/ripening { ripening_neighbors, shelf_life }
+import ../rules/section { Section }
 import ./units { centimeters }
 
-pub fn listed(items: [Text]) -> Text {
+fn listed(items: [Text]) -> Text {
   if items.size < 2 { return items.join("") }
   "{items[..items.size - 1].join(", ")} and {items[items.size - 1]}"
 }
@@ -16,6 +17,10 @@ pub fn listed(items: [Text]) -> Text {
 expect listed(["figs"]) == "figs" and listed(["figs", "pears", "kiwis"]) == "figs, pears and kiwis"
 
 fn names(spots: [Spot]) -> Text { listed(spots.map(spot => spot.name())) }
+
+pub fn describe_left_out(sections: [Section]) -> Text {
+  "The {listed(sections.map(it => Text(it.produce.name)))} don't fit, so they aren't stocked."
+}
 
 pub fn describe(finding: Finding, design: Design) -> Text {
   display = finding.display

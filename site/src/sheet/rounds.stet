@@ -1,0 +1,67 @@
+// What to bring on each refill round.
+import fields { Fields }
+import extra/data_table { column }
+import ../rules/clock { day_of, oclock_of, time_text }
+import ../rules/display { Display }
+import ../rules/plan { Plan }
+import ../views/stock_table { crate_title }
+import ../views/units { kilograms }
+
+// More than this wouldn't fit across a sheet of paper.
+const rounds_per_table = 4
+
+// `level` is what the crate holds afterward.
+data Refill is Fields { pieces: Int, level: Int }
+data Line is Fields { crate: Text, refills: List<Refill> }
+
+fn line_for(display: Display, hours: [Size]) -> Line {
+  Line {
+    crate: crate_title(display),
+    refills: hours.map(hour => Refill {
+      pieces: display.brought_at(hour),
+      level: display.ledgers[hour].remaining,
+    }),
+  }
+}
+
+pub view Rounds(plan: Plan) {
+  live refill_hours = plan.round_hours().filter(hour => hour > 0)
+
+  if @refill_hours.is_empty() { <p>"There are none."</p> }
+  for day in 1..=plan.design.days {
+    hours_of_day = @refill_hours.filter(hour => day_of(hour) == day)
+    for part, hours in hours_of_day.chunks(rounds_per_table) key part {
+      <RoundsTable plan={plan} day={day} hours={hours}/>
+    }
+  }
+}
+
+view RoundsTable(plan: Plan, day: Int, hours: [Size]) {
+  // A round's column is named by its position in `hours`.
+  live round_columns = List.filled_by(
+    hours.size,
+    i => column("{i}", heading(plan, hours[i]), numeric: true, has_data: false),
+  )
+  live columns = [column("crate", "Day {day}", sortable: false)] + @round_columns
+  live lines = plan.in_order().map(display => line_for(display, hours))
+  live table = data_table.table(@lines, line => line.crate, @columns)
+
+  <data_table.Table table={@table} label="Rounds on day {day}" class="rounds" cards={false}>
+    view cell(line, field) {
+      if field.to_int() is some(position) {
+        if line.refills.get(position) is some(refill) and refill.pieces > 0 {
+          <b>"+{refill.pieces}"</b>
+          <span class="muted">" to {refill.level}"</span>
+        } else {
+          "–"
+        }
+      } else {
+        {line.crate}
+      }
+    }
+  </data_table.Table>
+}
+
+fn heading(plan: Plan, hour: Size) -> Text {
+  "{time_text(oclock_of(hour))} ({kilograms(plan.grams(display => display.brought_at(hour)))})"
+}

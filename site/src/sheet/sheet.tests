@@ -1,0 +1,57 @@
+import test_tabs { BrowserTab, css }
+import ../fixtures { bench, open_with }
+import ../rules/clock { round_times }
+import ../rules/design { Design }
+import ../rules/helpers { crate_of, misted, numbered }
+
+with test_tabs
+
+fn open_sheet(design: Design) -> BrowserTab {
+  tab = open_with(design)
+  tab.click("Setup sheet")
+  tab
+}
+
+fn cells(tab: BrowserTab, part: Str) -> Text {
+  tab.texts(css("dialog {part} :is(th, td)")).join("|")
+}
+
+test "the sheet has the opening quantities, each round and the closing count" {
+  tab = open_sheet(bench)
+  expect cells(tab, ".opening tbody")
+    == "A1 Peaches|60 × 20 cm|14 cm|2 layers|Keep dry|36 h|80|12.0 kg|"
+      + "A2 Lemons|60 × 20 cm|14 cm|2 layers|Off|240 h|96|11.5 kg"
+  expect cells(tab, ".rounds thead") == "Day 1|14:00 (9.5 kg)|Day 2|08:00 (12.1 kg)|14:00 (9.5 kg)"
+  expect cells(tab, ".rounds tbody")
+    == "A1 Peaches|+46 to 80|A2 Lemons|+22 to 96|"
+      + "A1 Peaches|+58 to 80|+46 to 80|A2 Lemons|+28 to 96|+22 to 96"
+  expect cells(tab, ".stock tbody")
+    == "A1 Peaches|80|150|200|8|0|22|55|A2 Lemons|96|72|100|0|0|68|100"
+  tab.click("Close")
+  expect tab.count(css("dialog")) == 0
+}
+
+test "a nozzle that was asked for but held back is printed as off, with the reason" {
+  sections = [crate_of(:onions), misted(crate_of(:peppers)), misted(crate_of(:lemons))]
+  tab = open_sheet(Design { ..bench, sections: numbered(sections) })
+  expect tab.texts(css(".opening tbody tr > :nth-child(5)")) == ["Keep dry", "Off", "On"]
+  expect tab.texts(css("dialog li"))
+    == ["The peppers (A2) get no mist, since it would wet the onions (A1)."]
+}
+
+test "one day with no rounds says so, and a bare stand has no sheet" {
+  expect open_sheet(Design { ..bench, days: 1, rounds: [] }).is_visible("There are none.")
+  expect open_with(Design { ..bench, sections: [] }).is_disabled("Setup sheet")
+}
+
+test "the largest sheet has every crate and round, fits A4 and prints without the page" {
+  set_time_limit(120s)
+  sections = numbered(List.filled_by(24, i => crate_of(:cucumbers, row: i % 3, width: :half)))
+  tab = open_sheet(Design { stand: :tiers, tilt: 0, days: 6, rounds: round_times(), sections })
+  tab.resize(720, 1000)
+  tab.set_printing(true)
+  expect tab.count(css(".opening tbody tr")) == 24
+  expect tab.texts(css(".rounds thead th:not(:first-child)")).size == 71
+  expect tab.bounding_boxes(css("dialog table")).all(box => box.x + box.width <= 720.0)
+  expect not tab.is_visible(css(".scene")) and not tab.is_visible("Print")
+}
