@@ -1,18 +1,25 @@
 // Looks for one change that helps with a finding, by trying the likely ones. A fix is only another
 // design, so it can't break a rule.
-import ./checks { Finding, is_blocked }
+import ./checks { Finding, findings, is_blocked }
 import ./clock { round_times, time_text }
 import ./design { Design }
 import ./display { Display }
 import ./furniture { Crate, Tilt, Width }
 import ./layout { Spot }
 import ./pile { Pile }
+import ./plan { Plan }
 import ./produce { Produce }
 import ./ripening { is_ripened }
 import ./section { Section }
 
 // A change that lowers a crate's cost by less than this isn't worth offering.
 const least_gain = 3
+
+// A narrower crate leaves bare shelf, which adds to its cost.
+const bare_cm_per_point = 6
+
+// One fix can call for another, so applying them all has to stop somewhere.
+const most_fixes = 40
 
 pub data Fix { label: Text, design: Design }
 
@@ -31,6 +38,24 @@ pub fn fix_for(finding: Finding, design: Design) -> Fix? {
     :spoils => best_restock(display, design, it => it.closing().spoiled)
     :looks_thin => best_restock(display, design, it => 100 - it.average_fullness(design))
   }
+}
+
+pub fn first_fix(found: [Finding], design: Design) -> Fix? {
+  for finding in found {
+    if fix_for(finding, design) is some(fix) { return fix }
+  }
+
+  none
+}
+
+pub fn with_every_fix(design: Design) -> Design {
+  var mended = design
+  for _ in 0..most_fixes {
+    fix = first_fix(findings(Plan(mended)), mended) else break
+    mended = fix.design
+  }
+
+  mended
 }
 
 // For each number of layers, the crate with the highest false bottom that still holds them.
@@ -107,10 +132,12 @@ fn best_restock(display: Display, design: Design, harm: fn(Display) -> Int) -> F
     spots = fix.design.spots()
     spot = spots.first_where(it => it.section.id == display.id()) else continue
     tried = Display(spot, spots, fix.design)
-    if harm(tried) >= harm(display) or cost(tried, design) >= to_beat { continue }
+    bared_cm = max(0, display.pile.crate.width.cm - tried.pile.crate.width.cm)
+    score = cost(tried, design) + bared_cm / bare_cm_per_point
+    if harm(tried) >= harm(display) or score >= to_beat { continue }
     if clashes(fix.design) > clashes_now or pushes_off(design, fix.design) { continue }
 
-    to_beat = cost(tried, design)
+    to_beat = score
     best = fix
   }
 

@@ -1,7 +1,6 @@
-import ./checks { Trouble, findings, stops_short }
+import ./checks { Trouble, stops_short }
 import ./furniture { Stand }
 import ./helpers { crate_of, misted, numbered }
-import ./plan { Plan }
 import ./stocking { Policy }
 
 fn bench_of(sections: [Section]) -> Design {

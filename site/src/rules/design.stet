@@ -38,6 +38,10 @@ pub fn Design.free_cm(self, row: Row) -> Int {
   @stand.width_cm - @spots().filter(spot => spot.row() == row).sum(spot => spot.right() - spot.left)
 }
 
+pub fn Design.bare_cm(self) -> Int {
+  @stand.rows * @stand.width_cm - @spots().sum(spot => spot.right() - spot.left)
+}
+
 // A section to add to this row, with a produce that isn't in the design yet if there is one.
 pub fn Design.new_section(self, row: Row) -> Section? {
   width = try [Width.standard, :half].first_where(it => it.cm <= @free_cm(row))

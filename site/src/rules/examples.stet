@@ -56,10 +56,10 @@ fn greens_sections() -> List<Section> {
 }
 
 fn cart_sections() -> List<Section> {
-  slow_peaches = Section { ..deep(:peaches, :double, 0), daily_sales: 40 }
+  slow_peaches = Section { ..deep(:peaches, :double, 0), daily_sales: 60 }
   in_rows([
-    [slow_peaches, deep(:figs, :standard, 0)],
-    [deep(:melons, :standard, 0), deep(:apricots, :standard, 0), deep(:bananas, :standard, 0)],
+    [slow_peaches, deep(:lemons, :standard, 0)],
+    [deep(:apricots, :standard, 0), deep(:bananas, :standard, 0), deep(:peppers, :standard, 0)],
   ])
 }
 

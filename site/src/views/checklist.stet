@@ -1,7 +1,7 @@
 // The plan's findings, each with a fix if one was found.
 import icons { Icon }
 import ../editor
-import ../rules/advice { fix_for }
+import ../rules/advice { first_fix, fix_for, with_every_fix }
 import ../rules/checks { Finding }
 import ../rules/section { Section }
 import ../selection
@@ -16,12 +16,22 @@ pub view Checklist() {
       <p>"No pile is too deep, no neighbor ripens another, and nothing sells out or spoils."</p>
     </div>
   }
+  if editor.findings.size > 1 and first_fix(editor.findings, editor.design) is not none {
+    <button on.click={editor.set(with_every_fix(editor.design))}>
+      <Icon name={icons.wand_sparkles}/>"Apply every fix"
+    </button>
+  }
   <ul class="findings" tabindex="-1">
     if not editor.left_out.is_empty() { <LeftOut sections={editor.left_out}/> }
     for finding in editor.findings key "{finding.trouble.name} {finding.display.id()}" {
       <Advice finding={finding}/>
     }
   </ul>
+  if editor.design.bare_cm() > 0 {
+    <p class="muted">
+      "{editor.design.bare_cm()} cm of shelf is bare. Press a + in the picture to fill it."
+    </p>
+  }
 }
 
 view LeftOut(sections: [Section]) {

@@ -1,6 +1,7 @@
 import test_tabs { BrowserTab, css, open_tab }
 import ../fixtures { bench, open_with }
 import ../rules/design { Design }
+import ../rules/examples { Example }
 import ../rules/section { Section }
 
 with test_tabs
@@ -22,6 +23,7 @@ test "following the fixes clears the first example" {
   tab.click("Use a false bottom of 16 cm")
   for _ in 0..2 { tab.click(css(".findings li:first-child .fix")) }
   expect tab.is_visible("Nothing to mend") and tab.count(css(".pin, .count")) == 0
+  expect tab.is_visible("30 cm of shelf is bare. Press a + in the picture to fill it.")
 }
 
 test "selling out is reported with its time" {
@@ -56,4 +58,14 @@ test "a smaller stand keeps the crates that don't fit, until they're removed" {
   tab.click("Stand")
   tab.click("Three tiers 3 × 240 cm")
   expect tab.count(css(".crate")) == 7
+}
+
+test "every fix can be applied at once, and undone at once" {
+  tab = open_with(Example.cart.design())
+  expect sentences(tab).size == 6
+  tab.click("Apply every fix")
+  expect tab.is_visible("Nothing to mend")
+  expect tab.count(css(".add")) == 0
+  tab.click("Undo")
+  expect sentences(tab).size == 6
 }
