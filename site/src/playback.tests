@@ -59,7 +59,9 @@ test "heaped peaches that don't sell get spots, and then are thrown away" {
   tab.type("Hour", "15")
   expect tab.count(css(".spots")) == 0
   tab.type("Hour", "16")
-  expect tab.count(css(".spots")) == 68
+  expect tab.count(css(".spots")) == 68 and tab.count(css(".scrap")) == 0
+  tab.type("Hour", "25")
+  expect tab.texts(css(".tally")) == ["60"] and tab.count(css(".scrap")) == 15
   expect tab.texts(css(".outcome dd")) == [
     "49%", "on average over 2 days",
     "9.0 kg", "solid heaps would waste 21.0 kg",

@@ -8,6 +8,7 @@ import ./crates { FilledCrate }
 import ./labels { AddButton, CrateButton, WarningButton }
 import ./mist { Mist }
 import ./shop { Frame, Shop, WallClock }
+import ./waste { WasteBin }
 
 pub view Scene(
   plan: Plan,
@@ -37,6 +38,7 @@ pub view Scene(
         <FilledCrate display={display} shelf={shelf} hour={hour}/>
         <Mist display={display} shelf={shelf} has_water={@stand.has_water}/>
       }
+      <WasteBin plan={plan} hour={hour}/>
     </g>
     for display in plan.in_order() key display.id() {
       <CrateButton
