@@ -55,6 +55,7 @@ body { background: var(--paper) }
 .crate-heading { display: flex; align-items: center; gap: 0.5rem }
 .crate-heading [aria-label=Produce] { flex: 1; height: 2.8rem; font: 600 1.1rem var(--font-heading) }
 .crate-heading [aria-label=Produce] span { flex: 1; text-align: left }
+.produce-list { width: min(23rem, 95vw) }
 .produce-list small { margin-left: auto; padding-left: 0.5rem }
 
 .choices { display: grid; grid-template-columns: repeat(var(--columns), minmax(0, 1fr)); gap: 0.3rem; margin: 0; padding: 0; border: 0 }
@@ -79,6 +80,12 @@ body { background: var(--paper) }
   .app { padding-inline: 0.6rem }
   .app > main { grid-template-columns: minmax(0, 1fr) }
   .app > main > .sidebar { grid-area: auto; position: static; max-height: none }
+}
+
+@media (max-width: 40rem) {
+  .shelf { grid-template-columns: 1.6rem minmax(0, 1fr); gap: 0.25rem }
+  .shelf ul { grid-area: 2 / 1 / auto / -1 }
+  .shelf > :is(button, small) { grid-area: 1 / 2; justify-self: end }
 }
 
 @media print {

@@ -14,8 +14,7 @@ var history = History<Design>.new()
 // The slider that's being dragged. Its moves are undone as one step.
 var sliding: Slider? = none
 
-// Undo mustn't erase what another tab has done.
-live saved = storage.slot("design", Example.summer.design(), on.outside_change: @history.clear())
+live saved = storage.slot("design", Example.summer.design(), on.outside_change: forget_history())
 
 pub live design = @saved.value
 pub live plan = Plan(@design)
@@ -41,6 +40,12 @@ pub fn set(changed: Design, slider: Slider? = none) {
 }
 
 pub fn release_slider() { @sliding = none }
+
+// Undo mustn't erase what another tab has done.
+fn forget_history() {
+  @history.clear()
+  release_slider()
+}
 
 pub fn step_back() {
   var restored = copy @design

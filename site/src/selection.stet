@@ -10,14 +10,18 @@ pub table Panel | label: Str {
 }
 
 pub var panel = Panel.crate
-
-// The page is about peaches, so it opens on them.
-var chosen_id = editor.design.sections.first_where(it => it.produce == :peaches)?.id
+var chosen_id = first_choice()
 
 // If the chosen section has been removed, the first one takes its place.
 pub live section =
   editor.design.sections.first_where(it => it.id == @chosen_id) else editor.design.sections.first()
 
+// The page is about peaches, so a design opens on them.
+fn first_choice() -> Int? {
+  editor.design.sections.first_where(it => it.produce == :peaches)?.id
+}
+
+pub fn start_over() { @chosen_id = first_choice() }
 pub fn show(wanted: Panel) { @panel = wanted }
 
 pub fn choose(id: Int) {

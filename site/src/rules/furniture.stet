@@ -18,7 +18,7 @@ pub type Row = Int where 0 <= it < max_rows
 
 pub table Stand | label: Str    | rows: Size | width_cm: Size | has_water: Bool {
   cart          | "Market cart" | 2          | 180            | false
-  bench         | "Low bench"   | 1          | 240            | true
+  bench         | "Bench"       | 1          | 240            | true
   island        | "Island"      | 2          | 240            | true
   tiers         | "Three tiers" | 3          | 240            | true
 }

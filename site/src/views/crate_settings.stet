@@ -43,6 +43,7 @@ pub view CrateSettings(section: Section) {
     />
   </label>
   <MistSettings section={section} on.save={save(value)}/>
+  <p class="hint">"Press another crate in the picture to change that one."</p>
 }
 
 view ProducePicker(chosen: Produce, on.pick: Produce) {
@@ -73,8 +74,8 @@ fn temperament(produce: Produce) -> Text {
 
   gas = match produce.ethylene {
     :gives => "ripens others"
-    :suffers => "sensitive"
-    :both => "ripens others, sensitive"
+    :suffers => "ages easily"
+    :both => "ripens others, ages easily"
     :neither => ""
   }
 

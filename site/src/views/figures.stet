@@ -19,7 +19,9 @@ pub view Outcome() {
     <div>
       <dt>"Thrown away"</dt>
       <dd class="figure">{kilograms(@plan.grams(it => it.closing().waste()))}</dd>
-      <dd>"solid heaps would waste {kilograms(@solid_heap_grams)}"</dd>
+      <dd tabindex="0" data-tip="The same crates, kept looking full with no false bottoms">
+        "solid heaps would waste {kilograms(@solid_heap_grams)}"
+      </dd>
     </div>
     <div>
       <dt>"Sales missed"</dt>

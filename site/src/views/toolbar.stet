@@ -4,6 +4,7 @@ import widgets/toasts
 import ../editor
 import ../playback
 import ../rules/examples { Example }
+import ../selection
 
 fn start_from(example: Example) {
   if example.design() != editor.design {
@@ -12,6 +13,7 @@ fn start_from(example: Example) {
 
   editor.set(example.design())
   playback.go_to(0)
+  selection.start_over()
 }
 
 pub view Toolbar(on.open_sheet) {
