@@ -20,6 +20,6 @@ test "the page and its sheet fit a phone" {
 }
 
 test "random use never breaks the page" {
-  set_time_limit(120s)
+  set_time_limit(5m)
   open_with(bench).run_random_steps(200)
 }

@@ -1,5 +1,5 @@
 // One crate on the stand, with all that happens to it.
-import ./clock { last_hour, open_hours }
+import ./clock { Days, last_hour, open_hours }
 import ./design { Design }
 import ./forecast { Forecast }
 import ./layout { Spot }
@@ -21,7 +21,7 @@ pub type Display {
 }
   claim @ledgers.size >= 1 and @pile.produce == @spot.section.produce
   claim every ledger in @ledgers {
-    @pile.depth_of(ledger.remaining) <= @spot.section.produce.piece().bears
+    @pile.depth_of(ledger.remaining) <= @pile.produce.piece().bears
   }
 
 // `spots` is the whole layout of the design.
@@ -49,7 +49,17 @@ pub fn Display.new(spot: Spot, spots: [Spot], design: Design) -> Display {
   }
 
   is_spraying = misting.is_open(spot, spots, design.stand, design.tilt)
-  Display { spot, pile, is_spraying, is_wet, terms, ledgers: play_out(terms, design.days) }
+  Display { spot, pile, is_spraying, is_wet, terms, ledgers: stock(pile, terms, design.days) }
+}
+
+fn stock(pile: Pile, terms: Terms, days: Days) -> List<Ledger> {
+  proved require terms.capacity == pile.capacity()
+  claim result.size == last_hour(days) + 1
+  claim every ledger in result {
+    pile.depth_of(ledger.remaining) <= pile.produce.piece().bears
+  }
+
+  play_out(terms, days)
 }
 
 pub fn Display.id(self) -> Int { @spot.section.id }

@@ -13,6 +13,8 @@ pub type Pile {
   pub readonly layers: Int,
 }
   claim 1 <= @columns <= 100 and 1 <= @ranks <= 100 and 1 <= @layers <= 100
+  claim @columns * @produce.piece().width <= @crate.width.cm * 10
+  claim @ranks * @produce.piece().length <= crate_length_cm * 10
   claim @layers * @produce.piece().height + lean(@tilt) <= @produce.piece().bears
 
 // On a slope the fruit leans on the pieces at the low edge, which counts as this much more depth.
@@ -57,14 +59,14 @@ pub fn Pile.is_limited_by_crushing(self) -> Bool {
 
 // A layer counts as soon as it has one piece.
 pub fn Pile.layers_of(self, pieces: Size) -> Int {
-  claim (result - 1) * @per_layer() < pieces <= result * @per_layer()
+  claim (result - 1) * (@columns * @ranks) < pieces <= result * (@columns * @ranks)
 
   pieces.ceil_div(@per_layer())
 }
 
 // The depth that the worst placed piece feels, when the crate holds this many.
 pub fn Pile.depth_of(self, pieces: Size) -> Int {
-  claim result >= @layers_of(pieces) * @produce.piece().height
+  claim result == @layers_of(pieces) * @produce.piece().height + lean(@tilt)
   claim if pieces <= @capacity() { result <= @produce.piece().bears }
 
   @layers_of(pieces) * @produce.piece().height + lean(@tilt)

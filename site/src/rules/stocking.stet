@@ -45,6 +45,13 @@ pub fn play_out(terms: Terms, days: Days) -> List<Ledger> {
       and (is_round(hour, terms.rounds) or result[hour].refills == result[hour - 1].refills)
   }
 
+  // A round holds nothing back that would both fit and sell.
+  claim every hour in 0..result.size {
+    if is_round(hour, terms.rounds) {
+      result[hour].remaining >= min(terms.capacity, terms.sellable(hour))
+    }
+  }
+
   // Every piece has left the crate by the end of its life.
   claim every hour in terms.life..result.size {
     result[hour].gone() >= result[hour - terms.life].received()
