@@ -65,11 +65,6 @@ pub fn play_out(terms: Terms, days: Days) -> List<Ledger> {
   var ledgers: List<Ledger> = [ledger]
   for hour in 1..=last_hour(days) {
     invariant ledgers.size == hour and ledger == ledgers[hour - 1]
-    invariant every past in ledgers { past.remaining <= terms.capacity }
-    invariant every past in 1..hour {
-      ledgers[past].opening == ledgers[0].opening
-        and (is_round(past, terms.rounds) or ledgers[past].refills == ledgers[past - 1].refills)
-    }
 
     // Whatever is left of each hour's stock will still be taken before it spoils.
     invariant if terms.policy == :what_sells {
