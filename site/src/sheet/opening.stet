@@ -40,13 +40,13 @@ fn water_note(display: Display) -> Str {
 pub view OpeningTable(plan: Plan) {
   live columns = [
     column("crate", "Crate", sortable: false),
+    column("pieces", "Pieces", sortable: false, cell_class: "quantity"),
+    column("weight", "About", sortable: false),
     column("size", "Width × depth", sortable: false),
     column("false_bottom", "False bottom", sortable: false),
     column("limit", "At most", sortable: false),
     column("water", "Mist", sortable: false),
     column("life", "Pull after", sortable: false, numeric: true),
-    column("pieces", "Pieces", sortable: false, cell_class: "quantity"),
-    column("weight", "About", sortable: false, numeric: true),
   ]
   live table = data_table.table(plan.in_order().map(line_for), line => line.crate, @columns)
 

@@ -19,8 +19,8 @@ fn cells(tab: BrowserTab, part: Str) -> Text {
 test "the sheet has the opening quantities, each round and the closing count" {
   tab = open_sheet(bench)
   expect cells(tab, ".opening tbody")
-    == "A1 Peaches|60 × 20 cm|14 cm|2 layers|Keep dry|36 h|80|12.0 kg|"
-      + "A2 Lemons|60 × 20 cm|14 cm|2 layers|Off|240 h|96|11.5 kg"
+    == "A1 Peaches|80|12.0 kg|60 × 20 cm|14 cm|2 layers|Keep dry|36 h|"
+      + "A2 Lemons|96|11.5 kg|60 × 20 cm|14 cm|2 layers|Off|240 h"
   expect cells(tab, ".rounds thead") == "Day 1|14:00 (9.5 kg)|Day 2|08:00 (12.1 kg)|14:00 (9.5 kg)"
   expect cells(tab, ".rounds tbody")
     == "A1 Peaches|+46 to 80|A2 Lemons|+22 to 96|"
@@ -34,7 +34,7 @@ test "the sheet has the opening quantities, each round and the closing count" {
 test "a nozzle that was asked for but held back is printed as off, with the reason" {
   sections = [crate_of(:onions), misted(crate_of(:peppers)), misted(crate_of(:lemons))]
   tab = open_sheet(Design { ..bench, sections: numbered(sections) })
-  expect tab.texts(css(".opening tbody tr > :nth-child(5)")) == ["Keep dry", "Off", "On"]
+  expect tab.texts(css(".opening tbody tr > :nth-child(7)")) == ["Keep dry", "Off", "On"]
   expect tab.texts(css("dialog li"))
     == ["The peppers (A2) get no mist, since it would wet the onions (A1)."]
 }
