@@ -5,3 +5,6 @@
 .gap { fill: #6d4a26 }
 .bottom { fill: #7c5731 }
 .false-bottom { fill: #27452f }
+
+/* Tired fruit can still be sold, so its spots are fainter than those in the bin. */
+.spots { opacity: 0.4 }
