@@ -77,3 +77,15 @@ test "a saved design that can't be read gives way to the first example" {
   tab.reload()
   expect tab.count(css(".crate")) == 11
 }
+
+test "slow peaches are stocked by the heat of the shop, or else by what fits" {
+  tab = open_with(bench)
+  tab.type("Expected sales, in pieces a day", "10")
+  tab.click("Stand")
+  expect tab.texts(css(".slate"))[0] == "Pêches 20"
+  tab.click("Heat wave")
+  expect tab.texts(css(".slate"))[0] == "Pêches 10"
+  tab.click("Refills")
+  tab.click("All that fits")
+  expect tab.texts(css(".slate"))[0] == "Pêches 80"
+}

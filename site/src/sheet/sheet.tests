@@ -55,3 +55,17 @@ test "the largest sheet has every crate and round, fits A4 and prints without th
   expect tab.bounding_boxes(css("dialog table")).all(box => box.x + box.width <= 720.0)
   expect not tab.is_visible(css(".scene")) and not tab.is_visible("Print")
 }
+
+test "the map has the back row at the top" {
+  sections = numbered([crate_of(:figs), crate_of(:kiwis, row: 1), crate_of(:onions)])
+  tab = open_sheet(Design { ..bench, stand: :island, sections })
+  expect tab.texts(css(".map b")) == ["B1", "A1", "A2"]
+}
+
+test "a slow seller is topped up to what will sell, and not to what its crate holds" {
+  // Ten sell in a day. At 14:00 the 16 that are left are all that the next 36 hours will sell.
+  // The next morning looks ahead to 20 more sales, and to the first bruise.
+  var design = bench.without([2])
+  design.sections[0].daily_sales = 10
+  expect cells(open_sheet(design), ".rounds tbody") == "A1 Peaches|–|A1 Peaches|+11 to 21|–"
+}
