@@ -25,7 +25,7 @@ The manager may ask for anything. That `Design` is turned into a `Plan`, which t
 
 Crates are also proved to stay on the stand and never overlap.
 
-These are only tested: the sales forecast, shelf lives and ripening neighbors, how much further mist drifts and runs, how full a pile looks, the checks and their fixes, saving and undo, that making a plan doesn't panic, and all that the page draws or prints. The trading is compared with a model that follows single pieces, and page tests read back figures that were worked out by hand.
+These are only tested: that each crate of the layout is planned, with the sales and rounds that were chosen, the sales forecast, shelf lives and ripening neighbors, how much further mist drifts and runs, how full a pile looks, the checks and their fixes, saving and undo, that making a plan doesn't panic, and all that the page draws or prints. The trading is compared with a model that follows single pieces, and page tests read back figures that were worked out by hand.
 
     stet prove --thorough
     stet test --thorough --scripts
