@@ -19,6 +19,12 @@ pub fn Ledger.received(self) -> Int { @opening + @refills }
 pub fn Ledger.waste(self) -> Int { @bruised + @spoiled }
 pub fn Ledger.gone(self) -> Int { @sold + @waste() }
 
+// The page and the other claims count with those three, so they have to balance too.
+pub proof fn Ledger.balances(self) {
+  claim @opening + @refills == @sold + @waste() + @remaining
+  claim @opening + @refills == @received() == @gone() + @remaining
+}
+
 // A crate that's already above the level is left alone.
 pub fn Ledger.top_up(edit self, level: Size) {
   added = max(0, level - @remaining)
@@ -49,7 +55,10 @@ pub fn total(ledgers: [Ledger]) -> Ledger {
   claim result.opening == ledgers.sum(it => it.opening)
   claim result.refills == ledgers.sum(it => it.refills)
   claim result.sold == ledgers.sum(it => it.sold)
+  claim result.bruised == ledgers.sum(it => it.bruised)
+  claim result.spoiled == ledgers.sum(it => it.spoiled)
   claim result.remaining == ledgers.sum(it => it.remaining)
+  claim result.missed == ledgers.sum(it => it.missed)
 
   var sum = Ledger(0)
   for ledger in ledgers {

@@ -37,6 +37,10 @@ pub fn is_open(nozzle: Spot, spots: [Spot], stand: Stand, tilt: Tilt) -> Bool {
 
 // A crate may be wetted by a neighbor's nozzle as well as by its own.
 pub fn is_wet(target: Spot, spots: [Spot], stand: Stand, tilt: Tilt) -> Bool {
+  claim result == any nozzle in spots {
+    is_open(nozzle, spots, stand, tilt) and reaches(nozzle, target, tilt)
+  }
+
   claim if spots.has(target) and target.section.stays_dry() { not result }
 
   spots.any(nozzle => reaches(nozzle, target, tilt) and is_open(nozzle, spots, stand, tilt))

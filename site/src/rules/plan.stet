@@ -34,7 +34,17 @@ pub fn Plan.display(self, id: Int) -> read Display? { @displays.first_where(it =
 // The displays in the order of their codes.
 pub fn Plan.in_order(self) -> List<Display> { @displays.sorted_by(it => it.spot.row()) }
 
-pub fn Plan.ledger_at(self, hour: Size) -> Ledger { total(@displays.map(it => it.ledgers[hour])) }
+pub fn Plan.ledger_at(self, hour: Size) -> Ledger {
+  claim result.opening == @displays.sum(it => it.ledgers[hour].opening)
+  claim result.refills == @displays.sum(it => it.ledgers[hour].refills)
+  claim result.sold == @displays.sum(it => it.ledgers[hour].sold)
+  claim result.bruised == @displays.sum(it => it.ledgers[hour].bruised)
+  claim result.spoiled == @displays.sum(it => it.ledgers[hour].spoiled)
+  claim result.remaining == @displays.sum(it => it.ledgers[hour].remaining)
+  claim result.missed == @displays.sum(it => it.ledgers[hour].missed)
+
+  total(@displays.map(it => it.ledgers[hour]))
+}
 
 // A wide crate counts for more than a narrow one, and a bare shelf counts as empty.
 pub fn Plan.fullness_at(self, hour: Size) -> Int {
