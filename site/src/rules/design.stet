@@ -29,6 +29,11 @@ pub fn Design.spots(self) -> List<Spot> { lay_out(@stand, @sections) }
 
 // The sections that the stand has no room for. They aren't stocked.
 pub fn Design.left_out(self) -> List<Section> {
+  claim every section in result { @sections.has(section) }
+  claim every section in @sections {
+    result.has(section) != @spots().any(spot => spot.section == section)
+  }
+
   spots = @spots()
   @sections.filter(section => not spots.any(spot => spot.section.id == section.id))
 }

@@ -23,6 +23,24 @@ pub fn Spot.touches(self, other: Spot) -> Bool {
   (@row() - other.row()).abs() == 1 and @left < other.right() and other.left < @right()
 }
 
+pub spec fn cm_taken(spots: [Spot], row: Int) -> Int {
+  spots.sum(spot => if spot.section.row == row { Int(spot.section.crate.width.cm) } else { 0 })
+}
+
+// Whether this section would fit at the end of its row.
+pub spec fn has_room(stand: Stand, spots: [Spot], section: Section) -> Bool {
+  section.row < stand.rows
+    and cm_taken(spots, section.row) + section.crate.width.cm <= stand.width_cm
+}
+
+// A row has no gaps, and its crates are numbered from the left.
+spec fn is_packed(spots: [Spot]) -> Bool {
+  every at, spot in spots {
+    spot.left == cm_taken(spots[..at], spot.section.row)
+      and spot.number == spots[..at].count(it => it.section.row == spot.section.row) + 1
+  }
+}
+
 // Fills each row from the left, in order, and leaves out any crate that has no room.
 pub fn lay_out(stand: Stand, sections: [Section]) -> List<Spot> {
   claim every spot in result {
@@ -36,9 +54,31 @@ pub fn lay_out(stand: Stand, sections: [Section]) -> List<Spot> {
     }
   }
 
+  // A crate is left out only if it doesn't fit beside the others, and none goes on twice.
+  claim every section in sections {
+    result.any(spot => spot.section == section) or not has_room(stand, result, section)
+  }
+
+  claim every id: Int {
+    result.count(spot => spot.section.id == id) <= sections.count(section => section.id == id)
+  }
+
+  claim is_packed(result)
+
   var spots = List<Spot>()
   var used: [Size; max_rows] = [0; max_rows]
-  for section in sections {
+  for done, section in sections {
+    invariant every row in 0..max_rows { used[row] == cm_taken(spots, row) }
+    invariant every past in sections[..done] {
+      spots.any(spot => spot.section == past) or not has_room(stand, spots, past)
+    }
+
+    invariant every id: Int {
+      spots.count(spot => spot.section.id == id) <= sections[..done].count(it => it.id == id)
+    }
+
+    invariant is_packed(spots)
+
     left = used[section.row]
     right = left + section.crate.width.cm
     if section.row >= stand.rows or right > stand.width_cm { continue }

@@ -1,4 +1,4 @@
-import ./helpers { crate_of }
+import ./helpers { crate_of, numbered }
 
 test "a crate that has no room is left out, and a smaller one after it still goes on" {
   spots = lay_out(:cart, [
@@ -22,4 +22,21 @@ test "crates touch along an edge, but not at a corner or across a row" {
 
   expect spots.filter(spot => spot.touches(spots[0])).map(spot => spot.code()) == ["A2", "B1"]
   expect spots.filter(spot => spot.touches(spots[4])).map(spot => spot.code()) == ["A2", "B1"]
+}
+
+test "each row takes its crates in the order given, for as long as they fit" (
+  stand: Stand,
+  asked: [Section; 14],
+) {
+  sections = numbered(asked)
+  spots = lay_out(stand, sections)
+  for row in 0..stand.rows {
+    var fitting = List<Section>()
+    for section in sections.filter(it => it.row == row) {
+      fitting.push(section)
+      if fitting.sum(it => it.crate.width.cm) > stand.width_cm { _ = fitting.pop() }
+    }
+
+    expect spots.filter(it => it.row() == row).map(it => it.section) == fitting
+  }
 }

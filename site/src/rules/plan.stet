@@ -2,10 +2,20 @@
 import ./clock { is_round, open_hours }
 import ./design { Design }
 import ./display { Display }
+import ./layout { has_room }
 import ./ledger { Ledger, total }
 import ./misting { reaches }
 
 pub type Plan { pub readonly design: Design, pub readonly displays: List<Display> }
+  claim @displays.map(it => it.spot) == @design.spots()
+
+  // Each crate is one that the manager asked for, and each that there's room for is planned.
+  claim every display in @displays { @design.sections.has(display.spot.section) }
+  claim every section in @design.sections {
+    @displays.any(it => it.spot.section == section)
+      or not has_room(@design.stand, @displays.map(it => it.spot), section)
+  }
+
   claim every display in @displays { not (display.is_wet and display.spot.section.stays_dry()) }
   claim every nozzle in @displays {
     every target in @displays {
