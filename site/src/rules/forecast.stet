@@ -13,11 +13,14 @@ pub data Forecast { daily_sales: DailySales, bruising: Percent }
 pub data Demand { wanted: Size, bruised: Size }
 
 // Rounding a running total, and not each hour, makes every day add up to exactly its sales.
-fn Forecast.sales_by(self, hour: Size) -> Int {
+pub fn Forecast.sales_by(self, hour: Size) -> Int {
+  claim if hour % 24 == 0 { result == hour / 24 * @daily_sales }
+  claim if hour % 24 >= hours_open { result == (hour / 24 + 1) * @daily_sales }
+
   @daily_sales * (hour / 24 * 100 + percent_sold[min(hour % 24, hours_open)]) / 100
 }
 
-fn Forecast.bruised_by(self, hour: Size) -> Int { @sales_by(hour) * @bruising / 100 }
+pub fn Forecast.bruised_by(self, hour: Size) -> Int { @sales_by(hour) * @bruising / 100 }
 
 // All the pieces that would have left the crate by this hour, if it never ran out.
 pub fn Forecast.taken_by(self, hour: Size) -> Int { @sales_by(hour) + @bruised_by(hour) }

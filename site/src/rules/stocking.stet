@@ -52,6 +52,30 @@ pub fn play_out(terms: Terms, days: Days) -> List<Ledger> {
     }
   }
 
+  claim if terms.policy == :heaped {
+    every hour in 0..result.size {
+      if is_round(hour, terms.rounds) { result[hour].remaining == terms.capacity }
+    }
+  }
+
+  // Shoppers take no more than was forecast, so spoiled fruit can't pass for sold or bruised.
+  claim every hour, ledger in result {
+    ledger.sold + ledger.missed == terms.forecast.sales_by(hour)
+      and ledger.bruised <= terms.forecast.bruised_by(hour)
+  }
+
+  // A sale is missed only once all that was in the crate has sold.
+  claim every hour in 1..result.size {
+    (before, after) = (result[hour - 1], result[hour])
+    after.missed == before.missed or after.sold == before.sold + before.remaining
+  }
+
+  // A piece is thrown out only at the end of its life.
+  claim every hour in 1..result.size {
+    result[hour].spoiled == result[hour - 1].spoiled
+      or (hour >= terms.life and result[hour].gone() == result[hour - terms.life].received())
+  }
+
   // Every piece has left the crate by the end of its life.
   claim every hour in terms.life..result.size {
     result[hour].gone() >= result[hour - terms.life].received()
