@@ -24,11 +24,27 @@ pub type Display {
     @pile.depth_of(ledger.remaining) <= @pile.produce.piece().bears
   }
 
+// Whether this crate is built, watered and traded as the design says.
+pub spec fn Display.follows(self, design: Design, spots: [Spot]) -> Bool {
+  section = @spot.section
+  @pile.crate == section.crate
+    and @pile.tilt == design.tilt
+    and @is_spraying == misting.is_open(@spot, spots, design.stand, design.tilt)
+    and @is_wet == misting.is_wet(@spot, spots, design.stand, design.tilt)
+    and @terms.capacity == @pile.columns * @pile.ranks * @pile.layers
+    and @terms.life
+      == shelf_life(section.produce, design.climate, @is_wet, is_ripened(@spot, spots))
+    and @terms.forecast.daily_sales == section.daily_sales
+    and @terms.forecast.bruising == section.produce.habits().bruising
+    and @terms.rounds == design.rounds
+    and @terms.policy == design.policy
+    and @ledgers == play_out(@terms, design.days)
+}
+
 // `spots` is the whole layout of the design.
 pub fn Display.new(spot: Spot, spots: [Spot], design: Design) -> Display {
   claim result.spot == spot and result.ledgers.size == last_hour(design.days) + 1
-  claim result.pile.crate == spot.section.crate and result.pile.tilt == design.tilt
-  claim result.is_spraying == misting.is_open(spot, spots, design.stand, design.tilt)
+  claim result.follows(design, spots)
   claim if spots.has(spot) and spot.section.stays_dry() { not result.is_wet }
   claim if design.policy == :what_sells {
     every ledger in result.ledgers { ledger.spoiled == 0 }

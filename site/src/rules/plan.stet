@@ -8,6 +8,7 @@ import ./misting { reaches }
 
 pub type Plan { pub readonly design: Design, pub readonly displays: List<Display> }
   claim @displays.map(it => it.spot) == @design.spots()
+  claim every display in @displays { display.follows(@design, @design.spots()) }
 
   // Each crate is one that the manager asked for, and each that there's room for is planned.
   claim every display in @displays { @design.sections.has(display.spot.section) }

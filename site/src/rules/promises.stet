@@ -1,0 +1,88 @@
+// What README.md promises, claimed of any Plan that the page could read. These spell out times and
+// counts in terms of the manager's design, so that a slip in a helper of the code isn't in them
+// too.
+import ./design { Design }
+import ./display { Display }
+import ./misting { reaches }
+import ./plan { Plan }
+
+// Hour 0 is 08:00.
+spec fn has_round(design: Design, hour: Int) -> Bool {
+  hour % 24 == 0 or any oclock in design.rounds { oclock == hour % 24 + 8 }
+}
+
+spec fn must_stay_dry(display: Display) -> Bool {
+  display.spot.section.is_marked_dry or display.spot.section.produce.water == :dry
+}
+
+pub proof fn every_hour_is_planned(plan: Plan, display: Display) {
+  require plan.displays.has(display)
+
+  claim display.ledgers.size == (plan.design.days - 1) * 24 + 13
+}
+
+pub proof fn stock_arrives_only_on_a_round(plan: Plan, display: Display, hour: Size) {
+  require plan.displays.has(display) and 1 <= hour < display.ledgers.size
+
+  claim display.ledgers[0].refills == 0
+  claim display.ledgers[hour].opening == display.ledgers[0].opening
+  claim has_round(plan.design, hour)
+    or display.ledgers[hour].refills == display.ledgers[hour - 1].refills
+}
+
+pub proof fn a_round_holds_nothing_back(plan: Plan, display: Display, hour: Size) {
+  require plan.displays.has(display) and hour < display.ledgers.size
+  require has_round(plan.design, hour)
+
+  spec fits = display.pile.columns * display.pile.ranks * display.pile.layers
+  spec forecast = display.terms.forecast
+  spec sells = forecast.taken_by(hour + display.terms.life) - forecast.taken_by(hour)
+  claim min(fits, sells) <= display.ledgers[hour].remaining <= fits
+  claim if plan.design.policy == :heaped { display.ledgers[hour].remaining == fits }
+}
+
+// Older pieces leave first, so all that's in a crate has come within one shelf life.
+pub proof fn no_piece_outstays_its_life(plan: Plan, display: Display, hour: Size) {
+  require plan.displays.has(display) and display.terms.life <= hour < display.ledgers.size
+
+  claim display.ledgers[hour].remaining
+    <= display.ledgers[hour].refills - display.ledgers[hour - display.terms.life].refills
+}
+
+pub proof fn each_day_has_the_expected_sales(plan: Plan, display: Display, day: Int) {
+  require plan.displays.has(display) and 1 <= day <= plan.design.days
+
+  spec closing = display.ledgers[(day - 1) * 24 + 12]
+  claim closing.sold + closing.missed == day * display.spot.section.daily_sales
+}
+
+// A part layer counts as a whole one, and each degree of tilt as 1.5 mm.
+pub proof fn no_pile_crushes(plan: Plan, display: Display, hour: Size) {
+  require plan.displays.has(display) and hour < display.ledgers.size
+
+  spec piece = display.spot.section.produce.piece()
+  spec pile = display.pile
+  claim pile.columns * piece.width <= display.spot.section.crate.width.cm * 10
+  claim pile.ranks * piece.length <= 400
+  claim display.ledgers[hour].remaining <= pile.columns * pile.ranks * pile.layers
+  claim 2 * pile.layers * piece.height + 3 * plan.design.tilt <= 2 * piece.bears
+}
+
+pub proof fn a_nozzle_opens_exactly_when_harmless(plan: Plan, nozzle: Display) {
+  require plan.displays.has(nozzle)
+
+  spec is_harmless = every target in plan.displays {
+    not (must_stay_dry(target) and reaches(nozzle.spot, target.spot, plan.design.tilt))
+  }
+
+  claim nozzle.is_spraying
+    == (plan.design.stand.has_water and nozzle.spot.section.wants_mist and is_harmless)
+}
+
+pub proof fn a_crate_is_wet_exactly_when_sprayed(plan: Plan, target: Display) {
+  require plan.displays.has(target)
+
+  claim target.is_wet == any nozzle in plan.displays {
+    nozzle.is_spraying and reaches(nozzle.spot, target.spot, plan.design.tilt)
+  }
+}
