@@ -1,5 +1,5 @@
 // Looks for one change that helps with a finding, by trying the likely ones. A fix is only another
-// design, so it can't break a rule.
+// design, so it can't break a rule, as long as it keeps the manager's dry marks.
 import ./checks { Finding, findings, is_blocked }
 import ./clock { round_times, time_text }
 import ./design { Design }
@@ -24,6 +24,10 @@ const most_fixes = 40
 pub data Fix { label: Text, design: Design }
 
 pub fn fix_for(finding: Finding, design: Design) -> Fix? {
+  claim if finding.is_about(design) and result is some(fix) {
+    fix.design.keeps_dry_marks_of(design)
+  }
+
   display = finding.display
   section = display.spot.section
   match finding.trouble {
@@ -41,6 +45,10 @@ pub fn fix_for(finding: Finding, design: Design) -> Fix? {
 }
 
 pub fn first_fix(found: [Finding], design: Design) -> Fix? {
+  claim if (every it in found { it.is_about(design) }) and result is some(fix) {
+    fix.design.keeps_dry_marks_of(design)
+  }
+
   for finding in found {
     if fix_for(finding, design) is some(fix) { return fix }
   }
@@ -49,6 +57,8 @@ pub fn first_fix(found: [Finding], design: Design) -> Fix? {
 }
 
 pub fn with_every_fix(design: Design) -> Design {
+  claim result.keeps_dry_marks_of(design)
+
   var mended = design
   for _ in 0..most_fixes {
     fix = first_fix(findings(Plan(mended)), mended) else break
@@ -99,6 +109,10 @@ fn clashes(design: Design) -> Int {
 
 // A swap has to cure this section, push no crate off the stand, and leave fewer clashes.
 fn best_swap(section: Section, design: Design, is_troubled: fn(Spot, [Spot]) -> Bool) -> Fix? {
+  claim if design.sections.has(section) and result is some(fix) {
+    fix.design.keeps_dry_marks_of(design)
+  }
+
   var best: Fix? = none
   var fewest = clashes(design)
   for other in design.spots() {
@@ -125,6 +139,10 @@ fn cost(display: Display, design: Design) -> Int {
 
 // Of the changes that lessen `harm`, returns the one that leaves the crate best off overall.
 fn best_restock(display: Display, design: Design, harm: fn(Display) -> Int) -> Fix? {
+  claim if design.sections.has(display.spot.section) and result is some(fix) {
+    fix.design.keeps_dry_marks_of(design)
+  }
+
   clashes_now = clashes(design)
   var best: Fix? = none
   var to_beat = cost(display, design) - least_gain + 1
@@ -151,6 +169,10 @@ fn pushes_off(before: Design, after: Design) -> Bool {
 }
 
 fn restocking_options(section: Section, design: Design) -> List<Fix> {
+  claim if design.sections.has(section) {
+    every fix in result { fix.design.keeps_dry_marks_of(design) }
+  }
+
   var options = List<Fix>()
   room = section.crate.width.cm + design.free_cm(section.row)
   for width in reverse Width.all {

@@ -25,7 +25,14 @@ pub table Trouble | title: Str {
 
 pub data Finding { trouble: Trouble, display: Display }
 
+// A finding holds a copy of its section, which is out of date once that has been edited.
+pub spec fn Finding.is_about(self, design: Design) -> Bool {
+  design.sections.has(@display.spot.section)
+}
+
 pub fn findings(plan: Plan) -> List<Finding> {
+  claim every finding in result { finding.is_about(plan.design) }
+
   spots = plan.design.spots()
   displays = plan.in_order()
   var found = List<Finding>()

@@ -1,6 +1,7 @@
 // Everything that the manager chooses. It's all that is saved, and it may ask for anything, since
 // the rules are kept when it's turned into a plan.
 import json { Json }
+import extra/sortable/moves { Move }
 import ./clock { Days, RoundTime, round_times }
 import ./furniture { Crate, Row, Stand, Tilt, Width }
 import ./layout { Spot, lay_out }
@@ -24,6 +25,18 @@ Design is Json
 fn has_unique_ids(sections: [Section]) -> Bool {
   sections.all(section => sections.count(other => other.id == section.id) == 1)
 }
+
+// Every crate is still there, on the stand or not, and has to stay dry just if it did before.
+pub spec fn Design.keeps_dry_marks_of(self, before: Design) -> Bool {
+  every was in before.sections {
+    any now in @sections {
+      now.id == was.id and now.produce == was.produce and now.is_marked_dry == was.is_marked_dry
+    }
+  }
+}
+
+// What's saved loses nothing, such as a dry mark.
+pub proof fn Design.reads_back(self) { claim json.try_decode<Design>(json.encode(self)) == self }
 
 pub fn Design.spots(self) -> List<Spot> { lay_out(@stand, @sections) }
 
@@ -62,6 +75,9 @@ pub fn Design.new_section(self, row: Row) -> Section? {
 
 // Replaces the section that has this id, or else adds it at the end of its row.
 pub fn Design.with_section(self, section: Section) -> Design {
+  claim result.sections.has(section)
+  claim every other in @sections { other.id == section.id or result.sections.has(other) }
+
   var sections = @sections
   if sections.find_where(it => it.id == section.id) is some(at) {
     sections[at] = section
@@ -73,11 +89,15 @@ pub fn Design.with_section(self, section: Section) -> Design {
 }
 
 pub fn Design.without(self, ids: [Int]) -> Design {
+  claim every section in @sections { result.sections.has(section) != ids.has(section.id) }
+
   Design { ..self, sections: @sections.filter(section => not ids.has(section.id)) }
 }
 
 // Each of the two takes the other's row, and its turn in that row.
 pub fn Design.with_swap(self, first: Section, second: Section) -> Design {
+  claim if @sections.has(first) and @sections.has(second) { result.keeps_dry_marks_of(self) }
+
   sections = @sections.map(section => {
     if section.id == first.id { return Section { ..second, row: first.row } }
     if section.id == second.id { return Section { ..first, row: second.row } }
@@ -87,7 +107,19 @@ pub fn Design.with_swap(self, first: Section, second: Section) -> Design {
   Design { ..self, sections }
 }
 
+// Puts a dragged crate where it was dropped. Each of the move's lists is a row.
+pub fn Design.with_move(self, move: Move<Int>) -> Design {
+  claim result.keeps_dry_marks_of(self)
+
+  var design = copy self
+  move.apply(edit design.sections, section => section.id)
+  moved = design.sections.first_where(section => section.id == move.id) else return self
+  design.with_section(Section { ..moved, row: Row(move.to.list) })
+}
+
 pub fn Design.with_round(self, oclock: RoundTime, is_made: Bool) -> Design {
+  claim result.sections == @sections
+
   rounds = round_times().filter(time => if time == oclock { is_made } else { @rounds.has(time) })
   Design { ..self, rounds }
 }

@@ -23,6 +23,8 @@ pub fn Section.new(id: Int, row: Row, produce: Produce, crate: Crate) -> Section
 
 // The old produce's sales say nothing about a new one's, so those start over.
 pub fn Section.with_produce(self, produce: Produce) -> Section {
+  claim result == Section { ..self, produce, daily_sales: result.daily_sales }
+
   if produce == @produce { return self }
   Section { ..self, produce, daily_sales: produce.habits().daily_sales }
 }

@@ -8,13 +8,6 @@ import ../rules/section { Section }
 import ../selection
 import ./picture { Picture }
 
-fn move_crate(move: sortable.Move<Int>) {
-  var design = copy editor.design
-  move.apply(edit design.sections, section => section.id)
-  moved = design.sections.first_where(section => section.id == move.id) else return
-  editor.set(design.with_section(Section { ..moved, row: Row(move.to.list) }))
-}
-
 pub view LayoutBoard() {
   live rows = List.filled_by(max_rows, row => editor.design.sections.filter(it => it.row == row))
   live board = sortable.board(
@@ -22,7 +15,7 @@ pub view LayoutBoard() {
     section => section.id,
     section => Text(section.produce.label),
     flow: :across,
-    on.move: move_crate(value),
+    on.move: editor.set(editor.design.with_move(value)),
   )
 
   <section class="panel padded">
