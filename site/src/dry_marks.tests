@@ -1,0 +1,147 @@
+// The proofs keep mist off a crate that has the mark. These follow a mark through the page's
+// controls and its storage, where it could be lost with every proof intact.
+import json
+import test_tabs { BrowserTab, css, open_tab }
+import ./fixtures { bench, open_with }
+import ./rules/design { Design }
+import ./rules/helpers { crate_of, misted, numbered }
+import ./rules/section { Section }
+
+with test_tabs
+
+// Only a mark on the lemons keeps the lettuces' nozzle shut. The lemons sell out, so they get
+// fixes.
+const lemons = Section { ..crate_of(:lemons), daily_sales: 400 }
+const neighbors = Design { ..bench, sections: numbered([lemons, misted(crate_of(:lettuces))]) }
+
+fn open_marked(design: Design) -> BrowserTab {
+  tab = open_with(design)
+  expect tab.count(css(".spray")) == 1
+  tab.click("Keep dry")
+  tab
+}
+
+fn marked_ids(tab: BrowserTab) -> List<Int> {
+  text = tab.stored(:local, "design") else panic("nothing is saved")
+  design = json.try_decode<Design>(text) else panic("the saved design can't be read")
+  design.sections.filter(it => it.is_marked_dry).map(it => it.id)
+}
+
+fn mist_column(tab: BrowserTab) -> List<Text> {
+  tab.click("Setup sheet")
+  cells = tab.texts(css(".opening tbody tr > :is(:nth-child(1), :nth-child(7))"))
+  tab.click("Close")
+  cells.chunks(2).map(it => it.join(": "))
+}
+
+fn pick(tab: BrowserTab, produce: Str) {
+  tab.click("Produce")
+  tab.click(css("[role=option][aria-label={produce}]"))
+}
+
+fn open_checks(tab: BrowserTab) { tab.click(css("[role=tab]:last-child")) }
+
+test "a mark outlasts each of its crate's settings, even a spell as peaches" {
+  tab = open_marked(neighbors)
+  for produce in ["Peppers", "Peaches", "Lemons"] { pick(tab, produce) }
+  for control in ["90 cm", "28 cm", "Mist", "Mist", "Mist"] { tab.click(control) }
+  tab.type("False bottom", "3")
+  tab.type("Expected sales, in pieces a day", "70")
+  tab.press("enter")
+  expect tab.is_checked("Keep dry") and tab.count(css(".spray, .droplets")) == 0
+  expect mist_column(tab) == ["A1 Lemons: Keep dry", "A2 Lettuces: Off"]
+}
+
+test "a mark outlasts the stand's settings, another crate's coming and going, undo and a reload" {
+  tab = open_marked(neighbors)
+  tab.click("Stand")
+  tab.type("Tilt", "25")
+  for control in ["Market cart 2 × 180 cm, no water", "Island 2 × 240 cm", "Heat wave", "Refills"] {
+    tab.click(control)
+  }
+
+  tab.type("Days to plan", "1")
+  for control in [
+    "All that fits",
+    "17:00",
+    "Add a crate to row A",
+    "Remove this crate",
+    "Undo",
+    "Redo",
+  ] {
+    tab.click(control)
+  }
+
+  tab.reload()
+  expect tab.is_checked("Keep dry") and tab.count(css(".spray, .droplets")) == 0
+  expect mist_column(tab) == ["A1 Lemons: Keep dry", "A2 Lettuces: Off"]
+}
+
+test "a crate that's pushed off the stand, or removed by mistake, comes back with its mark" {
+  sections = neighbors.sections.map(it => Section { ..it, row: 1 })
+  tab = open_marked(Design { ..neighbors, stand: :island, sections })
+  for control in ["Remove this crate", "Undo", "Stand", "Bench 1 × 240 cm"] { tab.click(control) }
+  expect tab.count(css(".crate")) == 0
+  tab.reload()
+  for control in ["Stand", "Island 2 × 240 cm"] { tab.click(control) }
+  expect mist_column(tab) == ["B1 Lemons: Keep dry", "B2 Lettuces: Off"]
+}
+
+// With the peppers there, a swap can free the nozzle.
+const fixable = neighbors.with_section(Section { ..crate_of(:peppers), id: 3 })
+
+test "a mark outlasts each fix that's offered" {
+  tab = open_marked(fixable)
+  open_checks(tab)
+  expect tab.texts(css(".findings h2")) == ["Mist held back", "Sells out", "Looks thin"]
+  for finding in 1..=3 {
+    tab.click(css(".findings li:nth-child({finding}) .fix"))
+    expect marked_ids(tab) == [1]
+    tab.click("Undo")
+  }
+}
+
+test "applying every fix frees a nozzle by moving it, and not by taking the mark off" {
+  tab = open_marked(fixable)
+  open_checks(tab)
+  tab.click("Apply every fix")
+  expect mist_column(tab) == ["A1 Lemons: Keep dry", "A2 Peppers: Off", "A3 Lettuces: On"]
+}
+
+test "a mark goes with its crate when that's dragged, and shuts the nozzle that it's dropped by" {
+  set_time_limit(120s)
+  tab = open_marked(Design { ..neighbors, stand: :island })
+  tab.drag(css(".crate-chip b", text: "Lemons"), css(`[aria-label="Row B"]`))
+  expect mist_column(tab) == ["A1 Lettuces: On", "B1 Lemons: Keep dry"]
+  tab.drag(css(".crate-chip b", text: "Lemons"), css(`[aria-label="Row A"]`))
+  expect mist_column(tab) == ["A1 Lettuces: Off", "A2 Lemons: Keep dry"]
+}
+
+test "a mark from another tab outlasts an edit that this tab was in the middle of" {
+  first = open_with(neighbors)
+  second = open_tab("/")
+  first.type("Expected sales, in pieces a day", "70")
+  second.click("Keep dry")
+  first.press("enter")
+  expect second.value("Expected sales, in pieces a day") == "70" and marked_ids(second) == [1]
+}
+
+test "a tab that was hidden when a mark was given doesn't save over it" {
+  first = open_with(neighbors)
+  second = open_tab("/")
+  first.click("90 cm")
+  first.hide()
+  second.click("Keep dry")
+  first.show()
+  expect first.is_disabled("Undo")
+  first.click("30 cm")
+  expect marked_ids(second) == [1]
+}
+
+test "a mark that can't be saved still holds, and the page says that it isn't saved" {
+  tab = open_with(neighbors)
+  tab.set_storage_full(true)
+  tab.click("Keep dry")
+  expect tab.is_checked("Keep dry") and tab.count(css(".spray")) == 0
+  expect tab.has_text(css("[role=alert]"), "Your changes couldn't be saved")
+}
