@@ -1,0 +1,296 @@
+// Reads the printed sheet as staff would, and holds it against the design that was asked for. The
+// layout, the spray and the piles are worked out afresh here, so they share no slip with the rules.
+import random
+import test_tabs { BrowserTab, css }
+import ../fixtures { open_with }
+import ../rules/clock { Days, RoundTime, round_times }
+import ../rules/design { Design }
+import ../rules/examples { Example }
+import ../rules/forecast { Forecast }
+import ../rules/furniture { Crate, Depth, Stand, Tilt, Width }
+import ../rules/helpers { crate_of, numbered }
+import ../rules/plan { Plan }
+import ../rules/produce { Produce }
+import ../rules/ripening { Climate }
+import ../rules/section { Section }
+import ../rules/stocking { Policy }
+import ../views/units { kilograms }
+
+data Placed { title: Text, section: Section, left: Int, right: Int }
+
+// A row's cells, by their columns' headings.
+type Cells = Map<Text, Text>
+
+// A round's cells, by the titles of their crates.
+data Round { weight: Text, cells: Cells }
+
+fn place(design: Design) -> List<Placed> {
+  var crates = List<Placed>()
+  for row in 0..design.stand.rows {
+    var left = 0, number = 1
+    for section in design.sections {
+      right = left + section.crate.width.cm
+      if section.row != row or right > design.stand.width_cm { continue }
+      title = "{["A", "B", "C"][row]}{number} {section.produce.label}"
+      crates.push(Placed { title, section, left, right })
+      left = right
+      number += 1
+    }
+  }
+
+  crates
+}
+
+fn number(text: Str) -> Int {
+  text.to_int() else panic("the sheet has something else for a number")
+}
+
+// Reads "2 layers" or "36 h".
+fn amount(text: Str) -> Int { number(text.cut(' ').0) }
+
+fn read_table(tab: BrowserTab, selector: Str) -> List<Cells> {
+  headings = tab.texts(css("dialog {selector} thead th"))
+  var rows = List<Cells>()
+  for texts in tab.texts(css("dialog {selector} tbody :is(th, td)")).chunks(headings.size) {
+    var cells = Cells()
+    for i, heading in headings { cells[heading] = texts[i] }
+    rows.push(cells)
+  }
+
+  rows
+}
+
+// Returns the rounds by their hours since opening. They're printed in several tables, each with a
+// heading such as "Day 2", and then some such as "14:00 (9.5 kg)".
+fn read_rounds(tab: BrowserTab, crate_count: Int) -> Map<Int, Round> {
+  var tables = List<List<Text>>()
+  for heading in tab.texts(css("dialog .rounds thead th")) {
+    if heading.starts_with("Day") { tables.push([]) }
+    tables[tables.size - 1].push(heading)
+  }
+
+  texts = tab.texts(css("dialog .rounds tbody :is(th, td)"))
+  var rounds = Map<Int, Round>(), start = 0
+  for headings in tables {
+    body = texts[start..start + crate_count * headings.size]
+    for column in 1..headings.size {
+      var cells = Cells()
+      for row in body.chunks(headings.size) { cells[row[0]] = row[column] }
+      hour = (number(headings[0][4..]) - 1) * 24 + number(headings[column][..2]) - 8
+      expect rounds.keys().all(earlier => earlier < hour)
+      rounds[hour] = Round { weight: headings[column][6..], cells }
+    }
+
+    start += body.size
+  }
+
+  expect start == texts.size
+  rounds
+}
+
+fn mist_for(crate: Placed, crates: [Placed], design: Design) -> Str {
+  dry = crates.filter(it => it.section.is_marked_dry or it.section.produce.water == :dry)
+  if dry.has(crate) { return "Keep dry" }
+  if design.stand == :cart or not crate.section.wants_mist { return "Off" }
+
+  lowest_row = if design.tilt >= 20 { 0 } else { crate.section.row - 1 }
+  is_harmful = dry.any(it => {
+    gap = max(it.left - crate.right, crate.left - it.right)
+    gap < 15 and lowest_row <= it.section.row <= crate.section.row
+  })
+
+  if is_harmful { "Off" } else { "On" }
+}
+
+// The most layers that neither crush nor roll off. There's always room for one.
+fn layers_for(section: Section, tilt: Tilt) -> Int {
+  piece = section.produce.piece()
+  room = (section.crate.depth.cm - section.crate.false_bottom_cm) * 10 + 100 - 2 * tilt
+  var layers = 1
+  loop {
+    deeper = (layers + 1) * piece.height
+    if deeper > room or F64(deeper) + 1.5 * F64(tilt) > F64(piece.bears) { return layers }
+    layers += 1
+  }
+}
+
+// Does just what the sheet says with one crate, piece by piece, and counts it at the last closing.
+fn follow(crate: Placed, days: Days, opening: Cells, rounds: Map<Int, Round>, closing: Cells) {
+  section = crate.section
+  piece = section.produce.piece()
+  per_layer = (section.crate.width.cm * 10 / piece.width) * (400 / piece.length)
+  limit = amount(opening["At most"]) * per_layer
+  life = amount(opening["Pull after"])
+  forecast = Forecast {
+    daily_sales: section.daily_sales,
+    bruising: section.produce.habits().bruising,
+  }
+
+  var arrivals = Deque<Int>()
+  var refilled = 0, sold = 0, bruised = 0, spoiled = 0
+  for _ in 0..number(opening["Pieces"]) { arrivals.push_back(0) }
+  for hour in 0..=days * 24 - 12 {
+    while arrivals.first() is some(arrival) and hour - arrival >= life {
+      _ = arrivals.pop_front()
+      spoiled += 1
+    }
+
+    if rounds.get(hour) is some(round) {
+      cell = round.cells[crate.title]
+      for _ in 0..brought(cell) { arrivals.push_back(hour) }
+      refilled += brought(cell)
+      expect cell == if brought(cell) == 0 { "–" } else { "+{brought(cell)} to {arrivals.size}" }
+    }
+
+    expect arrivals.size <= limit
+    for _ in 0..forecast.during(hour).wanted {
+      if arrivals.pop_front() is not none { sold += 1 }
+    }
+
+    for _ in 0..forecast.during(hour).bruised {
+      if arrivals.pop_front() is not none { bruised += 1 }
+    }
+  }
+
+  counts = ["Opening", "+ Refilled", "= Sold", "+ Bruised", "+ Spoiled", "+ Remaining"].map(
+    heading => number(closing[heading])
+  )
+
+  expect counts == [number(opening["Pieces"]), refilled, sold, bruised, spoiled, arrivals.size]
+  expect counts[..2].sum() == counts[2..].sum()
+}
+
+fn brought(cell: Str) -> Int {
+  if cell == "–" { 0 } else { amount(cell) }
+}
+
+fn weight(crates: [Placed], pieces: fn(Placed) -> Int) -> Text {
+  kilograms(crates.sum(it => pieces(it) * it.section.produce.piece().grams))
+}
+
+fn check_sheet(design: Design) {
+  crates = place(design)
+  tab = open_with(design)
+  expect tab.is_disabled("Setup sheet") == crates.is_empty()
+  if crates.is_empty() { return }
+
+  tab.click("Setup sheet")
+  (opening, closing) = (read_table(tab, ".opening"), read_table(tab, ".stock"))
+  titles = crates.map(it => it.title)
+  expect opening.map(it => it["Crate"]) == titles and closing.map(it => it["Crate"]) == titles
+
+  rounds = read_rounds(tab, crates.size)
+  hours = List.filled_by(design.days * 24 - 12, i => i + 1)
+  expect rounds.keys()
+    == hours.filter(hour => hour % 24 == 0 or design.rounds.any(it => it == hour % 24 + 8))
+  for _, round in rounds {
+    expect round.cells.keys() == titles
+    expect round.weight == "({weight(crates, it => brought(round.cells[it.title]))})"
+  }
+
+  plan = Plan(design)
+  for i, crate in crates {
+    (cells, box) = (opening[i], crate.section.crate)
+    expect cells["Width × depth"] == "{box.width.cm} × {box.depth.cm} cm"
+    expect cells["False bottom"]
+      == if box.false_bottom_cm == 0 { "None" } else { "{box.false_bottom_cm} cm" }
+    expect cells["About"] == weight([crate], _ => number(cells["Pieces"]))
+    expect amount(cells["At most"]) == layers_for(crate.section, design.tilt)
+    expect cells["Mist"] == mist_for(crate, crates, design)
+    expect amount(cells["Pull after"]) == plan.display(crate.section.id)?.terms.life
+    follow(crate, design.days, cells, rounds, closing[i])
+  }
+}
+
+test "staff who follow an example's sheet get the counts that it prints" with test_tabs {
+  set_time_limit(120s)
+  check_sheet(each(Example.summer, :greens, :cart).design())
+}
+
+// Generated values lean to the ends of their ranges, and mark so many crates dry that nozzles
+// seldom open. A seed spreads them evenly.
+fn random_design(seed: u32, crate_count: Size) -> Design {
+  var dice = random.new(seed)
+  var sections = List<Section>()
+  for id in 0..crate_count {
+    depth = Depth.all[dice.below(3)]
+    sections.push(Section {
+      id,
+      row: dice.below(3),
+      produce: Produce.all[dice.below(Produce.all.size)],
+      crate: Crate {
+        width: Width.all[dice.below(4)],
+        depth,
+        false_bottom_cm: dice.below(depth.cm - 3),
+      },
+      daily_sales: dice.below([20, 200, 2000][id % 3]),
+      wants_mist: dice.below(4) > 0,
+      is_marked_dry: dice.below(8) == 0,
+    })
+  }
+
+  var rounds = List<RoundTime>()
+  for oclock in round_times() {
+    if dice.below(4) == 0 { rounds.push(oclock) }
+  }
+
+  Design {
+    stand: Stand.all[dice.below(4)],
+    tilt: dice.below(31),
+    sections,
+    days: dice.below(6) + 1,
+    rounds,
+    climate: Climate.all[dice.below(3)],
+    policy: Policy.all[dice.below(2)],
+  }
+}
+
+// Opening a sheet takes seconds, so this has only a few seeds.
+test "the sheet of a random design keeps every rule" with test_tabs {
+  set_time_limit(120s)
+  check_sheet(random_design(u32(each(0..24)), 10))
+}
+
+test "many more designs have the nozzles and the layers that their sheets should" (seed: u32) {
+  for tilt in 0..=30 {
+    design = Design { ..random_design(seed, 10), tilt, days: 1 }
+    crates = place(design)
+    expect Plan(design).in_order().map(it => (it.is_spraying, it.pile.layers))
+      == crates.map(it => (mist_for(it, crates, design) == "On", layers_for(it.section, tilt)))
+  }
+}
+
+test "the sheet keeps every rule with extreme sales, and rounds that repeat or are out of order"
+    with test_tabs {
+  set_time_limit(120s)
+  sections = [0, 1, 5000].map(daily_sales => Section { ..crate_of(:lettuces), daily_sales })
+  check_sheet(Design {
+    stand: :bench,
+    tilt: 30,
+    sections: numbered(sections),
+    days: each(1, 6),
+    rounds: [19, 9, 19],
+    climate: :heatwave,
+    policy: each(Policy.what_sells, :heaped),
+  })
+}
+
+test "the largest sheet keeps every rule, just before and after water starts to run"
+    with test_tabs {
+  set_time_limit(120s)
+  var design = Design {
+    ..random_design(1, 24),
+    stand: :tiers,
+    tilt: each(19, 20),
+    days: 6,
+    rounds: round_times(),
+    policy: :heaped,
+  }
+
+  for edit section in design.sections {
+    section.row = section.id % 3
+    section.crate.width = :half
+  }
+
+  check_sheet(design)
+}
