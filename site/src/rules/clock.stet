@@ -25,8 +25,22 @@ pub fn last_hour(days: Days) -> Size { (days - 1) * 24 + hours_open }
 
 // Each hour at which a shopper could see the stand, from opening to closing.
 pub fn open_hours(days: Days) -> List<Size> {
+  claim every hour in result { hour <= last_hour(days) }
+  claim every hour in 0..=last_hour(days) {
+    if hour % 24 <= hours_open { result.has(hour) }
+  }
+
+  claim every later in 0..result.size {
+    every earlier in 0..later { result[earlier] < result[later] }
+  }
+
   per_day = hours_open + 1
-  List.filled_by(days * per_day, i => Size(i / per_day * 24 + i % per_day))
+  hours = List.filled_by(days * per_day, i => Size(i / per_day * 24 + i % per_day))
+  prove every hour in 0..=last_hour(days) {
+    if hour % 24 <= hours_open { hours[hour / 24 * per_day + hour % 24] == hour }
+  }
+
+  hours
 }
 
 pub fn is_round(hour: Size, rounds: [RoundTime]) -> Bool {

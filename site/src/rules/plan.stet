@@ -1,5 +1,5 @@
 // A design with the rules applied. The picture, the figures and the setup sheet all read a Plan.
-import ./clock { is_round, open_hours }
+import ./clock { is_round, last_hour, open_hours }
 import ./design { Design }
 import ./display { Display }
 import ./layout { has_room }
@@ -43,7 +43,11 @@ pub fn Plan.new(design: Design) -> Plan {
 pub fn Plan.display(self, id: Int) -> read Display? { @displays.first_where(it => it.id() == id) }
 
 // The displays in the order of their codes.
-pub fn Plan.in_order(self) -> List<Display> { @displays.sorted_by(it => it.spot.row()) }
+pub fn Plan.in_order(self) -> List<Display> {
+  claim is_permutation(result, @displays)
+
+  @displays.sorted_by(it => it.spot.row())
+}
 
 pub fn Plan.ledger_at(self, hour: Size) -> Ledger {
   claim result.opening == @displays.sum(it => it.ledgers[hour].opening)
@@ -70,6 +74,14 @@ pub fn Plan.average_fullness(self) -> Int {
 
 // The first of these is hour 0, when the opening stock is put out.
 pub fn Plan.round_hours(self) -> List<Size> {
+  claim every hour: Size {
+    result.has(hour) == (hour <= last_hour(@design.days) and is_round(hour, @design.rounds))
+  }
+
+  claim every later in 0..result.size {
+    every earlier in 0..later { result[earlier] < result[later] }
+  }
+
   open_hours(@design.days).filter(hour => is_round(hour, @design.rounds))
 }
 

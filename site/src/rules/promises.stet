@@ -86,3 +86,43 @@ pub proof fn a_crate_is_wet_exactly_when_sprayed(plan: Plan, target: Display) {
     nozzle.is_spraying and reaches(nozzle.spot, target.spot, plan.design.tilt)
   }
 }
+
+pub proof fn the_sheet_has_each_round_once(plan: Plan, hour: Size) {
+  spec is_due = hour <= (plan.design.days - 1) * 24 + 12 and has_round(plan.design, hour)
+  claim plan.round_hours().has(hour) == is_due
+  claim plan.round_hours().count(it => it == hour) <= 1
+}
+
+pub proof fn the_sheet_balances(plan: Plan, display: Display) {
+  require plan.displays.has(display)
+
+  spec closing = display.ledgers[(plan.design.days - 1) * 24 + 12]
+  claim plan.round_hours().sum(hour => display.brought_at(hour))
+    == closing.sold + closing.bruised + closing.spoiled + closing.remaining
+
+  rounds_add_up(display, plan.round_hours(), display.ledgers.size - 1)
+}
+
+// If stock arrives only at these hours, then what's brought at them is all that has been received.
+proof fn rounds_add_up(display: Display, hours: [Size], until: Size) {
+  require until < display.ledgers.size and display.ledgers[0].refills == 0
+  require hours.has(0) and every hour in hours { hour <= until }
+  require every later in 0..hours.size {
+    every earlier in 0..later { hours[earlier] < hours[later] }
+  }
+
+  require every hour in 1..=until {
+    hours.has(hour) or display.ledgers[hour].refills == display.ledgers[hour - 1].refills
+  }
+
+  claim hours.sum(hour => display.brought_at(hour))
+    == display.ledgers[0].opening + display.ledgers[until].refills
+
+  if until == 0 {
+    prove hours == [0]
+  } else if hours[hours.size - 1] == until {
+    rounds_add_up(display, hours[..hours.size - 1], until - 1)
+  } else {
+    rounds_add_up(display, hours, until - 1)
+  }
+}

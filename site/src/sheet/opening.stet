@@ -33,6 +33,8 @@ fn line_for(display: Display) -> Line {
 
 // This goes by the plan, and never by whether mist was asked for.
 fn water_note(display: Display) -> Str {
+  claim (result == "On") == display.is_spraying
+
   if display.is_spraying { return "On" }
   if display.spot.section.stays_dry() { "Keep dry" } else { "Off" }
 }
