@@ -62,6 +62,11 @@ pub fn Design.bare_cm(self) -> Int {
 
 // A section to add to this row, with a produce that isn't in the design yet if there is one.
 pub fn Design.new_section(self, row: Row) -> Section? {
+  // With another section's id, it would replace that one, dry mark and all.
+  claim if result is some(added) {
+    every section in @sections { section.id != added.id }
+  }
+
   width = try [Width.standard, :half].first_where(it => it.cm <= @free_cm(row))
   unused = Produce.all.first_where(produce => not @sections.any(it => it.produce == produce))
   var id = 1

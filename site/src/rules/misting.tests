@@ -1,5 +1,6 @@
 import ./helpers { crate_of, misted }
 import ./layout { lay_out }
+import ./produce { Produce }
 import ./section { Section }
 
 fn wet_crates(stand: Stand, tilt: Tilt, sections: [Section]) -> Text {
@@ -40,4 +41,10 @@ test "from 20 degrees, water runs all the way down" {
 
 test "a cart has no water" {
   expect wet_crates(:cart, 0, [misted(crate_of(:lettuces))]) == ""
+}
+
+// The proofs take the table of produce as it is, so only this would notice one dropping out.
+test "just the produce that rots when wet is refused its own mist" {
+  refused = Produce.all.filter(it => wet_crates(:bench, 0, [misted(crate_of(it))]) == "")
+  expect refused == [:peaches, :apricots, :figs, :bananas, :tomatoes, :onions]
 }

@@ -41,6 +41,12 @@ pub proof fn a_round_holds_nothing_back(plan: Plan, display: Display, hour: Size
   claim if plan.design.policy == :heaped { display.ledgers[hour].remaining == fits }
 }
 
+pub proof fn only_what_will_sell_spoils_nothing(plan: Plan, display: Display) {
+  require plan.displays.has(display) and plan.design.policy == :what_sells
+
+  claim every ledger in display.ledgers { ledger.spoiled == 0 }
+}
+
 // Older pieces leave first, so all that's in a crate has come within one shelf life.
 pub proof fn no_piece_outstays_its_life(plan: Plan, display: Display, hour: Size) {
   require plan.displays.has(display) and display.terms.life <= hour < display.ledgers.size
@@ -77,6 +83,16 @@ pub proof fn a_nozzle_opens_exactly_when_harmless(plan: Plan, nozzle: Display) {
 
   claim nozzle.is_spraying
     == (plan.design.stand.has_water and nozzle.spot.section.wants_mist and is_harmless)
+}
+
+// This goes by where the crates are, in case `reaches` is too hopeful. Meeting at a corner counts.
+pub proof fn no_nozzle_opens_over_or_beside_a_dry_crate(plan: Plan, nozzle: Display, dry: Display) {
+  require plan.displays.has(nozzle) and plan.displays.has(dry) and must_stay_dry(dry)
+  require 0 <= nozzle.spot.section.row - dry.spot.section.row <= 1
+  require nozzle.spot.left <= dry.spot.left + dry.spot.section.crate.width.cm
+  require dry.spot.left <= nozzle.spot.left + nozzle.spot.section.crate.width.cm
+
+  claim not nozzle.is_spraying
 }
 
 pub proof fn a_crate_is_wet_exactly_when_sprayed(plan: Plan, target: Display) {
