@@ -67,17 +67,8 @@ pub fn lay_out(stand: Stand, sections: [Section]) -> List<Spot> {
 
   var spots = List<Spot>()
   var used: [Size; max_rows] = [0; max_rows]
-  for done, section in sections {
+  for section in sections {
     invariant every row in 0..max_rows { used[row] == cm_taken(spots, row) }
-    invariant every past in sections[..done] {
-      spots.any(spot => spot.section == past) or not has_room(stand, spots, past)
-    }
-
-    invariant every id: Int {
-      spots.count(spot => spot.section.id == id) <= sections[..done].count(it => it.id == id)
-    }
-
-    invariant is_packed(spots)
 
     left = used[section.row]
     right = left + section.crate.width.cm

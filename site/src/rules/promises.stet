@@ -135,6 +135,7 @@ proof fn rounds_add_up(display: Display, hours: [Size], until: Size) {
     == display.ledgers[0].opening + display.ledgers[until].refills
 
   if until == 0 {
+    // All that's left is the opening stock.
     prove hours == [0]
   } else if hours[hours.size - 1] == until {
     rounds_add_up(display, hours[..hours.size - 1], until - 1)
