@@ -16,16 +16,27 @@ For a quick tour, start from "Peach cart, the old way", play it, and then apply 
 
 ## The rules, and what's proved
 
-The manager may ask for anything. That `Design` is turned into a `Plan`, which the picture, the figures and the sheet all read. These are proved for every plan, at every hour of it:
+The manager may ask for anything. That `Design` is turned into a `Plan`, which the picture, the figures and the sheet all read. These are proved for every plan, at every hour of it. Most of the claims are in promises.stet, and on the types `Plan`, `Display` and `Ledger`.
 
-- **Opening stock plus refills equals sales, waste and what remains,** in whole pieces, for each crate and for the stand. Stock arrives only at opening or on a round (ledger.stet, stocking.stet).
-- **No pile is deeper than its fruit can bear,** counting a part layer as a whole one, and adding 1.5 mm for each degree of tilt. A crate that's too deep is left looking hollow, and the checks say why (pile.stet, display.stet).
-- **Mist never reaches produce that's marked to stay dry.** On a stand with water, a nozzle that's asked for opens exactly when it would wet no such crate. Its reach always includes its own crate, and those that touch it beside or below (misting.stet, plan.stet).
-- **With "Only what will sell", nothing spoils.** That isn't bought by cheating: no piece outstays its life, and a round holds nothing back that would both fit and sell (stocking.stet, plan.stet). Shoppers still bruise a few pieces, which count as waste.
+- **Opening stock plus refills equals sales, waste and what remains,** in whole pieces, for each crate and for the stand, each of whose counts is the sum of its crates'. Stock arrives only at each day's opening or on a round that was chosen. The rounds that the sheet is given are just those, once each, and what they bring adds up to the closing count.
+- **No pile is deeper than its fruit can bear,** counting a part layer as a whole one, and adding 1.5 mm for each degree of tilt. Nor is a crate that's filled to its "At most" layers.
+- **Mist never reaches produce that's marked to stay dry.** On a stand with water, a nozzle that's asked for opens exactly when it would wet no such crate, and a crate is wet exactly when an open nozzle reaches it. No nozzle opens over a dry crate, or over one that touches it from the side or from the row above, even at a corner.
+- **With "Only what will sell", nothing spoils.** That isn't bought by cheating: no piece outstays its life, a round holds nothing back that would both fit and sell, and each day's sales, made and missed, are exactly those expected. Shoppers still bruise a few pieces, which count as waste, but no more than was forecast. With "All that fits", each round fills the crate.
+- **The plan is the one that was asked for.** Each crate has the produce, size, false bottom, sales and dry mark that were chosen for it, and the stand's tilt, climate and rounds. A crate is left out only if it doesn't fit beside the others. None is planned twice, overlaps another or hangs off the stand.
 
-Crates are also proved to stay on the stand and never overlap.
+**A "Keep dry" mark stays on its crate.** That's proved of the functions behind a fix, "Apply every fix", a drag, a change of produce or of rounds, and adding, editing or removing another crate. A design is also proved to read back from its saved text unchanged.
 
-These are only tested: that each crate of the layout is planned, with the sales and rounds that were chosen, the sales forecast, shelf lives and ripening neighbors, how much further mist drifts and runs, how full a pile looks, the checks and their fixes, saving and undo, that making a plan doesn't panic, and all that the page draws or prints. The trading is compared with a model that follows single pieces, and page tests read back figures that were worked out by hand.
+### Where the proofs stop
+
+These are only tested:
+
+- **That the controls call those functions, with the design as it now is.** dry_marks.tests follows a mark through each setting, the fixes, a drag, undo, a reload, a second tab and full storage. The browser has no lock on its storage, so if two tabs save within a few milliseconds, one change may be lost.
+- **All that the page draws or prints,** apart from two claims: a line of the stock table balances, and the sheet's word for mist is "On" just for an open nozzle. Page tests read back figures that were worked out by hand. sheet/followed.tests does what the printed sheet says, piece by piece, for 33 designs of up to 24 crates and 71 refills. It checks the balance, the layers, the "to" levels and the Mist column against a model of its own.
+- **The figures that the rules are given:** how a day's sales and bruises are spread over its hours, and so what will sell in a shelf life; how heat, mist and neighbors change that life; how much further mist runs; which produce rots when wet; and how many layers fit in a crate. The trading is also compared with a model that follows single pieces.
+- The order of crates in a row, where a dragged crate lands, how full a pile looks, that the checks find each trouble, and that a fix helps.
+- **That nothing panics.** Most claims are about calls that return. That ids are unique, numbers are in range and a false bottom fits its crate is checked at run time wherever it isn't proved, as when a design is loaded. A saved design that fails gives way to the first example.
+
+To run the proofs and the tests:
 
     stet prove --thorough
     stet test --thorough --scripts
