@@ -9,7 +9,7 @@ A web page for planning a fruit and vegetable stand that looks full while holdin
 
 1. Press a crate in the picture to choose its produce, size, false bottom, expected sales and mist. **Stand** and **Refills** have the rest, and **Layout** moves crates by dragging.
 2. Press Play (or P), or drag along the chart, to watch sales hollow out the piles. Each piece in a crate is drawn, and gets spots in the last quarter of its life.
-3. Open **Checks** for crushing depth, ripening neighbors, blocked mist, and crates that sell out, spoil or look thin. Most come with a fix, and every change can be undone (Ctrl+Z).
+3. Open **Checks** for crushing depth, ripening neighbors, blocked mist, and crates that sell out, spoil or look thin. A crate that's too deep for its fruit is left looking hollow, and the checks say why. Most come with a fix, and every change can be undone (Ctrl+Z).
 4. Print the **Setup sheet**, which has the opening quantities and each refill round.
 
 For a quick tour, start from "Peach cart, the old way", play it, and then apply every fix.
