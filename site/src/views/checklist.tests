@@ -2,6 +2,7 @@ import test_tabs { BrowserTab, css, open_tab }
 import ../fixtures { bench, open_with }
 import ../rules/design { Design }
 import ../rules/examples { Example }
+import ../rules/helpers { crate_of }
 import ../rules/section { Section }
 
 with test_tabs
@@ -37,6 +38,18 @@ test "spoiling is reported with its count" {
   tab = open_with(Design { ..slow, policy: :heaped })
   expect sentences(tab)
     == ["The peaches (A1) are overstocked, and 60 will spoil before they can sell."]
+}
+
+test "fruit that will spoil after the last planned day is reported too" {
+  // The crate opens with 192 pears, which last 72 hours. Only 15 sell by then, and the plan is 60.
+  pears = Section { ..crate_of(:pears, width: :double), daily_sales: 5 }
+  tab = open_with(Design { ..bench, days: 3, policy: :heaped, sections: [pears] })
+  expect sentences(tab) == [
+    "The pears (A1) are overstocked, and 177 will spoil before they can sell, counting 177 after the last closing.",
+  ]
+
+  tab.click(css(".fix"))
+  expect not tab.texts(css(".findings h2")).has("Spoils unsold")
 }
 
 test "a shut nozzle names what it would wet, and its crate can be opened from there" {
