@@ -1,4 +1,9 @@
-import ./furniture { Crate, Width }
+import random
+import ./clock { RoundTime, round_times }
+import ./design { Design }
+import ./furniture { Crate, Depth, Stand, Width }
+import ./ripening { Climate }
+import ./stocking { Policy }
 import ./produce { Produce }
 import ./section { Section }
 
@@ -12,4 +17,42 @@ pub fn misted(section: Section) -> Section { Section { ..section, wants_mist: tr
 // Gives the sections the ids 1, 2, 3 and so on.
 pub fn numbered(sections: [Section]) -> List<Section> {
   List.filled_by(sections.size, i => Section { ..sections[i], id: i + 1 })
+}
+
+// Generated values lean to the ends of their ranges, and mark so many crates dry that nozzles
+// seldom open. A seed spreads them evenly.
+pub fn random_design(seed: u32, crate_count: Size) -> Design {
+  var dice = random.new(seed)
+  var sections = List<Section>()
+  for id in 0..crate_count {
+    depth = Depth.all[dice.below(3)]
+    sections.push(Section {
+      id,
+      row: dice.below(3),
+      produce: Produce.all[dice.below(Produce.all.size)],
+      crate: Crate {
+        width: Width.all[dice.below(4)],
+        depth,
+        false_bottom_cm: dice.below(depth.cm - 3),
+      },
+      daily_sales: dice.below([20, 200, 2000][id % 3]),
+      wants_mist: dice.below(4) > 0,
+      is_marked_dry: dice.below(8) == 0,
+    })
+  }
+
+  var rounds = List<RoundTime>()
+  for oclock in round_times() {
+    if dice.below(4) == 0 { rounds.push(oclock) }
+  }
+
+  Design {
+    stand: Stand.all[dice.below(4)],
+    tilt: dice.below(31),
+    sections,
+    days: dice.below(6) + 1,
+    rounds,
+    climate: Climate.all[dice.below(3)],
+    policy: Policy.all[dice.below(2)],
+  }
 }

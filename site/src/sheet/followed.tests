@@ -1,17 +1,14 @@
 // Reads the printed sheet as staff would, and holds it against the design that was asked for. The
 // layout, the spray and the piles are worked out afresh here, so they share no slip with the rules.
-import random
 import test_tabs { BrowserTab, css }
 import ../fixtures { open_with }
-import ../rules/clock { Days, RoundTime, round_times }
+import ../rules/clock { Days, round_times }
 import ../rules/design { Design }
 import ../rules/examples { Example }
 import ../rules/forecast { Forecast }
-import ../rules/furniture { Crate, Depth, Stand, Tilt, Width }
-import ../rules/helpers { crate_of, numbered }
+import ../rules/furniture { Tilt }
+import ../rules/helpers { crate_of, numbered, random_design }
 import ../rules/plan { Plan }
-import ../rules/produce { Produce }
-import ../rules/ripening { Climate }
 import ../rules/section { Section }
 import ../rules/stocking { Policy }
 import ../views/units { kilograms }
@@ -205,44 +202,6 @@ fn check_sheet(design: Design) {
 test "staff who follow an example's sheet get the counts that it prints" with test_tabs {
   set_time_limit(120s)
   check_sheet(each(Example.summer, :greens, :cart).design())
-}
-
-// Generated values lean to the ends of their ranges, and mark so many crates dry that nozzles
-// seldom open. A seed spreads them evenly.
-fn random_design(seed: u32, crate_count: Size) -> Design {
-  var dice = random.new(seed)
-  var sections = List<Section>()
-  for id in 0..crate_count {
-    depth = Depth.all[dice.below(3)]
-    sections.push(Section {
-      id,
-      row: dice.below(3),
-      produce: Produce.all[dice.below(Produce.all.size)],
-      crate: Crate {
-        width: Width.all[dice.below(4)],
-        depth,
-        false_bottom_cm: dice.below(depth.cm - 3),
-      },
-      daily_sales: dice.below([20, 200, 2000][id % 3]),
-      wants_mist: dice.below(4) > 0,
-      is_marked_dry: dice.below(8) == 0,
-    })
-  }
-
-  var rounds = List<RoundTime>()
-  for oclock in round_times() {
-    if dice.below(4) == 0 { rounds.push(oclock) }
-  }
-
-  Design {
-    stand: Stand.all[dice.below(4)],
-    tilt: dice.below(31),
-    sections,
-    days: dice.below(6) + 1,
-    rounds,
-    climate: Climate.all[dice.below(3)],
-    policy: Policy.all[dice.below(2)],
-  }
 }
 
 // Opening a sheet takes seconds, so this has only a few seeds.
