@@ -45,7 +45,7 @@ To run the proofs and the tests:
 
 The proofs are about this model, and its numbers are estimates that weren't measured in a shop. Those for each produce are in site/src/rules/produce.stet.
 
-- The shop opens from 08:00 to 20:00, every day sells exactly as expected, and trade goes on after the last planned day.
+- The shop opens from 08:00 to 20:00, every day sells exactly as expected, and trade goes on after the last planned day. The figures stop at the last closing, but the checks also count what's left then and will spoil.
 - Refills arrive fresh, and produce stays out and ages overnight. Older pieces are put on top and sell first.
 - Spray drifts 15 cm to each side and falls on the next row down. From a tilt of 20° it runs down every row. Produce that rots when wet can't lose its dry mark.
 - A neighbor that gives off ethylene takes a third off a sensitive produce's life, and mist adds half to a thirsty one's.

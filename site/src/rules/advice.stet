@@ -39,7 +39,7 @@ pub fn fix_for(finding: Finding, design: Design) -> Fix? {
       swap else Fix { label: "Turn its mist off", design: unmisted }
     }
     :sells_out => best_restock(display, design, it => it.closing().missed)
-    :spoils => best_restock(display, design, it => it.closing().spoiled)
+    :spoils => best_restock(display, design, it => it.overstock())
     :looks_thin => best_restock(display, design, it => 100 - it.average_fullness(design))
   }
 }
@@ -133,7 +133,8 @@ fn best_swap(section: Section, design: Design, is_troubled: fn(Spot, [Spot]) -> 
 // Each percent of sales that's missed or spoiled counts as three points of fullness.
 fn cost(display: Display, design: Design) -> Int {
   closing = display.closing()
-  lost = (300 * (closing.missed + closing.spoiled)).ceil_div(max(1, closing.sold + closing.missed))
+  expected = max(1, closing.sold + closing.missed)
+  lost = (300 * (closing.missed + display.overstock())).ceil_div(expected)
   lost + 100 - display.average_fullness(design)
 }
 

@@ -53,7 +53,7 @@ fn has_trouble(trouble: Trouble, display: Display, spots: [Spot], design: Design
     :ripening => is_ripened(display.spot, spots)
     :blocked_mist => is_blocked(display.spot, spots, design)
     :sells_out => display.closing().missed > 0
-    :spoils => display.closing().spoiled > 0
+    :spoils => display.overstock() > 0
 
     // A pile that stops short looks thin too, but has already been reported.
     :looks_thin => display.average_fullness(design) < thin_percent and not stops_short(display.pile)

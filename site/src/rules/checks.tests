@@ -50,4 +50,5 @@ test "a crate is reported exactly when a piece that's put in it will rot" (seed:
   plan = Plan(random_design(seed, 10))
   expect findings(plan).filter(it => it.trouble == :spoils).map(it => it.display.spot.name())
     == plan.in_order().filter(it => pieces_that_rot(it) > 0).map(it => it.spot.name())
+  expect plan.displays.map(it => it.overstock()) == plan.displays.map(pieces_that_rot)
 }

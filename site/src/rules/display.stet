@@ -102,6 +102,24 @@ pub fn Display.tired_at(self, hour: Size) -> Int {
   max(0, @ledgers[arrived_by].received() - @ledgers[hour].gone())
 }
 
+// The pieces that are left at the last closing, and that will spoil unsold as trade goes on. Older
+// pieces go first, so that's the largest excess that any hour's stock has when its life ends.
+pub fn Display.spoils_later(self) -> Int {
+  end = @ledgers.size - 1
+  forecast = @terms.forecast
+  var excess = 0
+  for hour in max(0, end - @terms.life)..=end {
+    left = @ledgers[hour].received() - @closing().gone()
+    demand = forecast.taken_by(hour + @terms.life) - forecast.taken_by(end)
+    excess = max(excess, left - demand)
+  }
+
+  excess
+}
+
+// All the pieces that are put out and then spoil, whether or not the plan has ended by then.
+pub fn Display.overstock(self) -> Int { @closing().spoiled + @spoils_later() }
+
 // What this crate would waste if it were kept looking full with fruit alone.
 pub fn Display.solid_heap_waste(self, design: Design) -> Int {
   terms = Terms { ..@terms, capacity: @pile.solid_heap(), policy: :heaped }

@@ -36,8 +36,11 @@ test "selling out is reported with its time" {
 test "spoiling is reported with its count" {
   slow = bench.with_section(Section { ..bench.sections[0], daily_sales: 10 })
   tab = open_with(Design { ..slow, policy: :heaped })
-  expect sentences(tab)
-    == ["The peaches (A1) are overstocked, and 60 will spoil before they can sell."]
+
+  // 60 of the first 80 spoil at the last closing. The 4 from the first round follow that night.
+  expect sentences(tab) == [
+    "The peaches (A1) are overstocked, and 64 will spoil before they can sell, counting 4 after the last closing.",
+  ]
 }
 
 test "fruit that will spoil after the last planned day is reported too" {

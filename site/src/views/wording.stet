@@ -29,7 +29,7 @@ pub fn describe(finding: Finding, design: Design) -> Text {
     :ripening => ripened(display, design)
     :blocked_mist => unmisted(display.spot, design)
     :sells_out => sold_out(display)
-    :spoils => "are overstocked, and {display.closing().spoiled} will spoil before they can sell"
+    :spoils => overstocked(display)
     :looks_thin => "look only {display.average_fullness(design)}% full on average"
   }
 
@@ -58,4 +58,11 @@ fn sold_out(display: Display) -> Text {
   hour = display.ledgers.find_where(it => it.missed > 0) else panic("no sale was missed")
   "first run out by {time_text(oclock_of(hour))} on day {day_of(hour)}, "
     + "and miss {display.closing().missed.with_noun("sale", "sales")} in all"
+}
+
+// The page's figures stop at the last closing, so this says how many they leave out.
+fn overstocked(display: Display) -> Text {
+  later = display.spoils_later()
+  "are overstocked, and {display.overstock()} will spoil before they can sell"
+    + if later > 0 { ", counting {later} after the last closing" } else { "" }
 }
