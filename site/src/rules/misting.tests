@@ -32,6 +32,14 @@ test "spray that drifts past a corner shuts the nozzle too" {
   expect wet_crates(:island, 0, sections) == ""
 }
 
+test "a nozzle stays shut when the dry crate behind it is lower than it is" {
+  // The lettuces' rim is 28 cm up. The onions' is 26: a step of 14, and a crate of 12.
+  var lettuces = misted(crate_of(:lettuces))
+  lettuces.crate = lettuces.crate.with_depth(:deep)
+  expect wet_crates(:island, 0, [lettuces, crate_of(:onions, row: 1)]) == ""
+  expect wet_crates(:island, 0, [lettuces, crate_of(:lemons, row: 1)]) == "A1 B1"
+}
+
 test "from 20 degrees, water runs all the way down" {
   lettuces = misted(crate_of(:lettuces, row: 2))
   expect wet_crates(:tiers, 19, [crate_of(:peaches), lettuces]) == "C1"
