@@ -7,6 +7,12 @@ pub const max_rows = 3
 // Every crate is this long from front to back.
 pub const crate_length_cm = 40
 
+// Each shelf begins this far above the back of the one before.
+pub const step_cm = 14
+
+// A nozzle stands at the back of its crate, this far above the rim.
+pub const nozzle_cm = 7
+
 // A false bottom has to leave this much wall to hold the fruit in.
 const lip_cm = 4
 

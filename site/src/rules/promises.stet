@@ -3,6 +3,8 @@
 // too.
 import ./design { Design }
 import ./display { Display }
+import ./furniture { nozzle_cm, step_cm }
+import ./layout { Spot }
 import ./misting { reaches }
 import ./plan { Plan }
 
@@ -14,6 +16,14 @@ spec fn has_round(design: Design, hour: Int) -> Bool {
 spec fn must_stay_dry(display: Display) -> Bool {
   display.spot.section.is_marked_dry or display.spot.section.produce.water == :dry
 }
+
+// Whether two crates meet or overlap, as seen from the front.
+spec fn have_no_gap(first: Spot, second: Spot) -> Bool {
+  first.left <= second.left + second.section.crate.width.cm
+    and second.left <= first.left + first.section.crate.width.cm
+}
+
+spec fn rim_cm(spot: Spot) -> Int { spot.section.row * step_cm + spot.section.crate.depth.cm }
 
 pub proof fn every_hour_is_planned(plan: Plan, display: Display) {
   require plan.displays.has(display)
@@ -89,10 +99,22 @@ pub proof fn a_nozzle_opens_exactly_when_harmless(plan: Plan, nozzle: Display) {
 pub proof fn no_nozzle_opens_over_or_beside_a_dry_crate(plan: Plan, nozzle: Display, dry: Display) {
   require plan.displays.has(nozzle) and plan.displays.has(dry) and must_stay_dry(dry)
   require 0 <= nozzle.spot.section.row - dry.spot.section.row <= 1
-  require nozzle.spot.left <= dry.spot.left + dry.spot.section.crate.width.cm
-  require dry.spot.left <= nozzle.spot.left + nozzle.spot.section.crate.width.cm
+  require have_no_gap(nozzle.spot, dry.spot)
 
   claim not nozzle.is_spraying
+}
+
+// The row behind is only safe if it stands above the nozzle, which a shallow crate may not.
+pub proof fn no_nozzle_opens_above_the_rim_of_a_dry_neighbor(
+  plan: Plan,
+  nozzle: Display,
+  dry: Display,
+) {
+  require plan.displays.has(nozzle) and plan.displays.has(dry) and must_stay_dry(dry)
+  require -1 <= nozzle.spot.section.row - dry.spot.section.row <= 1
+  require have_no_gap(nozzle.spot, dry.spot)
+
+  claim if nozzle.is_spraying { rim_cm(dry.spot) > rim_cm(nozzle.spot) + nozzle_cm }
 }
 
 pub proof fn a_crate_is_wet_exactly_when_sprayed(plan: Plan, target: Display) {

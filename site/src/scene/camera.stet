@@ -1,7 +1,7 @@
 // The shopper's point of view. The shop is measured in centimeters, and the picture in its own
 // units.
 import math { pi }
-import ../rules/furniture { Stand, Tilt, crate_length_cm }
+import ../rules/furniture { Stand, Tilt, crate_length_cm, step_cm }
 
 pub const picture_width = 1000.0
 pub const picture_height = 620.0
@@ -14,9 +14,6 @@ const eye_distance = 380.0
 
 // The size of a centimeter at that edge.
 const front_scale = 3.6
-
-// Each shelf begins this far above the back of the one before.
-const step_height = 14.0
 
 // `scale` is the size of a centimeter at that place.
 pub data Point { x: F64, y: F64, scale: F64 }
@@ -40,7 +37,7 @@ pub table front_y(stand: Stand) -> F64 {
 // right angles to it.
 pub fn Shelf.point(self, across: F64, back: F64, up: F64) -> Point {
   along = F64(@row) * crate_length + back
-  height = along * @sine + up * @cosine + F64(@row) * step_height
+  height = along * @sine + up * @cosine + F64(@row * step_cm)
   distance = along * @cosine - up * @sine
   scale = front_scale * eye_distance / (eye_distance + distance)
   Point {

@@ -1,6 +1,7 @@
 // Draws the nozzle over a crate that asks for mist, and the droplets on any crate that gets wet.
 import random
 import ../rules/display { Display }
+import ../rules/furniture { nozzle_cm }
 import ./camera { Point, Shelf, crate_length, outline }
 
 pub view Mist(display: Display, shelf: Shelf, has_water: Bool) {
@@ -8,7 +9,7 @@ pub view Mist(display: Display, shelf: Shelf, has_water: Bool) {
   live right = F64(display.spot.right())
   live rim = F64(display.pile.crate.depth.cm)
   live foot = shelf.point(@right - 5.0, crate_length, @rim)
-  live head = Point { ..@foot, x: @foot.x - 20.0, y: @foot.y - 22.0 }
+  live head = Point { ..@foot, x: @foot.x - 20.0, y: @foot.y - F64(nozzle_cm) * @foot.scale }
 
   if display.is_spraying {
     <polygon
@@ -30,7 +31,7 @@ pub view Mist(display: Display, shelf: Shelf, has_water: Bool) {
   }
   if has_water and display.spot.section.wants_mist {
     <g class="nozzle" class.shut={not display.is_spraying}>
-      <path d="M{@foot.x} {@foot.y}v-22a10 10 0 0 0 -20 0"/>
+      <path d="M{@foot.x} {@foot.y}V{@head.y}a10 10 0 0 0 -20 0"/>
       <circle cx={@head.x} cy={@head.y} r="6"/>
     </g>
   }
