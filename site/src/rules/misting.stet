@@ -1,5 +1,5 @@
 // Which nozzles may open. There's one over each crate that asks for mist.
-import ./furniture { Stand, Tilt }
+import ./furniture { Stand, Tilt, nozzle_cm, step_cm }
 import ./layout { Spot }
 
 // Spray drifts this far past each side of its crate.
@@ -15,7 +15,12 @@ pub fn reaches(nozzle: Spot, target: Spot, tilt: Tilt) -> Bool {
 
   rows_down = nozzle.row() - target.row()
   is_downhill = rows_down >= 0 and (rows_down <= 1 or tilt >= runoff_tilt)
-  is_downhill
+
+  // A crate in the row behind is sheltered by its front wall, unless that's lower than the nozzle.
+  is_low_behind = rows_down == -1
+    and step_cm + target.section.crate.depth.cm <= nozzle.section.crate.depth.cm + nozzle_cm
+
+  (is_downhill or is_low_behind)
     and target.left < nozzle.right() + drift_cm
     and nozzle.left - drift_cm < target.right()
 }
