@@ -138,6 +138,22 @@ test "a tab that was hidden when a mark was given doesn't save over it" {
   expect marked_ids(second) == [1]
 }
 
+// A browser doesn't always tell a tab of another's save, as when that tab is frozen.
+fn mark_unheard(tab: BrowserTab, design: Design) {
+  marked = design.with_section(Section { ..design.sections[0], is_marked_dry: true })
+  tab.store(:local, "design", json.encode(marked), is_heard: false)
+}
+
+test "a tab that never heard of a mark doesn't save over it, and says so" {
+  tab = open_with(neighbors)
+  mark_unheard(tab, neighbors)
+  tab.click("90 cm")
+  expect marked_ids(tab) == [1] and tab.is_checked("Keep dry")
+  expect tab.is_visible("Another tab had changed this stand. Look it over, and try that again.")
+  tab.click("90 cm")
+  expect marked_ids(tab) == [1] and tab.attribute("90 cm", "aria-pressed") == "true"
+}
+
 test "a mark that can't be saved still holds, and the page says that it isn't saved" {
   tab = open_with(neighbors)
   tab.set_storage_full(true)
