@@ -154,10 +154,44 @@ test "a tab that never heard of a mark doesn't save over it, and says so" {
   expect marked_ids(tab) == [1] and tab.attribute("90 cm", "aria-pressed") == "true"
 }
 
+test "no control saves over an unheard mark, or prints a sheet without it" {
+  set_time_limit(120s)
+  tab = open_with(fixable)
+  for control in ["30 cm", "90 cm", "Undo"] { tab.click(control) }
+  mark_unheard(tab, fixable)
+  steps = each(
+    "Refills",
+    "Undo",
+    "Redo",
+    "28 cm",
+    "Mist",
+    "Remove this crate",
+    "Add a crate to row A",
+    "Stand/Heat wave",
+    "Refills/17:00",
+    "Start from/Empty stand",
+  )
+
+  for control in steps.split('/') { tab.click(control) }
+  expect marked_ids(tab) == [1]
+  expect mist_column(tab) == ["A1 Lemons: Keep dry", "A2 Lettuces: Off", "A3 Peppers: Off"]
+  expect tab.is_disabled("Undo") and tab.is_disabled("Redo")
+}
+
 test "a mark that can't be saved still holds, and the page says that it isn't saved" {
   tab = open_with(neighbors)
   tab.set_storage_full(true)
   tab.click("Keep dry")
   expect tab.is_checked("Keep dry") and tab.count(css(".spray")) == 0
   expect tab.has_text(css("[role=alert]"), "Your changes couldn't be saved")
+}
+
+test "a mark that can't be saved outlasts later edits, and is saved once there's room" {
+  tab = open_with(neighbors)
+  tab.set_storage_full(true)
+  for control in ["Keep dry", "90 cm", "30 cm", "Undo"] { tab.click(control) }
+  expect mist_column(tab) == ["A1 Lemons: Keep dry", "A2 Lettuces: Off"]
+  tab.set_storage_full(false)
+  tab.click("28 cm")
+  expect marked_ids(tab) == [1] and tab.attribute("90 cm", "aria-pressed") == "true"
 }
