@@ -30,7 +30,7 @@ The manager may ask for anything. That `Design` is turned into a `Plan`, which t
 
 These are only tested:
 
-- **That the controls call those functions, with the design as it now is.** dry_marks.tests follows a mark through each setting, the fixes, a drag, undo, a reload, a second tab and full storage. The browser has no lock on its storage, so if two tabs save within a few milliseconds, one change may be lost.
+- **That the controls call those functions, with the design as it now is.** dry_marks.tests follows a mark through each setting, the fixes, a drag, undo, a reload, a second tab and full storage. A tab that has missed another's save catches up before it opens the sheet, and refuses one edit rather than save over it. The browser has no lock on its storage, so if two tabs save within a few milliseconds, one change may be lost.
 - **All that the page draws or prints,** apart from two claims: a line of the stock table balances, and the sheet's word for mist is "On" just for an open nozzle. Page tests read back figures that were worked out by hand. sheet/followed.tests does what the printed sheet says, piece by piece, for 33 designs of up to 24 crates and 71 refills. It checks the balance, the layers, the "to" levels and the Mist column against a model of its own.
 - **The figures that the rules are given:** how a day's sales and bruises are spread over its hours, and so what will sell in a shelf life; how heat, mist and neighbors change that life; how much further mist runs; which produce rots when wet; and how many layers fit in a crate. The trading is also compared with a model that follows single pieces.
 - The order of crates in a row, where a dragged crate lands, how full a pile looks, that the checks find each trouble, and that a fix helps.

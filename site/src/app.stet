@@ -30,6 +30,7 @@ var is_sheet_open = false
 
 fn open_sheet() {
   playback.pause()
+  editor.catch_up()
   @is_sheet_open = true
 }
 

@@ -173,7 +173,7 @@ test "no control saves over an unheard mark, or prints a sheet without it" {
   )
 
   for control in steps.split('/') { tab.click(control) }
-  expect marked_ids(tab) == [1]
+  expect marked_ids(tab) == [1] and not tab.has_text(css("body"), "Undo brings your stand back.")
   expect mist_column(tab) == ["A1 Lemons: Keep dry", "A2 Lettuces: Off", "A3 Peppers: Off"]
   expect tab.is_disabled("Undo") and tab.is_disabled("Redo")
 }

@@ -24,8 +24,9 @@ pub live warnings = @findings.size + min(1, @left_out.size)
 pub live can_undo = @history.can_undo()
 pub live can_redo = @history.can_redo()
 
-pub fn set(changed: Design, slider: Slider? = none) {
-  if changed == @design { return }
+// Returns whether the design was changed to this one.
+pub fn set(changed: Design, slider: Slider? = none) -> ignorable Bool {
+  if changed == @design or not may_save() { return false }
   pushed_off = changed.left_out().size - @left_out.size
   if pushed_off > 0 {
     toasts.show(
@@ -37,6 +38,23 @@ pub fn set(changed: Design, slider: Slider? = none) {
   if slider is none or slider != @sliding { @history.record(@design) }
   @sliding = slider
   @saved.set(changed)
+  true
+}
+
+// A tab may not have been told of another's save, as when it was frozen.
+pub fn catch_up() { @saved.read_again() }
+
+// An edit of a design that's out of date would erase the newer one, so it's refused.
+fn may_save() -> Bool {
+  shown = copy @design
+  catch_up()
+  if @design == shown { return true }
+
+  toasts.show(
+    "Another tab had changed this stand. Look it over, and try that again.",
+    kind: :warning,
+  )
+  false
 }
 
 pub fn release_slider() { @sliding = none }
@@ -48,12 +66,14 @@ fn forget_history() {
 }
 
 pub fn step_back() {
+  if not may_save() { return }
   var restored = copy @design
   if @history.undo(edit restored) { @saved.set(restored) }
   release_slider()
 }
 
 pub fn step_forward() {
+  if not may_save() { return }
   var restored = copy @design
   if @history.redo(edit restored) { @saved.set(restored) }
   release_slider()

@@ -55,7 +55,7 @@ test "starting from an example can be undone" {
   tab = open_with(bench)
   tab.click("Start from")
   tab.click("Empty stand")
-  expect tab.count(css(".piece")) == 0
+  expect tab.count(css(".piece")) == 0 and tab.has_text(css("body"), "Undo brings your stand back.")
   tab.click("Undo")
   expect tab.count(css(".piece")) == 176
 }

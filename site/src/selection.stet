@@ -31,6 +31,5 @@ pub fn choose(id: Int) {
 
 pub fn add_crate(row: Row) {
   added = editor.design.new_section(row) else return
-  editor.set(editor.design.with_section(added))
-  choose(added.id)
+  if editor.set(editor.design.with_section(added)) { choose(added.id) }
 }

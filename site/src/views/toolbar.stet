@@ -7,11 +7,10 @@ import ../rules/examples { Example }
 import ../selection
 
 fn start_from(example: Example) {
-  if example.design() != editor.design {
+  if editor.set(example.design()) {
     toasts.show("Started from “{example.label}”. Undo brings your stand back.")
   }
 
-  editor.set(example.design())
   playback.go_to(0)
   selection.start_over()
 }
