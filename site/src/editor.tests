@@ -78,6 +78,16 @@ test "a saved design that can't be read gives way to the first example" {
   expect tab.count(css(".crate")) == 11
 }
 
+// A test can't kill the browser, so this takes away what a kill can: the latest saves to :local.
+test "an edit outlasts a browser that's killed" {
+  tab = open_with(bench)
+  on_disk = tab.stored(:local, "design")
+  tab.click("90 cm")
+  tab.store(:local, "design", on_disk)
+  tab.reload()
+  expect tab.attribute("90 cm", "aria-pressed") == "true"
+}
+
 test "slow peaches are stocked by the heat of the shop, or else by what fits" {
   tab = open_with(bench)
   tab.type("Expected sales, in pieces a day", "10")
