@@ -22,7 +22,7 @@ fn open_marked(design: Design) -> BrowserTab {
 }
 
 fn marked_ids(tab: BrowserTab) -> List<Int> {
-  text = tab.stored(:local, "design") else panic("nothing is saved")
+  text = tab.stored(:unsent, "design") else panic("nothing is saved")
   design = json.try_decode<Design>(text) else panic("the saved design can't be read")
   design.sections.filter(it => it.is_marked_dry).map(it => it.id)
 }
@@ -141,7 +141,7 @@ test "a tab that was hidden when a mark was given doesn't save over it" {
 // A browser doesn't always tell a tab of another's save, as when that tab is frozen.
 fn mark_unheard(tab: BrowserTab, design: Design) {
   marked = design.with_section(Section { ..design.sections[0], is_marked_dry: true })
-  tab.store(:local, "design", json.encode(marked), is_heard: false)
+  tab.store(:unsent, "design", json.encode(marked), is_heard: false)
 }
 
 test "a tab that never heard of a mark doesn't save over it, and says so" {

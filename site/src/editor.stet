@@ -14,7 +14,12 @@ var history = History<Design>.new()
 // The slider that's being dragged. Its moves are undone as one step.
 var sliding: Slider? = none
 
-live saved = storage.slot("design", Example.summer.design(), on.outside_change: forget_history())
+// Earlier releases saved the design here. It stands in until the first edit.
+live earlier = storage.slot("design", Example.summer.design())
+
+// This is the only area whose latest saves outlast a crash.
+live saved =
+  storage.slot("design", @earlier.value, area: :unsent, on.outside_change: forget_history())
 
 pub live design = @saved.value
 pub live plan = Plan(@design)

@@ -1,4 +1,5 @@
-import test_tabs { css, open_tab }
+import json
+import test_tabs { css, open_blank_tab, open_tab }
 import ./fixtures { bench, open_with }
 
 with test_tabs
@@ -73,7 +74,7 @@ test "two tabs share a design, and neither can undo the other's change" {
 
 test "a saved design that can't be read gives way to the first example" {
   tab = open_tab("/")
-  tab.store(:local, "design", `{"stand":"bench","tilt":80}`)
+  tab.store(:unsent, "design", `{"stand":"bench","tilt":80}`)
   tab.reload()
   expect tab.count(css(".crate")) == 11
 }
@@ -86,6 +87,16 @@ test "an edit outlasts a browser that's killed" {
   tab.store(:local, "design", on_disk)
   tab.reload()
   expect tab.attribute("90 cm", "aria-pressed") == "true"
+}
+
+test "a stand that an earlier release saved is still there, and can be edited" {
+  tab = open_blank_tab()
+  tab.store(:local, "design", json.encode(bench))
+  tab.visit("/")
+  expect tab.texts(css(".slate")) == ["Pêches 80", "Citrons 96"]
+  tab.click("30 cm")
+  tab.reload()
+  expect tab.texts(css(".slate")) == ["Pêches 40", "Citrons 96"]
 }
 
 test "slow peaches are stocked by the heat of the shop, or else by what fits" {

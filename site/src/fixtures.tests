@@ -24,7 +24,7 @@ pub const bench = Design {
 
 pub fn open_with(design: Design) -> BrowserTab {
   tab = open_tab("/")
-  tab.store(:local, "design", json.encode(design))
+  tab.store(:unsent, "design", json.encode(design))
   tab.reload()
   tab
 }
