@@ -72,11 +72,12 @@ test "two tabs share a design, and neither can undo the other's change" {
   expect first.attribute("Heat wave", "aria-pressed") == "true" and first.is_disabled("Undo")
 }
 
-test "a saved design that can't be read gives way to the first example" {
+test "a saved design that can't be read gives way to the first example, and the page says so" {
   tab = open_tab("/")
   tab.store(:unsent, "design", `{"stand":"bench","tilt":80}`)
   tab.reload()
   expect tab.count(css(".crate")) == 11
+  expect tab.has_text(css("body"), "Your saved stand couldn't be read")
 }
 
 // A test can't kill the browser, so this takes away what a kill can: the latest saves to :local.
