@@ -1,5 +1,5 @@
 import json
-import test_tabs { css, open_blank_tab, open_tab }
+import test_tabs { TabStorageArea, css, open_blank_tab, open_tab }
 import ./fixtures { bench, open_with }
 
 with test_tabs
@@ -78,6 +78,26 @@ test "a saved design that can't be read gives way to the first example, and the 
   tab.reload()
   expect tab.count(css(".crate")) == 11
   expect tab.has_text(css("body"), "Your saved stand couldn't be read")
+}
+
+test "the page warns exactly when it isn't showing what was saved, until the next edit" {
+  set_time_limit(120s)
+  whole = json.encode(bench)
+  text = each(
+    whole,
+    "",
+    Text(whole[..90]),
+    whole.replace("lemons", "limes"),
+    whole.replace(`"id":2`, `"id":1`),
+  )
+  tab = open_tab("/")
+  expect tab.count(css(".unread")) == 0
+  tab.store(each(TabStorageArea.unsent, :local), "design", text)
+  if each(true, false) { tab.reload() }
+  expect (tab.count(css(".crate")), tab.count(css(".unread")))
+    == if text == whole { (2, 0) } else { (11, 1) }
+  tab.click("30 cm")
+  expect tab.count(css(".unread")) == 0
 }
 
 // A test can't kill the browser, so this takes away what a kill can: the latest saves to :local.
