@@ -34,7 +34,7 @@ These are only tested:
 - **All that the page draws or prints,** apart from two claims: a line of the stock table balances, and the sheet's word for mist is "On" just for an open nozzle. Page tests read back figures that were worked out by hand. sheet/followed.tests does what the printed sheet says, piece by piece, for 33 designs of up to 24 crates and 71 refills. It checks the balance, the layers, the "to" levels and the Mist column against a model of its own.
 - **The figures that the rules are given:** how a day's sales and bruises are spread over its hours, and so what will sell in a shelf life; how heat, mist and neighbors change that life; how much further mist runs; which produce rots when wet; and how many layers fit in a crate. The trading is also compared with a model that follows single pieces.
 - The order of crates in a row, where a dragged crate lands, how full a pile looks, that the checks find each trouble, and that a fix helps.
-- **That nothing panics.** Most claims are about calls that return. That ids are unique, numbers are in range and a false bottom fits its crate is checked at run time wherever it isn't proved, as when a design is loaded. A saved design that fails gives way to the first example.
+- **That nothing panics.** Most claims are about calls that return. That ids are unique, numbers are in range and a false bottom fits its crate is checked at run time wherever it isn't proved, as when a design is loaded. If a saved design fails, the page says so, and shows another.
 
 To run the proofs and the tests:
 

@@ -30,6 +30,7 @@ body { background: var(--paper) }
 .app > main { display: grid; grid-template-columns: minmax(0, 1fr) 24rem; gap: 1rem; align-items: start; padding: 0 }
 .app > main > * { grid-column: 1 }
 .stage { overflow: hidden }
+.unread { margin: 0 0 1rem }
 
 .masthead { display: flex; flex-wrap: wrap; align-items: center; gap: 0.5rem 0.6rem; padding: 0.6rem 0 }
 .masthead hgroup { display: block; flex: 1 0 15rem; margin: 0 }

@@ -46,6 +46,11 @@ fn press(key: KeyEvent) {
 view Page() {
   <div class="app" on.keydown={press(event)}>
     <Toolbar on.open_sheet={open_sheet()}/>
+    if editor.is_unreadable {
+      <p class="alert warning unread" role="alert">
+        "Your saved stand couldn't be read, so this is another. Editing it will replace yours."
+      </p>
+    }
     <main>
       <section class="panel stage" aria-label="The stand, hour by hour">
         <Outcome/>

@@ -22,6 +22,7 @@ live saved =
   storage.slot("design", @earlier.value, area: :unsent, on.outside_change: forget_history())
 
 pub live design = @saved.value
+pub live is_unreadable = @saved.is_unreadable or (@saved.found is none and @earlier.is_unreadable)
 pub live plan = Plan(@design)
 pub live findings = checks.findings(@plan)
 pub live left_out = @design.left_out()
