@@ -1,5 +1,7 @@
 import test_tabs { BrowserTab, css }
 import ./fixtures { bench, open_with }
+import ./rules/design { Design }
+import ./rules/helpers { crate_of, numbered }
 
 with test_tabs
 
@@ -50,6 +52,20 @@ test "crates are added until the shelf is full, and widening one then pushes the
   expect tab.is_visible("There's no room for this crate, so it isn't stocked.")
   tab.click("30 cm")
   expect tab.count(css(".crate")) == 4
+}
+
+test "a crate that loses its place to one that had been left out is announced too" {
+  sections = numbered([
+    crate_of(:peaches),
+    crate_of(:lemons, width: :wide),
+    crate_of(:onions),
+    crate_of(:peppers, width: :half),
+  ])
+
+  tab = open_with(Design { ..bench, stand: :cart, sections })
+  expect slates(tab)[2] == "Poivrons 24"
+  tab.click("30 cm")
+  expect slates(tab)[2] == "Oignons 120" and tab.is_visible("That leaves no room for 1 crate.")
 }
 
 test "removing every crate leaves a hint" {
