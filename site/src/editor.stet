@@ -33,7 +33,7 @@ pub live can_redo = @history.can_redo()
 // Returns whether the design was changed to this one.
 pub fn set(changed: Design, slider: Slider? = none) -> ignorable Bool {
   if changed == @design or not may_save() { return false }
-  pushed_off = changed.left_out().size - @left_out.size
+  pushed_off = changed.crates_pushed_off(@design)
   if pushed_off > 0 {
     toasts.show(
       "That leaves no room for {pushed_off.with_noun("crate", "crates")}.",

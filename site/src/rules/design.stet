@@ -51,6 +51,15 @@ pub fn Design.left_out(self) -> List<Section> {
   @sections.filter(section => not spots.any(spot => spot.section.id == section.id))
 }
 
+// How many of the crates that were on the stand before have no room now.
+pub fn Design.crates_pushed_off(self, before: Design) -> Int {
+  claim (result > 0) == any spot in before.spots() {
+    any section in @left_out() { section.id == spot.section.id }
+  }
+
+  @left_out().size - before.left_out().size
+}
+
 pub fn Design.free_cm(self, row: Row) -> Int {
   if row >= @stand.rows { return 0 }
   @stand.width_cm - @spots().filter(spot => spot.row() == row).sum(spot => spot.right() - spot.left)
