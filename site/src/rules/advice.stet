@@ -121,7 +121,7 @@ fn best_swap(section: Section, design: Design, is_troubled: fn(Spot, [Spot]) -> 
     if spots.any(spot => spot.section.id == section.id and is_troubled(spot, spots)) { continue }
 
     count = clashes(swapped)
-    if count < fewest and not pushes_off(design, swapped) {
+    if count < fewest and swapped.crates_pushed_off(design) == 0 {
       fewest = count
       best = Fix { label: "Swap with the {other.name()}", design: swapped }
     }
@@ -154,19 +154,13 @@ fn best_restock(display: Display, design: Design, harm: fn(Display) -> Int) -> F
     bared_cm = max(0, display.pile.crate.width.cm - tried.pile.crate.width.cm)
     score = cost(tried, design) + bared_cm / bare_cm_per_point
     if harm(tried) >= harm(display) or score >= to_beat { continue }
-    if clashes(fix.design) > clashes_now or pushes_off(design, fix.design) { continue }
+    if clashes(fix.design) > clashes_now or fix.design.crates_pushed_off(design) > 0 { continue }
 
     to_beat = score
     best = fix
   }
 
   best
-}
-
-// Even narrowing a crate can do this, by letting on a wide one that had been left out.
-fn pushes_off(before: Design, after: Design) -> Bool {
-  spots = before.spots()
-  after.left_out().any(section => spots.any(spot => spot.section.id == section.id))
 }
 
 fn restocking_options(section: Section, design: Design) -> List<Fix> {

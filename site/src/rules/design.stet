@@ -51,13 +51,15 @@ pub fn Design.left_out(self) -> List<Section> {
   @sections.filter(section => not spots.any(spot => spot.section.id == section.id))
 }
 
-// How many of the crates that were on the stand before have no room now.
+// How many of the crates that were on the stand before have no room now. Even narrowing a crate can
+// push one off, by letting on a wide one that had been left out.
 pub fn Design.crates_pushed_off(self, before: Design) -> Int {
   claim (result > 0) == any spot in before.spots() {
     any section in @left_out() { section.id == spot.section.id }
   }
 
-  @left_out().size - before.left_out().size
+  spots = before.spots()
+  @left_out().count(section => spots.any(spot => spot.section.id == section.id))
 }
 
 pub fn Design.free_cm(self, row: Row) -> Int {
