@@ -59,3 +59,11 @@ test "every fix changes something, and takes no crate off the stand" (
     expect fix.design != design and design.spots().all(spot => ids.has(spot.section.id))
   }
 }
+
+test "applying every fix mends a full stand that needs 48" {
+  // Each of these is too deep, and can't have the mist that it asks for.
+  peaches = misted(Section(0, 0, :peaches, Crate { width: :half, depth: :deep }))
+  sections = numbered(List.filled_by(24, i => Section { ..peaches, row: i % 3, daily_sales: 20 }))
+  mended = with_every_fix(Design { stand: :tiers, tilt: 10, days: 1, sections })
+  expect findings(Plan(mended)).map(it => it.trouble) == []
+}
