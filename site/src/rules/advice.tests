@@ -1,6 +1,6 @@
 import ./checks { Trouble, stops_short }
 import ./furniture { Stand }
-import ./helpers { crate_of, misted, numbered }
+import ./helpers { crate_of, misted, numbered, random_design }
 import ./stocking { Policy }
 
 fn bench_of(sections: [Section]) -> Design {
@@ -66,4 +66,16 @@ test "applying every fix mends a full stand that needs 48" {
   sections = numbered(List.filled_by(24, i => Section { ..peaches, row: i % 3, daily_sales: 20 }))
   mended = with_every_fix(Design { stand: :tiers, tilt: 10, days: 1, sections })
   expect findings(Plan(mended)).map(it => it.trouble) == []
+}
+
+test "no fix is left on offer once every fix has been applied" {
+  set_time_limit(120s)
+  var design = Design { ..random_design(u32(each(0..12)), 24), stand: :tiers }
+  for edit section in design.sections {
+    section.row = section.id % 3
+    section.crate.width = :half
+  }
+
+  mended = with_every_fix(design)
+  expect findings(Plan(mended)).filter_map(it => fix_for(it, mended)?.label) == []
 }
