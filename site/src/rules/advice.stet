@@ -18,9 +18,6 @@ const least_gain = 3
 // A narrower crate leaves bare shelf, which adds to its cost.
 const bare_cm_per_point = 6
 
-// One fix can call for another, so applying them all has to stop somewhere.
-const most_fixes = 40
-
 pub data Fix { label: Text, design: Design }
 
 pub fn fix_for(finding: Finding, design: Design) -> Fix? {
@@ -56,11 +53,14 @@ pub fn first_fix(found: [Finding], design: Design) -> Fix? {
   none
 }
 
+// One fix can call for another, so this also stops if they lead back to an earlier design.
 pub fn with_every_fix(design: Design) -> Design {
   claim result.keeps_dry_marks_of(design)
 
   var mended = design
-  for _ in 0..most_fixes {
+  var seen = List<Design>()
+  while not seen.has(mended) {
+    seen.push(mended)
     fix = first_fix(findings(Plan(mended)), mended) else break
     mended = fix.design
   }

@@ -1,6 +1,6 @@
 import ./checks { Trouble, stops_short }
 import ./furniture { Stand }
-import ./helpers { crate_of, misted, numbered, random_design }
+import ./helpers { crate_of, full_stand, misted, numbered }
 import ./stocking { Policy }
 
 fn bench_of(sections: [Section]) -> Design {
@@ -70,12 +70,6 @@ test "applying every fix mends a full stand that needs 48" {
 
 test "no fix is left on offer once every fix has been applied" {
   set_time_limit(120s)
-  var design = Design { ..random_design(u32(each(0..12)), 24), stand: :tiers }
-  for edit section in design.sections {
-    section.row = section.id % 3
-    section.crate.width = :half
-  }
-
-  mended = with_every_fix(design)
+  mended = with_every_fix(full_stand(u32(each(0..12))))
   expect findings(Plan(mended)).filter_map(it => fix_for(it, mended)?.label) == []
 }

@@ -56,3 +56,14 @@ pub fn random_design(seed: u32, crate_count: Size) -> Design {
     policy: Policy.all[dice.below(2)],
   }
 }
+
+// A random design with the most crates that a stand can take.
+pub fn full_stand(seed: u32) -> Design {
+  var design = Design { ..random_design(seed, 24), stand: :tiers }
+  for edit section in design.sections {
+    section.row = section.id % 3
+    section.crate.width = :half
+  }
+
+  design
+}

@@ -7,7 +7,7 @@ import ../rules/design { Design }
 import ../rules/examples { Example }
 import ../rules/forecast { Forecast }
 import ../rules/furniture { Tilt }
-import ../rules/helpers { crate_of, numbered, random_design }
+import ../rules/helpers { crate_of, full_stand, numbered, random_design }
 import ../rules/plan { Plan }
 import ../rules/section { Section }
 import ../rules/stocking { Policy }
@@ -239,19 +239,11 @@ test "the sheet keeps every rule with extreme sales, and rounds that repeat or a
 test "the largest sheet keeps every rule, just before and after water starts to run"
     with test_tabs {
   set_time_limit(120s)
-  var design = Design {
-    ..random_design(1, 24),
-    stand: :tiers,
+  check_sheet(Design {
+    ..full_stand(1),
     tilt: each(19, 20),
     days: 6,
     rounds: round_times(),
     policy: :heaped,
-  }
-
-  for edit section in design.sections {
-    section.row = section.id % 3
-    section.crate.width = :half
-  }
-
-  check_sheet(design)
+  })
 }
