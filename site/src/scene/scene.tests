@@ -1,5 +1,9 @@
 import test_tabs { BrowserTab, css }
 import ../fixtures { bench, open_with }
+import ../rules/design { Design }
+import ../rules/furniture { Crate, Depth, Tilt }
+import ../rules/section { Section }
+import ./camera { Point }
 
 with test_tabs
 
@@ -27,4 +31,30 @@ test "the slates count what's left at the hour that's showing" {
   tab = open_with(bench)
   tab.type("Hour", "12")
   expect tab.texts(css(".slate")) == ["Pêches 22", "Citrons 68"]
+}
+
+fn lemons_before_onions(front: Depth, behind: Depth, tilt: Tilt) -> Design {
+  Design {
+    stand: :island,
+    tilt,
+    days: 1,
+    sections: [
+      Section(1, 0, :lemons, Crate { width: :double, depth: front }),
+      Section(2, 1, :onions, Crate { width: :standard, depth: behind }),
+    ],
+  }
+}
+
+// Returns the code of the crate whose settings then show.
+fn press_at(tab: BrowserTab, point: Point) -> Text {
+  tab.point_at(css(".scene"), point.x, point.y)
+  tab.pointer_down()
+  tab.pointer_up()
+  tab.texts(css(".crate-heading .code")).join(" ")
+}
+
+test "a press on the middle of a deep crate doesn't choose the shallow one behind it" {
+  set_time_limit(120s)
+  tab = open_with(lemons_before_onions(:deep, :shallow, 0))
+  expect press_at(tab, Shelf(:island, 0, 0).point(30.0, 20.0, 28.0)) == "A1"
 }
