@@ -1,3 +1,4 @@
+import json
 import test_tabs { BrowserTab, css }
 import ../fixtures { bench, open_with }
 import ../rules/design { Design }
@@ -41,6 +42,7 @@ fn lemons_before_onions(front: Depth, behind: Depth, tilt: Tilt) -> Design {
     sections: [
       Section(1, 0, :lemons, Crate { width: :double, depth: front }),
       Section(2, 1, :onions, Crate { width: :standard, depth: behind }),
+      Section(3, 0, :lemons, Crate { width: :double, depth: front }),
     ],
   }
 }
@@ -57,4 +59,22 @@ test "a press on the middle of a deep crate doesn't choose the shallow one behin
   set_time_limit(120s)
   tab = open_with(lemons_before_onions(:deep, :shallow, 0))
   expect press_at(tab, Shelf(:island, 0, 0).point(30.0, 20.0, 28.0)) == "A1"
+}
+
+test "whatever the depths and the tilt, a press chooses the crate that's under it" {
+  set_time_limit(5m)
+  tab = open_with(bench)
+  for tilt in [0, 15, 30] {
+    for front in Depth.all {
+      for behind in Depth.all {
+        tab.store(:unsent, "design", json.encode(lemons_before_onions(front, behind, tilt)))
+
+        // The middle of row B's bare end, which has a +, is behind the last of these.
+        for (across, back, code) in [(30.0, 4.0, "A1"), (30.0, 34.0, "A1"), (150.0, 34.0, "A2")] {
+          expect press_at(tab, Shelf(:island, tilt, 1).point(30.0, 34.0, F64(behind.cm))) == "B1"
+          expect press_at(tab, Shelf(:island, tilt, 0).point(across, back, F64(front.cm))) == code
+        }
+      }
+    }
+  }
 }
