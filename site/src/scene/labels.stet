@@ -1,21 +1,26 @@
-// What lies over the picture: each crate's slate, and the places to press.
+// What lies over the picture: each crate's slate, and the places to press. These stay above
+// `hidden`, the height up to which the row in front is in the way.
 import ../rules/display { Display }
 import ../rules/layout { row_letter }
 import ./camera { Shelf, crate_length, outline }
 
-pub view CrateButton(display: Display, shelf: Shelf, hour: Size, is_chosen: Bool, on.press) {
+// About how tall a slate is, in the shop's centimeters.
+const slate_height = 8.0
+
+pub view CrateButton(display: Display, shelf: Shelf, hidden: F64, hour: Size, is_chosen: Bool, on.press) {
   live left = F64(display.spot.left)
   live right = F64(display.spot.right())
   live rim = F64(display.pile.crate.depth.cm)
   live pieces = display.ledgers[hour].remaining
-  live hook = shelf.point((@left + @right) / 2.0, 0.0, @rim)
+  live front = max(@rim, hidden + slate_height)
+  live hook = shelf.point((@left + @right) / 2.0, 0.0, @front)
 
   <Button
     label="{display.produce().label} in {display.spot.code()}, {@pieces.with_noun("piece", "pieces")}"
     aria-pressed={is_chosen}
     on.press={on.press()}
   >
-    <polygon class="edge" points={silhouette(shelf, @left, @right, @rim)}/>
+    <polygon class="edge" points={silhouette(shelf, @left, @right, @front, @rim)}/>
     <g transform="translate({@hook.x} {@hook.y + 2.0})">
       <Slate
         name={display.produce().slate}
@@ -26,14 +31,14 @@ pub view CrateButton(display: Display, shelf: Shelf, hour: Size, is_chosen: Bool
   </Button>
 }
 
-fn silhouette(shelf: Shelf, left: F64, right: F64, rim: F64) -> Text {
+fn silhouette(shelf: Shelf, left: F64, right: F64, front: F64, rim: F64) -> Text {
   outline([
-    shelf.point(left, 0.0, rim - 8.0),
-    shelf.point(left, 0.0, rim),
+    shelf.point(left, 0.0, front - slate_height),
+    shelf.point(left, 0.0, front),
     shelf.point(left, crate_length, rim),
     shelf.point(right, crate_length, rim),
-    shelf.point(right, 0.0, rim),
-    shelf.point(right, 0.0, rim - 8.0),
+    shelf.point(right, 0.0, front),
+    shelf.point(right, 0.0, front - slate_height),
   ])
 }
 
@@ -48,8 +53,9 @@ view Slate(name: Str, pieces: Int, room: F64) {
 }
 
 // Marks a crate that a check has something to say about.
-pub view WarningButton(display: Display, shelf: Shelf, on.press) {
-  live pin = shelf.point(F64(display.spot.right()) - 7.0, 9.0, F64(display.pile.crate.depth.cm))
+pub view WarningButton(display: Display, shelf: Shelf, hidden: F64, on.press) {
+  live up = max(F64(display.pile.crate.depth.cm), hidden + slate_height)
+  live pin = shelf.point(F64(display.spot.right()) - 7.0, 9.0, @up)
 
   <Button label="See the checks for {display.spot.code()}" on.press={on.press()}>
     <g class="pin" transform="translate({@pin.x} {@pin.y})">
@@ -60,8 +66,8 @@ pub view WarningButton(display: Display, shelf: Shelf, on.press) {
 }
 
 // The bare end of a shelf.
-pub view AddButton(shelf: Shelf, row: Int, left: F64, right: F64, on.press) {
-  live middle = shelf.point((left + right) / 2.0, crate_length / 2.0, 4.0)
+pub view AddButton(shelf: Shelf, hidden: F64, row: Int, left: F64, right: F64, on.press) {
+  live middle = shelf.point((left + right) / 2.0, crate_length / 2.0, hidden + 4.0)
 
   <Button label="Fill the gap in row {row_letter(row)}" on.press={on.press()}>
     <g class="add" transform="translate({@middle.x} {@middle.y})">

@@ -1,7 +1,7 @@
 // The shopper's view of a plan at one hour.
 import ../rules/clock { oclock_of }
 import ../rules/display { Display }
-import ../rules/furniture { Row }
+import ../rules/furniture { Row, step_cm }
 import ../rules/plan { Plan }
 import ./camera { Shelf, picture_height, picture_width }
 import ./crates { FilledCrate }
@@ -41,9 +41,11 @@ pub view Scene(
       <WasteBin plan={plan} hour={hour}/>
     </g>
     for display in plan.in_order() key display.id() {
+      hidden = hidden_height(plan, display.spot.row(), display.spot.left, display.spot.right())
       <CrateButton
         display={display}
         shelf={@shelves[display.spot.row()]}
+        hidden={hidden}
         hour={hour}
         is_chosen={display.id() == chosen_id}
         on.press={on.choose(display.id())}
@@ -52,6 +54,7 @@ pub view Scene(
         <WarningButton
           display={display}
           shelf={@shelves[display.spot.row()]}
+          hidden={hidden}
           on.press={on.check()}
         />
       }
@@ -61,6 +64,7 @@ pub view Scene(
       if free == 0 { continue }
       <AddButton
         shelf={shelf}
+        hidden={hidden_height(plan, row, @stand.width_cm - free, @stand.width_cm)}
         row={row}
         left={F64(@stand.width_cm - free)}
         right={F64(@stand.width_cm)}
@@ -76,4 +80,17 @@ fn far_to_near(plan: Plan) -> List<Display> {
   plan.displays.sorted_by(
     it => (-it.spot.row(), min(middle - it.spot.left, it.spot.right() - middle))
   )
+}
+
+// How far the crates in front rise above this stretch of a shelf.
+fn hidden_height(plan: Plan, row: Int, left: Int, right: Int) -> F64 {
+  var height = 0
+  for display in plan.displays {
+    spot = display.spot
+    if spot.row() == row - 1 and spot.left < right and left < spot.right() {
+      height = max(height, spot.section.crate.depth.cm - step_cm)
+    }
+  }
+
+  F64(height)
 }
