@@ -7,7 +7,14 @@ import ./camera { Shelf, crate_length, outline }
 // About how tall a slate is, in the shop's centimeters.
 const slate_height = 8.0
 
-pub view CrateButton(display: Display, shelf: Shelf, hidden: F64, hour: Size, is_chosen: Bool, on.press) {
+pub view CrateButton(
+  display: Display,
+  shelf: Shelf,
+  hidden: F64,
+  hour: Size,
+  is_chosen: Bool,
+  on.press,
+) {
   live left = F64(display.spot.left)
   live right = F64(display.spot.right())
   live rim = F64(display.pile.crate.depth.cm)
