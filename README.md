@@ -21,7 +21,7 @@ The manager may ask for anything. That `Design` is turned into a `Plan`, which t
 - **Opening stock plus refills equals sales, waste and what remains,** in whole pieces, for each crate and for the stand, each of whose counts is the sum of its crates'. Stock arrives only at each day's opening or on a round that was chosen. The rounds that the sheet is given are just those, once each, and what they bring adds up to the closing count.
 - **No pile is deeper than its fruit can bear,** counting a part layer as a whole one, and adding 1.5 mm for each degree of tilt. Nor is a crate that's filled to its "At most" layers.
 - **Mist never reaches produce that's marked to stay dry.** On a stand with water, a nozzle that's asked for opens exactly when it would wet no such crate, and a crate is wet exactly when an open nozzle reaches it. No nozzle opens over a dry crate, or over one that touches it from the side or from the row above, even at a corner. Nor does one just in front of a dry crate, unless that crate's rim is above the nozzle.
-- **With "Only what will sell", nothing spoils.** That isn't bought by cheating: no piece outstays its life, a round holds nothing back that would both fit and sell, and each day's sales, made and missed, are exactly those expected. Shoppers still bruise a few pieces, which count as waste, but no more than was forecast. With "All that fits", each round fills the crate.
+- **With "Only what will sell", nothing spoils,** and a crate never holds more than shoppers will take within its shelf life, even if the plan ends sooner. That isn't bought by cheating: no piece outstays its life, a round holds nothing back that would both fit and sell, and each day's sales, made and missed, are exactly those expected. Shoppers still bruise a few pieces, which count as waste, but no more than was forecast. With "All that fits", each round fills the crate.
 - **The plan is the one that was asked for.** Each crate has the produce, size, false bottom, sales and dry mark that were chosen for it, and the stand's tilt, climate and rounds. A crate is left out only if it doesn't fit beside the others. None is planned twice, overlaps another or hangs off the stand.
 
 **A "Keep dry" mark stays on its crate.** That's proved of the functions behind a fix, "Apply every fix", a drag, a change of produce or of rounds, and adding, editing or removing another crate. A design is also proved to read back from its saved text unchanged.

@@ -57,6 +57,15 @@ pub proof fn only_what_will_sell_spoils_nothing(plan: Plan, display: Display) {
   claim every ledger in display.ledgers { ledger.spoiled == 0 }
 }
 
+pub proof fn a_careful_crate_holds_only_what_will_sell(plan: Plan, display: Display, hour: Size) {
+  require plan.displays.has(display) and hour < display.ledgers.size
+  require plan.design.policy == :what_sells
+
+  spec forecast = display.terms.forecast
+  spec sells = forecast.taken_by(hour + display.terms.life) - forecast.taken_by(hour)
+  claim display.ledgers[hour].remaining <= max(0, sells)
+}
+
 // Older pieces leave first, so all that's in a crate has come within one shelf life.
 pub proof fn no_piece_outstays_its_life(plan: Plan, display: Display, hour: Size) {
   require plan.displays.has(display) and display.terms.life <= hour < display.ledgers.size

@@ -85,6 +85,11 @@ pub fn play_out(terms: Terms, days: Days) -> List<Ledger> {
     every ledger in result { ledger.spoiled == 0 }
   }
 
+  // A plan may end before anything has had time to spoil, so that alone would allow any overstock.
+  claim if terms.policy == :what_sells {
+    every hour, ledger in result { ledger.remaining <= max(0, terms.sellable(hour)) }
+  }
+
   var ledger = Ledger(terms.level(0))
   var ledgers: List<Ledger> = [ledger]
   for hour in 1..=last_hour(days) {
@@ -99,10 +104,16 @@ pub fn play_out(terms: Terms, days: Days) -> List<Ledger> {
       }
     }
 
+    invariant if terms.policy == :what_sells {
+      every past in 0..hour { ledgers[past].remaining <= max(0, terms.sellable(past)) }
+    }
+
+    prove if terms.policy == :what_sells { ledger.remaining <= max(0, terms.sellable(hour - 1)) }
     proof terms.forecast.never_falls(u16(hour - 1 + terms.life))
     ledger.trade(terms.forecast.during(hour - 1))
     if hour >= terms.life { ledger.spoil_first(ledgers[hour - terms.life].received()) }
     if is_round(hour, terms.rounds) { ledger.top_up(terms.level(hour)) }
+    prove if terms.policy == :what_sells { ledger.remaining <= max(0, terms.sellable(hour)) }
     ledgers.push(ledger)
   }
 
