@@ -5,16 +5,6 @@ A web page for planning a fruit and vegetable stand that looks full while holdin
     stet run --watch    # serves the page, and prints its address
     stet release        # writes the site to site/dist
 
-## Questions for the owner
-
-The spec doesn't settle these. Please answer the first before staff rely on a sheet's Mist column.
-
-1. **Can your nozzles wet the row behind them?** The page assumes that a crate there is sheltered if it's at least as deep as the misted one, since its rim is then 7 cm or more above the nozzle. So lettuces may be misted just in front of peaches. If fine mist rises that far, those nozzles should stay shut too.
-2. **Do neighbors ripen peaches?** Peaches, apricots, figs, melons, apples and tomatoes are taken to give off ethylene but not to suffer from it, so peaches beside bananas keep their whole life. Otherwise they'd lose a third of it. Crates that only meet at a corner don't count as neighbors either.
-3. **Does the stand stay up after its last day?** The page assumes so, and the last round fills it as usual. For a promotion that ends then, the rounds should run the stock down.
-4. **May a fix cost another crate?** Each is chosen for its own finding. In random designs about 1 in 500 left the whole stand with more spoiled or missed, mostly swaps. Those could be withheld.
-5. **Should there be more than one saved stand?** "Start from" replaces the only one, and Undo doesn't outlast a reload or another tab's edit.
-
 ## Using it
 
 1. Press a crate in the picture to choose its produce, size, false bottom, expected sales and mist. **Stand** and **Refills** have the rest, and **Layout** moves crates by dragging.
@@ -23,6 +13,12 @@ The spec doesn't settle these. Please answer the first before staff rely on a sh
 4. Print the **Setup sheet**, which has the opening quantities and each refill round.
 
 For a quick tour, start from "Peach cart, the old way", play it, and then apply every fix.
+
+### Limits
+
+- There's one saved stand. "Start from" replaces it, and Undo doesn't outlast a reload or another tab's edit.
+- The browser has no lock on its storage, so if two tabs save within a few milliseconds, one change may be lost.
+- A sales figure is saved only at Enter, or on leaving its field, so one that's typed but not entered is lost at a reload.
 
 ## The rules, and what's proved
 
@@ -40,7 +36,7 @@ The manager may ask for anything. That `Design` is turned into a `Plan`, which t
 
 These are only tested:
 
-- **That the controls call those functions, with the design as it now is.** dry_marks.tests follows a mark through each setting, the fixes, a drag, undo, a reload, a second tab and full storage. A tab that has missed another's save catches up before it opens the sheet, and refuses one edit rather than save over it. The browser has no lock on its storage, so if two tabs save within a few milliseconds, one change may be lost. A sales figure is saved only at Enter, or on leaving its field.
+- **That the controls call those functions, with the design as it now is.** dry_marks.tests follows a mark through each setting, the fixes, a drag, undo, a reload, a second tab and full storage. A tab that has missed another's save catches up before it opens the sheet, and refuses one edit rather than save over it.
 - **All that the page draws or prints,** apart from two claims: a line of the stock table balances, and the sheet's word for mist is "On" just for an open nozzle. Page tests read back figures that were worked out by hand. sheet/followed.tests does what the printed sheet says, piece by piece, for 33 designs of up to 24 crates and 71 refills. It checks the balance, the layers, the "to" levels and the Mist column against a model of its own.
 - **The figures that the rules are given:** how a day's sales and bruises are spread over its hours, and so what will sell in a shelf life; how heat, mist and neighbors change that life; how much further mist runs; which produce rots when wet; and how many layers fit in a crate. The trading is also compared with a model that follows single pieces.
 - The order of crates in a row, where a dragged crate lands, how full a pile looks, that the checks find each trouble, how many pieces will spoil after the last closing, and that a fix helps.
@@ -55,10 +51,10 @@ To run the proofs and the tests:
 
 The proofs are about this model, and its numbers are estimates that weren't measured in a shop. Those for each produce are in site/src/rules/produce.stet.
 
-- The shop opens from 08:00 to 20:00, every day sells exactly as expected, and trade goes on after the last planned day. The figures stop at the last closing, but the checks also count what's left then and will spoil.
+- The shop opens from 08:00 to 20:00, every day sells exactly as expected, and the stand stays up after the last planned day, so the last round fills it as usual. The figures stop at the last closing, but the checks also count what's left then and will spoil.
 - Refills arrive fresh, and produce stays out and ages overnight. Older pieces are put on top and sell first.
-- Spray drifts 15 cm to each side and falls on the next row down. From a tilt of 20° it runs down every row. It reaches the row behind only where a rim is no higher than the nozzle, which means a shallower crate. Produce that rots when wet can't lose its dry mark.
-- A neighbor that gives off ethylene takes a third off a sensitive produce's life, and mist adds half to a thirsty one's.
+- Spray drifts 15 cm to each side and falls on the next row down. From a tilt of 20° it runs down every row. It also reaches the next row behind, across the same width, whatever the crates' depths and the tilt, but never two rows behind. Produce that rots when wet can't lose its dry mark.
+- Neighbors that give off ethylene take a third off a sensitive produce's life, once however many there are, and mist adds half to a thirsty one's. Peaches and apricots are ripened only by apples, pears, bananas and avocados. Crates that only meet at a corner aren't neighbors.
 - "Solid heaps" are the same crates kept looking full with fruit alone. That's only a figure to compare with, and ignores crushing.
 
 ## The code
