@@ -110,9 +110,11 @@ test "applying every fix frees a nozzle by moving it, and not by taking the mark
 
 test "a mark goes with its crate when that's dragged, and shuts the nozzle that it's dropped by" {
   set_time_limit(120s)
-  tab = open_marked(Design { ..neighbors, stand: :island })
+  tab = open_marked(Design { ..neighbors, stand: :tiers })
+  tab.drag(css(".crate-chip b", text: "Lemons"), css(`[aria-label="Row C"]`))
+  expect mist_column(tab) == ["A1 Lettuces: On", "C1 Lemons: Keep dry"]
   tab.drag(css(".crate-chip b", text: "Lemons"), css(`[aria-label="Row B"]`))
-  expect mist_column(tab) == ["A1 Lettuces: On", "B1 Lemons: Keep dry"]
+  expect mist_column(tab) == ["A1 Lettuces: Off", "B1 Lemons: Keep dry"]
   tab.drag(css(".crate-chip b", text: "Lemons"), css(`[aria-label="Row A"]`))
   expect mist_column(tab) == ["A1 Lettuces: Off", "A2 Lemons: Keep dry"]
 }

@@ -12,6 +12,16 @@ pub fn crate_of(produce: Produce, row: Int = 0, width: Width = :standard) -> Sec
   Section(0, row, produce, Crate { width, depth: :shallow })
 }
 
+// A section in the crate that the page adds, which is 20 cm deep with a false bottom of 12.
+pub fn usual(produce: Produce, row: Int = 0, width: Width = :standard) -> Section {
+  Section(0, row, produce, Crate { width, depth: :medium, false_bottom_cm: 12 })
+}
+
+// Three warm days at 10 degrees, with one round, and only what will sell.
+pub fn stand_of(stand: Stand, sections: [Section]) -> Design {
+  Design { stand, tilt: 10, rounds: [14], sections: numbered(sections) }
+}
+
 pub fn misted(section: Section) -> Section { Section { ..section, wants_mist: true } }
 
 // Gives the sections the ids 1, 2, 3 and so on.

@@ -1,5 +1,5 @@
 // Which nozzles may open. There's one over each crate that asks for mist.
-import ./furniture { Stand, Tilt, nozzle_cm, step_cm }
+import ./furniture { Stand, Tilt }
 import ./layout { Spot }
 
 // Spray drifts this far past each side of its crate.
@@ -9,18 +9,18 @@ pub const drift_cm = 15
 pub const runoff_tilt = 20
 
 pub fn reaches(nozzle: Spot, target: Spot, tilt: Tilt) -> Bool {
-  // However the spray is modeled, it wets its own crate, and any that touches it beside or below.
-  claim if target == nozzle { result }
-  claim if target.touches(nozzle) and target.row() <= nozzle.row() { result }
+  // However the spray is modeled, it wets its own crate and any that touches it, and never two rows
+  // behind.
+  claim if target == nozzle or target.touches(nozzle) { result }
+  claim if target.row() >= nozzle.row() + 2 { not result }
 
   rows_down = nozzle.row() - target.row()
   is_downhill = rows_down >= 0 and (rows_down <= 1 or tilt >= runoff_tilt)
 
-  // A crate in the row behind is sheltered by its front wall, unless that's lower than the nozzle.
-  is_low_behind = rows_down == -1
-    and step_cm + target.section.crate.depth.cm <= nozzle.section.crate.depth.cm + nozzle_cm
+  // No crate's wall is trusted to shelter it, however deep it is.
+  is_just_behind = rows_down == -1
 
-  (is_downhill or is_low_behind)
+  (is_downhill or is_just_behind)
     and target.left < nozzle.right() + drift_cm
     and nozzle.left - drift_cm < target.right()
 }

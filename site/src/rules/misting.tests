@@ -1,3 +1,4 @@
+import ./furniture { Depth }
 import ./helpers { crate_of, misted }
 import ./layout { lay_out }
 import ./produce { Produce }
@@ -8,15 +9,17 @@ fn wet_crates(stand: Stand, tilt: Tilt, sections: [Section]) -> Text {
   spots.filter(spot => is_wet(spot, spots, stand, tilt)).map(spot => spot.code()).join(" ")
 }
 
-test "spray drifts to the next crate, but no further and never uphill" {
+test "spray drifts to the next crate, and no further" {
   sections = [
     misted(crate_of(:lettuces)),
     crate_of(:carrots, width: :half),
     crate_of(:peaches),
+    crate_of(:lemons, row: 1),
+    crate_of(:peppers, row: 1, width: :half),
     crate_of(:figs, row: 1),
   ]
 
-  expect wet_crates(:island, 10, sections) == "A1 A2"
+  expect wet_crates(:island, 10, sections) == "A1 A2 B1 B2"
 }
 
 test "a nozzle stays shut beside produce that's dry by nature or by its mark" {
@@ -32,12 +35,14 @@ test "spray that drifts past a corner shuts the nozzle too" {
   expect wet_crates(:island, 0, sections) == ""
 }
 
-test "a nozzle stays shut when the dry crate behind it is lower than it is" {
-  // The lettuces' rim is 28 cm up. The onions' is 26: a step of 14, and a crate of 12.
-  var lettuces = misted(crate_of(:lettuces))
-  lettuces.crate = lettuces.crate.with_depth(:deep)
-  expect wet_crates(:island, 0, [lettuces, crate_of(:onions, row: 1)]) == ""
-  expect wet_crates(:island, 0, [lettuces, crate_of(:lemons, row: 1)]) == "A1 B1"
+test "spray reaches the next row behind at any depths and tilt, and never the one after" {
+  var lettuces = misted(crate_of(:lettuces)), behind = crate_of(:lemons, row: 1)
+  lettuces.crate = lettuces.crate.with_depth(each(Depth.all))
+  behind.crate = behind.crate.with_depth(each(Depth.all))
+  for tilt in 0..=30 {
+    expect wet_crates(:tiers, tilt, [lettuces, behind, crate_of(:onions, row: 2)]) == "A1 B1"
+    expect wet_crates(:tiers, tilt, [lettuces, behind.with_produce(:onions)]) == ""
+  }
 }
 
 test "from 20 degrees, water runs all the way down" {

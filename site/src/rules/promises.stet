@@ -3,7 +3,6 @@
 // too.
 import ./design { Design }
 import ./display { Display }
-import ./furniture { nozzle_cm, step_cm }
 import ./layout { Spot }
 import ./misting { reaches }
 import ./plan { Plan }
@@ -17,13 +16,13 @@ spec fn must_stay_dry(display: Display) -> Bool {
   display.spot.section.is_marked_dry or display.spot.section.produce.water == :dry
 }
 
-// Whether two crates meet or overlap, as seen from the front.
-spec fn have_no_gap(first: Spot, second: Spot) -> Bool {
-  first.left <= second.left + second.section.crate.width.cm
-    and second.left <= first.left + first.section.crate.width.cm
+// The distance between two crates as seen from the front, which is negative if they overlap.
+spec fn gap_cm(first: Spot, second: Spot) -> Int {
+  max(
+    second.left - first.left - first.section.crate.width.cm,
+    first.left - second.left - second.section.crate.width.cm,
+  )
 }
-
-spec fn rim_cm(spot: Spot) -> Int { spot.section.row * step_cm + spot.section.crate.depth.cm }
 
 pub proof fn every_hour_is_planned(plan: Plan, display: Display) {
   require plan.displays.has(display)
@@ -104,26 +103,15 @@ pub proof fn a_nozzle_opens_exactly_when_harmless(plan: Plan, nozzle: Display) {
     == (plan.design.stand.has_water and nozzle.spot.section.wants_mist and is_harmless)
 }
 
-// This goes by where the crates are, in case `reaches` is too hopeful. Meeting at a corner counts.
-pub proof fn no_nozzle_opens_over_or_beside_a_dry_crate(plan: Plan, nozzle: Display, dry: Display) {
+// This goes by where the crates are, in case `reaches` is too hopeful. The dry crate may be in the
+// same row, the next one behind or the next one down, or from 20 degrees in any lower one.
+pub proof fn no_nozzle_opens_near_a_dry_crate(plan: Plan, nozzle: Display, dry: Display) {
   require plan.displays.has(nozzle) and plan.displays.has(dry) and must_stay_dry(dry)
-  require 0 <= nozzle.spot.section.row - dry.spot.section.row <= 1
-  require have_no_gap(nozzle.spot, dry.spot)
+  require dry.spot.section.row <= nozzle.spot.section.row + 1
+  require dry.spot.section.row >= nozzle.spot.section.row - 1 or plan.design.tilt >= 20
+  require gap_cm(nozzle.spot, dry.spot) < 15
 
   claim not nozzle.is_spraying
-}
-
-// The row behind is only safe if it stands above the nozzle, which a shallow crate may not.
-pub proof fn no_nozzle_opens_above_the_rim_of_a_dry_neighbor(
-  plan: Plan,
-  nozzle: Display,
-  dry: Display,
-) {
-  require plan.displays.has(nozzle) and plan.displays.has(dry) and must_stay_dry(dry)
-  require -1 <= nozzle.spot.section.row - dry.spot.section.row <= 1
-  require have_no_gap(nozzle.spot, dry.spot)
-
-  claim if nozzle.is_spraying { rim_cm(dry.spot) > rim_cm(nozzle.spot) + nozzle_cm }
 }
 
 pub proof fn a_crate_is_wet_exactly_when_sprayed(plan: Plan, target: Display) {

@@ -93,9 +93,7 @@ fn mist_for(crate: Placed, crates: [Placed], design: Design) -> Str {
   lowest_row = if design.tilt >= 20 { 0 } else { crate.section.row - 1 }
   is_harmful = dry.any(it => {
     gap = max(it.left - crate.right, crate.left - it.right)
-    is_shallower = it.section.crate.depth.cm < crate.section.crate.depth.cm
-    highest_row = crate.section.row + if is_shallower { 1 } else { 0 }
-    gap < 15 and lowest_row <= it.section.row <= highest_row
+    gap < 15 and lowest_row <= it.section.row <= crate.section.row + 1
   })
 
   if is_harmful { "Off" } else { "On" }

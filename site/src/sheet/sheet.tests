@@ -2,7 +2,9 @@ import test_tabs { BrowserTab, css }
 import ../fixtures { bench, open_with }
 import ../rules/clock { round_times }
 import ../rules/design { Design }
-import ../rules/helpers { crate_of, misted, numbered }
+import ../rules/furniture { Depth }
+import ../rules/helpers { crate_of, misted, numbered, stand_of, usual }
+import ../rules/section { Section }
 
 with test_tabs
 
@@ -14,6 +16,11 @@ fn open_sheet(design: Design) -> BrowserTab {
 
 fn cells(tab: BrowserTab, part: Str) -> Text {
   tab.texts(css("dialog {part} :is(th, td)")).join("|")
+}
+
+fn mist_and_lives(tab: BrowserTab) -> List<Text> {
+  cells = tab.texts(css(".opening tbody tr > :is(:nth-child(7), :nth-child(8))"))
+  cells.chunks(2).map(it => it.join(", "))
 }
 
 test "the sheet has the opening quantities, each round and the closing count" {
@@ -37,6 +44,33 @@ test "a nozzle that was asked for but held back is printed as off, with the reas
   expect tab.texts(css(".opening tbody tr > :nth-child(7)")) == ["Keep dry", "Off", "On"]
   expect tab.texts(css("dialog li"))
     == ["The peppers (A2) get no mist, since it would wet the onions (A1)."]
+}
+
+test "lettuces just in front of peaches get no mist, however deep their crates are" {
+  set_time_limit(120s)
+  var lettuces = misted(usual(:lettuces)), peaches = usual(:peaches, row: 1)
+  lettuces.crate = lettuces.crate.with_depth(each(Depth.all))
+  peaches.crate = peaches.crate.with_depth(each(Depth.all))
+  tab = open_sheet(stand_of(:island, [lettuces, peaches]))
+  expect mist_and_lives(tab) == ["Off, 13 h", "Keep dry, 36 h"]
+  expect tab.texts(css("dialog li")).filter(it => it.contains("mist"))
+    == ["The lettuces (A1) get no mist, since it would wet the peaches (B1)."]
+}
+
+test "a marked crate in the row behind shuts a nozzle, until it's out of the spray's drift" {
+  front = [misted(usual(:lettuces)), usual(:lemons, row: 1)]
+  peppers = Section { ..usual(:peppers, row: 1), is_marked_dry: true }
+  spacer = usual(:lemons, row: 1, width: :half)
+  expect mist_and_lives(open_sheet(stand_of(:island, front + [peppers])))[0] == "Off, 20 h"
+  expect mist_and_lives(open_sheet(stand_of(:island, front + [spacer, peppers])))[0] == "On, 30 h"
+}
+
+test "thirsty produce behind an open nozzle lasts longer, and the row after that stays dry" {
+  sections = [misted(usual(:lettuces)), usual(:radishes, row: 1), usual(:onions, row: 2)]
+  tab = open_sheet(Design { ..stand_of(:tiers, sections), tilt: 25 })
+  expect mist_and_lives(tab) == ["On, 30 h", "Off, 30 h", "Keep dry, 480 h"]
+  expect tab.texts(css(".opening tbody .quantity"))[1] == "26"
+  expect tab.count(css(".droplets")) == 2
 }
 
 test "one day with no rounds says so, and a bare stand has no sheet" {

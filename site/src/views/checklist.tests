@@ -2,7 +2,7 @@ import test_tabs { BrowserTab, css, open_tab }
 import ../fixtures { bench, open_with }
 import ../rules/design { Design }
 import ../rules/examples { Example }
-import ../rules/helpers { crate_of }
+import ../rules/helpers { crate_of, misted, stand_of, usual }
 import ../rules/section { Section }
 
 with test_tabs
@@ -60,6 +60,11 @@ test "a shut nozzle names what it would wet, and its crate can be opened from th
   expect sentences(tab) == ["The lemons (A2) get no mist, since it would wet the peaches (A1)."]
   tab.click("Edit A2")
   expect tab.is_checked("Mist")
+}
+
+test "a shut nozzle names a dry crate in the row behind too" {
+  tab = open_with(stand_of(:island, [misted(usual(:lettuces)), usual(:peaches, row: 1)]))
+  expect sentences(tab).has("The lettuces (A1) get no mist, since it would wet the peaches (B1).")
 }
 
 test "a smaller stand keeps the crates that don't fit, until they're removed" {
