@@ -27,6 +27,7 @@ The manager may ask for anything. That `Design` is turned into a `Plan`, which t
 - **Opening stock plus refills equals sales, waste and what remains,** in whole pieces, for each crate and for the stand, each of whose counts is the sum of its crates'. Stock arrives only at each day's opening or on a round that was chosen. The rounds that the sheet is given are just those, once each, and what they bring adds up to the closing count.
 - **No pile is deeper than its fruit can bear,** counting a part layer as a whole one, and adding 1.5 mm for each degree of tilt. Nor is a crate that's filled to its "At most" layers.
 - **Mist never reaches produce that's marked to stay dry.** On a stand with water, a nozzle that's asked for opens exactly when it would wet no such crate, and a crate is wet exactly when an open nozzle reaches it. No nozzle opens over a dry crate, or within 15 cm to either side of one that's in its own row, the next row behind or the next row down, or from a tilt of 20° in any lower row. Spray never reaches two rows behind.
+- **Peaches and apricots lose a third of their life exactly when they touch apples, pears, bananas or avocados,** and only once.
 - **With "Only what will sell", nothing spoils,** and a crate never holds more than shoppers will take within its shelf life, even if the plan ends sooner. That isn't bought by cheating: no piece outstays its life, a round holds nothing back that would both fit and sell, and each day's sales, made and missed, are exactly those expected. Shoppers still bruise a few pieces, which count as waste, but no more than was forecast. With "All that fits", each round fills the crate.
 - **The plan is the one that was asked for.** Each crate has the produce, size, false bottom, sales and dry mark that were chosen for it, and the stand's tilt, climate and rounds. A crate is left out only if it doesn't fit beside the others. None is planned twice, overlaps another or hangs off the stand.
 
@@ -38,7 +39,7 @@ These are only tested:
 
 - **That the controls call those functions, with the design as it now is.** dry_marks.tests follows a mark through each setting, the fixes, a drag, undo, a reload, a second tab and full storage. A tab that has missed another's save catches up before it opens the sheet, and refuses one edit rather than save over it.
 - **All that the page draws or prints,** apart from two claims: a line of the stock table balances, and the sheet's word for mist is "On" just for an open nozzle. Page tests read back figures that were worked out by hand. sheet/followed.tests does what the printed sheet says, piece by piece, for 33 designs of up to 24 crates and 71 refills. It checks the balance, the layers, the "to" levels and the Mist column against a model of its own.
-- **The figures that the rules are given:** how a day's sales and bruises are spread over its hours, and so what will sell in a shelf life; how heat, mist and neighbors change that life; that mist goes no further sideways or downhill than it should; which produce rots when wet; and how many layers fit in a crate. The trading is also compared with a model that follows single pieces.
+- **The figures that the rules are given:** how a day's sales and bruises are spread over its hours, and so what will sell in a shelf life; how heat and mist change that life, and how neighbors do for other produce; that mist goes no further sideways or downhill than it should; which produce rots when wet; and how many layers fit in a crate. The trading is also compared with a model that follows single pieces.
 - The order of crates in a row, where a dragged crate lands, how full a pile looks, that the checks find each trouble, how many pieces will spoil after the last closing, and that a fix helps.
 - **That nothing panics.** Most claims are about calls that return. That ids are unique, numbers are in range and a false bottom fits its crate is checked at run time wherever it isn't proved, as when a design is loaded. If a saved design fails, the page says so, and shows another.
 

@@ -29,6 +29,22 @@ test "a new produce brings its usual sales, but picking the same one again keeps
   }
 }
 
+test "the produce list says what ripens others, and what ages easily" {
+  tab = open_with(bench)
+  tab.click("Produce")
+  for (produce, note) in [
+    ("Peaches", "stays dry, ripens others, ages easily"),
+    ("Apricots", "stays dry, ripens others, ages easily"),
+    ("Figs", "stays dry, ripens others"),
+    ("Apples", "ripens others"),
+    ("Pears", "ripens others, ages easily"),
+    ("Lettuces", "likes mist, ages easily"),
+    ("Onions", "stays dry"),
+  ] {
+    expect tab.texts(css("[role=option][aria-label={produce}] small")) == [note]
+  }
+}
+
 test "only whole sales in range are taken, and they go to the crate that they were typed for" {
   tab = open_with(bench)
   for typed in ["", "-3", "2.5", "lots", "5001"] {

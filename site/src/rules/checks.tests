@@ -1,5 +1,6 @@
 import ./examples { Example }
-import ./helpers { crate_of, misted, numbered, random_design }
+import ./helpers { crate_of, misted, numbered, random_design, stand_of, usual }
+import ./produce { Produce }
 import ./section { Section }
 
 fn summary(design: Design) -> List<Text> {
@@ -16,6 +17,17 @@ test "each trouble is found in the crate that has it" {
 
   expect summary(Design { stand: :bench, tilt: 10, sections, policy: :heaped })
     == ["ripening A2", "blocked_mist A2", "sells_out A3", "spoils A1", "looks_thin A3"]
+}
+
+test "apricots lose one third between apples and pears, and nothing between melons and tomatoes" {
+  (left, right, life) = each((Produce.apples, Produce.pears, 14), (:melons, :tomatoes, 21))
+  design = Design {
+    ..stand_of(:bench, [usual(left), usual(:apricots), usual(right)]),
+    climate: :heatwave,
+  }
+
+  expect Plan(design).displays[1].terms.life == life
+  expect summary(design).has("ripening A2") == (life == 14)
 }
 
 test "the examples have just the troubles that they're meant to show" {

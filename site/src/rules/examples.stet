@@ -55,11 +55,13 @@ fn greens_sections() -> List<Section> {
   ])
 }
 
+// This is the tour, so its fixes have to end well. The bananas ripen the peaches, but one swap
+// parts them, which it couldn't if they were in the middle of their row.
 fn cart_sections() -> List<Section> {
   slow_peaches = Section { ..deep(:peaches, :double, 0), daily_sales: 60 }
   in_rows([
     [slow_peaches, deep(:lemons, :standard, 0)],
-    [deep(:apricots, :standard, 0), deep(:bananas, :standard, 0), deep(:peppers, :standard, 0)],
+    [deep(:bananas, :standard, 0), deep(:peppers, :standard, 0), deep(:apricots, :standard, 0)],
   ])
 }
 

@@ -1,6 +1,6 @@
 import ./clock { Days, RoundTime, last_hour }
 import ./furniture { Stand, Tilt }
-import ./helpers { crate_of, misted, numbered }
+import ./helpers { crate_of, misted, numbered, stand_of, usual }
 import ./section { Section }
 import ./stocking { Policy }
 
@@ -14,6 +14,15 @@ test "a crate's life comes from its own mist and its own neighbors" {
   ])
   expect plan.displays.map(it => it.is_spraying) == [true, false, false, false]
   expect plan.displays.map(it => it.terms.life) == [30, 20, 72, 48]
+}
+
+fn lives(design: Design) -> List<Int> { Plan(design).displays.map(it => Int(it.terms.life)) }
+
+test "bananas ripen the peaches that touch them, but not those at a corner or further off" {
+  expect lives(stand_of(:bench, [usual(:bananas), usual(:peaches), usual(:apricots)]))
+    == [40, 24, 36]
+  behind = [usual(:peaches, row: 1), usual(:peaches, row: 1)]
+  expect lives(stand_of(:island, [usual(:bananas)] + behind)) == [40, 24, 36]
 }
 
 test "the stand's fullness goes by width, and counts bare shelf" {

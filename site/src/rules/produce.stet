@@ -7,29 +7,31 @@ pub type Percent = Int where 0 <= it <= 100
 // Mist rots `dry` produce, and keeps `thirsty` produce for longer.
 pub type Water = dry | either | thirsty
 
-// Ethylene is the gas by which ripening fruit ages its neighbors.
-pub type Ethylene = gives | suffers | both | neither
+// Ethylene is the gas by which ripening fruit ages its neighbors. A produce may give it off, and
+// may be aged by it.
+pub type Gas = no_gas | weak | strong
+pub type AgedBy = nothing | strong_gas | any_gas
 
 // `slate` is the name that the shopper reads.
-pub table Produce | label: Str  | slate: Str   | water: Water | ethylene: Ethylene {
-  peaches         | "Peaches"   | "Pêches"     | :dry         | :gives
-  apricots        | "Apricots"  | "Abricots"   | :dry         | :gives
-  figs            | "Figs"      | "Figues"     | :dry         | :gives
-  melons          | "Melons"    | "Melons"     | :either      | :gives
-  apples          | "Apples"    | "Pommes"     | :either      | :gives
-  pears           | "Pears"     | "Poires"     | :either      | :both
-  bananas         | "Bananas"   | "Bananes"    | :dry         | :both
-  kiwis           | "Kiwis"     | "Kiwis"      | :either      | :suffers
-  lemons          | "Lemons"    | "Citrons"    | :either      | :neither
-  tomatoes        | "Tomatoes"  | "Tomates"    | :dry         | :gives
-  avocados        | "Avocados"  | "Avocats"    | :either      | :both
-  peppers         | "Peppers"   | "Poivrons"   | :either      | :neither
-  eggplants       | "Eggplants" | "Aubergines" | :either      | :suffers
-  cucumbers       | "Cucumbers" | "Concombres" | :either      | :suffers
-  lettuces        | "Lettuces"  | "Laitues"    | :thirsty     | :suffers
-  carrots         | "Carrots"   | "Carottes"   | :thirsty     | :suffers
-  radishes        | "Radishes"  | "Radis"      | :thirsty     | :neither
-  onions          | "Onions"    | "Oignons"    | :dry         | :neither
+pub table Produce | label: Str  | slate: Str   | water: Water | gas: Gas | aged_by: AgedBy {
+  peaches         | "Peaches"   | "Pêches"     | :dry         | :weak    | :strong_gas
+  apricots        | "Apricots"  | "Abricots"   | :dry         | :weak    | :strong_gas
+  figs            | "Figs"      | "Figues"     | :dry         | :weak    | :nothing
+  melons          | "Melons"    | "Melons"     | :either      | :weak    | :nothing
+  apples          | "Apples"    | "Pommes"     | :either      | :strong  | :nothing
+  pears           | "Pears"     | "Poires"     | :either      | :strong  | :any_gas
+  bananas         | "Bananas"   | "Bananes"    | :dry         | :strong  | :any_gas
+  kiwis           | "Kiwis"     | "Kiwis"      | :either      | :no_gas  | :any_gas
+  lemons          | "Lemons"    | "Citrons"    | :either      | :no_gas  | :nothing
+  tomatoes        | "Tomatoes"  | "Tomates"    | :dry         | :weak    | :nothing
+  avocados        | "Avocados"  | "Avocats"    | :either      | :strong  | :any_gas
+  peppers         | "Peppers"   | "Poivrons"   | :either      | :no_gas  | :nothing
+  eggplants       | "Eggplants" | "Aubergines" | :either      | :no_gas  | :any_gas
+  cucumbers       | "Cucumbers" | "Concombres" | :either      | :no_gas  | :any_gas
+  lettuces        | "Lettuces"  | "Laitues"    | :thirsty     | :no_gas  | :any_gas
+  carrots         | "Carrots"   | "Carottes"   | :thirsty     | :no_gas  | :any_gas
+  radishes        | "Radishes"  | "Radis"      | :thirsty     | :no_gas  | :nothing
+  onions          | "Onions"    | "Oignons"    | :dry         | :no_gas  | :nothing
 }
 
 Produce is Json

@@ -24,6 +24,12 @@ spec fn gap_cm(first: Spot, second: Spot) -> Int {
   )
 }
 
+spec fn share_an_edge(first: Spot, second: Spot) -> Bool {
+  rows_apart = first.section.row - second.section.row
+  if rows_apart == 0 { return gap_cm(first, second) == 0 }
+  -1 <= rows_apart <= 1 and gap_cm(first, second) < 0
+}
+
 pub proof fn every_hour_is_planned(plan: Plan, display: Display) {
   require plan.displays.has(display)
 
@@ -120,6 +126,19 @@ pub proof fn a_crate_is_wet_exactly_when_sprayed(plan: Plan, target: Display) {
   claim target.is_wet == any nozzle in plan.displays {
     nozzle.is_spraying and reaches(nozzle.spot, target.spot, plan.design.tilt)
   }
+}
+
+// The third is taken once, however many such neighbors there are.
+pub proof fn just_four_fruits_ripen_peaches_and_apricots(plan: Plan, display: Display) {
+  require plan.displays.has(display) and display.spot.section.produce is :peaches | :apricots
+
+  spec has_gas = any other in plan.displays {
+    other.spot.section.produce is :apples | :pears | :bananas | :avocados
+      and share_an_edge(other.spot, display.spot)
+  }
+
+  spec whole_life = 36 * plan.design.climate.life_percent / 100
+  claim display.terms.life == if has_gas { whole_life * 2 / 3 } else { whole_life }
 }
 
 pub proof fn the_sheet_has_each_round_once(plan: Plan, hour: Size) {

@@ -16,7 +16,11 @@ Climate is Json
 
 // A produce's usual life already allows for its own gas.
 pub fn ripens(source: Produce, target: Produce) -> Bool {
-  source != target and source.ethylene is :gives | :both and target.ethylene is :suffers | :both
+  source != target and match target.aged_by {
+    :nothing => false
+    :strong_gas => source.gas == :strong
+    :any_gas => source.gas != :no_gas
+  }
 }
 
 pub fn ripening_neighbors(target: Spot, spots: [Spot]) -> List<Spot> {

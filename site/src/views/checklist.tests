@@ -1,7 +1,6 @@
 import test_tabs { BrowserTab, css, open_tab }
 import ../fixtures { bench, open_with }
 import ../rules/design { Design }
-import ../rules/examples { Example }
 import ../rules/helpers { crate_of, misted, stand_of, usual }
 import ../rules/section { Section }
 
@@ -55,6 +54,14 @@ test "fruit that will spoil after the last planned day is reported too" {
   expect not tab.texts(css(".findings h2")).has("Spoils unsold")
 }
 
+test "peaches beside bananas are reported" {
+  tab = open_with(stand_of(:bench, [usual(:bananas), usual(:peaches), usual(:apricots)]))
+  expect sentences(tab).filter(it => it.contains("gas")) == [
+    "The bananas (A1) last 40 hours instead of 60, because of gas from the peaches (A2).",
+    "The peaches (A2) last 24 hours instead of 36, because of gas from the bananas (A1).",
+  ]
+}
+
 test "a shut nozzle names what it would wet, and its crate can be opened from there" {
   tab = open_with(bench.with_section(Section { ..bench.sections[1], wants_mist: true }))
   expect sentences(tab) == ["The lemons (A2) get no mist, since it would wet the peaches (A1)."]
@@ -81,12 +88,16 @@ test "a smaller stand keeps the crates that don't fit, until they're removed" {
   expect tab.count(css(".crate")) == 7
 }
 
-test "every fix can be applied at once, and undone at once" {
-  tab = open_with(Example.cart.design())
-  expect sentences(tab).size == 6
+test "the tour ends well when every fix is applied at once, and that's undone at once" {
+  set_time_limit(120s)
+  tab = open_with(bench)
+  tab.click("Start from")
+  tab.click("Peach cart, the old way")
+  expect sentences(tab).size == 7
+  expect sentences(tab)[6].starts_with("The peaches (A1) are overstocked")
   tab.click("Apply every fix")
   expect tab.is_visible("Nothing to mend")
-  expect tab.count(css(".add")) == 0
+  expect tab.count(css(".add")) == 0 and tab.texts(css(".outcome .figure"))[0] == "96%"
   tab.click("Undo")
-  expect sentences(tab).size == 6
+  expect sentences(tab).size == 7
 }

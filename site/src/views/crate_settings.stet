@@ -72,14 +72,9 @@ fn temperament(produce: Produce) -> Text {
     :either => ""
   }
 
-  gas = match produce.ethylene {
-    :gives => "ripens others"
-    :suffers => "ages easily"
-    :both => "ripens others, ages easily"
-    :neither => ""
-  }
-
-  [water, gas].filter(it => not it.is_empty()).join(", ")
+  gas = if produce.gas == :no_gas { "" } else { "ripens others" }
+  aging = if produce.aged_by == :nothing { "" } else { "ages easily" }
+  [water, gas, aging].filter(it => not it.is_empty()).join(", ")
 }
 
 view CrateSize(section: Section) {
