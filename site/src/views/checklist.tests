@@ -74,6 +74,32 @@ test "a shut nozzle names a dry crate in the row behind too" {
   expect sentences(tab).has("The lettuces (A1) get no mist, since it would wet the peaches (B1).")
 }
 
+// The swap that parts the first two puts the radishes' nozzle beside the bananas, which shuts it.
+const crowded = stand_of(:bench, [usual(:bananas), usual(:avocados), misted(usual(:radishes))])
+
+fn ripening_buttons(tab: BrowserTab) -> List<Text> {
+  expect sentences(tab).size >= 2
+  expect tab.texts(css(".findings h2")).map(it => it == "Ripening neighbors")[..2] == [true, true]
+  tab.texts(css(".findings li:nth-child(-n+2) button"))
+}
+
+test "a swap that would spoil more isn't offered, but can still be made by hand" {
+  set_time_limit(120s)
+  tab = open_with(Design { ..crowded, policy: :heaped })
+  expect ripening_buttons(tab) == ["Edit A1", "Edit A2"]
+  expect sentences(tab)[2].starts_with("The radishes (A3) are overstocked, and 19 will spoil")
+  expect tab.texts(css(".outcome .figure"))[1..] == ["7.8 kg", "0"]
+
+  tab.press_in("Move Radishes", "space")
+  for name in ["left", "space"] { tab.press(name) }
+  expect sentences(tab).any(it => it.starts_with("The radishes (A2) are overstocked, and 74 will"))
+}
+
+test "a swap that leaves the losses as they were is offered" {
+  expect ripening_buttons(open_with(crowded))
+    == ["Edit A1", "Swap with the radishes (A3)", "Edit A2"]
+}
+
 test "a smaller stand keeps the crates that don't fit, until they're removed" {
   tab = open_tab("/")
   tab.click("Stand")
