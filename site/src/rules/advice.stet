@@ -25,6 +25,8 @@ pub fn fix_for(finding: Finding, design: Design) -> Fix? {
     fix.design.keeps_dry_marks_of(design)
   }
 
+  claim if result is some(fix) { Plan(fix.design).losses() <= Plan(design).losses() }
+
   display = finding.display
   section = display.spot.section
   match finding.trouble {
@@ -46,6 +48,8 @@ pub fn first_fix(found: [Finding], design: Design) -> Fix? {
     fix.design.keeps_dry_marks_of(design)
   }
 
+  claim if result is some(fix) { Plan(fix.design).losses() <= Plan(design).losses() }
+
   for finding in found {
     if fix_for(finding, design) is some(fix) { return fix }
   }
@@ -56,6 +60,7 @@ pub fn first_fix(found: [Finding], design: Design) -> Fix? {
 // One fix can call for another, so this also stops if they lead back to an earlier design.
 pub fn with_every_fix(design: Design) -> Design {
   claim result.keeps_dry_marks_of(design)
+  claim Plan(result).losses() <= Plan(design).losses()
 
   var mended = design
   var seen = List<Design>()

@@ -1,6 +1,6 @@
 import ./checks { Trouble, stops_short }
 import ./furniture { Stand }
-import ./helpers { crate_of, full_stand, misted, numbered }
+import ./helpers { crate_of, full_stand, misted, numbered, pieces_that_rot, random_design }
 import ./stocking { Policy }
 
 fn bench_of(sections: [Section]) -> Design {
@@ -58,6 +58,26 @@ test "every fix changes something, and takes no crate off the stand" (
     ids = fix.design.spots().map(spot => spot.section.id)
     expect fix.design != design and design.spots().all(spot => ids.has(spot.section.id))
   }
+}
+
+// Counts what rots piece by piece, and takes what's sold from what the manager expects to sell.
+fn pieces_lost(design: Design) -> Int {
+  Plan(design).displays.sum(it => {
+    pieces_that_rot(it) + design.days * it.spot.section.daily_sales - it.closing().sold
+  })
+}
+
+test "no fix of a random design loses more pieces, and nor does applying them all" (seed: u32) {
+  set_time_limit(120s)
+  design = random_design(seed, 8)
+  before = pieces_lost(design)
+  expect Plan(design).losses() == before
+  for finding in findings(Plan(design)) {
+    fix = fix_for(finding, design) else continue
+    expect pieces_lost(fix.design) <= before
+  }
+
+  expect pieces_lost(with_every_fix(design)) <= before
 }
 
 test "applying every fix mends a full stand that needs 48" {

@@ -1,5 +1,5 @@
 import ./examples { Example }
-import ./helpers { crate_of, misted, numbered, random_design, stand_of, usual }
+import ./helpers { crate_of, misted, numbered, pieces_that_rot, random_design, stand_of, usual }
 import ./produce { Produce }
 import ./section { Section }
 
@@ -34,28 +34,6 @@ test "the examples have just the troubles that they're meant to show" {
   expect summary(Example.summer.design()) == ["crushing A3", "ripening B4"]
   expect summary(Example.greens.design()) == []
   expect summary(Example.cart.design()).has("spoils A1")
-}
-
-// Follows each piece that's put out until it leaves the crate, however long after the plan that is.
-fn pieces_that_rot(display: Display) -> Int {
-  var arrivals = Deque<Int>()
-  var hour = 0, rotten = 0
-  while hour < display.ledgers.size or arrivals.size > 0 {
-    while arrivals.first() is some(arrival) and hour - arrival >= display.terms.life {
-      _ = arrivals.pop_front()
-      rotten += 1
-    }
-
-    if hour < display.ledgers.size {
-      for _ in 0..display.brought_at(hour) { arrivals.push_back(hour) }
-    }
-
-    demand = display.terms.forecast.during(hour)
-    for _ in 0..demand.wanted + demand.bruised { _ = arrivals.pop_front() }
-    hour += 1
-  }
-
-  rotten
 }
 
 test "a crate is reported exactly when a piece that's put in it will rot" (seed: u32) {

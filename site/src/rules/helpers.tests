@@ -1,6 +1,7 @@
 import random
 import ./clock { RoundTime, round_times }
 import ./design { Design }
+import ./display { Display }
 import ./furniture { Crate, Depth, Stand, Width }
 import ./ripening { Climate }
 import ./stocking { Policy }
@@ -76,4 +77,26 @@ pub fn full_stand(seed: u32) -> Design {
   }
 
   design
+}
+
+// Follows each piece that's put out until it leaves the crate, however long after the plan that is.
+pub fn pieces_that_rot(display: Display) -> Int {
+  var arrivals = Deque<Int>()
+  var hour = 0, rotten = 0
+  while hour < display.ledgers.size or arrivals.size > 0 {
+    while arrivals.first() is some(arrival) and hour - arrival >= display.terms.life {
+      _ = arrivals.pop_front()
+      rotten += 1
+    }
+
+    if hour < display.ledgers.size {
+      for _ in 0..display.brought_at(hour) { arrivals.push_back(hour) }
+    }
+
+    demand = display.terms.forecast.during(hour)
+    for _ in 0..demand.wanted + demand.bruised { _ = arrivals.pop_front() }
+    hour += 1
+  }
+
+  rotten
 }

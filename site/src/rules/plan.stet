@@ -61,6 +61,9 @@ pub fn Plan.ledger_at(self, hour: Size) -> Ledger {
   total(@displays.map(it => it.ledgers[hour]))
 }
 
+// The pieces that spoil, even after the last closing, and the sales that are missed.
+pub fn Plan.losses(self) -> Int { @displays.sum(it => it.overstock() + it.closing().missed) }
+
 // A wide crate counts for more than a narrow one, and a bare shelf counts as empty.
 pub fn Plan.fullness_at(self, hour: Size) -> Int {
   covered = @displays.sum(it => it.fullness_at(hour) * it.pile.crate.width.cm)
