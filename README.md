@@ -9,7 +9,7 @@ A web page for planning a fruit and vegetable stand that looks full while holdin
 
 1. Press a crate in the picture to choose its produce, size, false bottom, expected sales and mist. **Stand** and **Refills** have the rest, and **Layout** moves crates by dragging.
 2. Press Play (or P), or drag along the chart, to watch sales hollow out the piles. Each piece in a crate is drawn, and gets spots in the last quarter of its life.
-3. Open **Checks** for crushing depth, ripening neighbors, blocked mist, and crates that sell out, spoil or look thin. A crate that's too deep for its fruit is left looking hollow, and the checks say why. Most come with a fix, and every change can be undone (Ctrl+Z).
+3. Open **Checks** for crushing depth, ripening neighbors, blocked mist, and crates that sell out, spoil or look thin. A crate that's too deep for its fruit is left looking hollow, and the checks say why. Most come with a fix: the best one that doesn't raise the stand's losses, if there is one. You can still make any change by hand, and every change can be undone (Ctrl+Z).
 4. Print the **Setup sheet**, which has the opening quantities and each refill round.
 
 For a quick tour, start from "Peach cart, the old way", play it, and then apply every fix.
@@ -31,6 +31,8 @@ The manager may ask for anything. That `Design` is turned into a `Plan`, which t
 - **With "Only what will sell", nothing spoils,** and a crate never holds more than shoppers will take within its shelf life, even if the plan ends sooner. That isn't bought by cheating: no piece outstays its life, a round holds nothing back that would both fit and sell, and each day's sales, made and missed, are exactly those expected. Shoppers still bruise a few pieces, which count as waste, but no more than was forecast. With "All that fits", each round fills the crate.
 - **The plan is the one that was asked for.** Each crate has the produce, size, false bottom, sales and dry mark that were chosen for it, and the stand's tilt, climate and rounds. A crate is left out only if it doesn't fit beside the others. None is planned twice, overlaps another or hangs off the stand.
 
+**No fix raises the stand's losses,** and nor does "Apply every fix", at any step. The losses are the pieces that spoil, counting those after the last closing, plus the sales that are missed, over all the crates on the stand. A crate that has no room isn't stocked, and counts for nothing until a change lets it on. Counting what spoils after the last closing is only tested.
+
 **A "Keep dry" mark stays on its crate.** That's proved of the functions behind a fix, "Apply every fix", a drag, a change of produce or of rounds, and adding, editing or removing another crate. A design is also proved to read back from its saved text unchanged.
 
 ### Where the proofs stop
@@ -40,7 +42,7 @@ These are only tested:
 - **That the controls call those functions, with the design as it now is.** dry_marks.tests follows a mark through each setting, the fixes, a drag, undo, a reload, a second tab and full storage. A tab that has missed another's save catches up before it opens the sheet, and refuses one edit rather than save over it.
 - **All that the page draws or prints,** apart from two claims: a line of the stock table balances, and the sheet's word for mist is "On" just for an open nozzle. Page tests read back figures that were worked out by hand. sheet/followed.tests does what the printed sheet says, piece by piece, for 33 designs of up to 24 crates and 71 refills. It checks the balance, the layers, the "to" levels and the Mist column against a model of its own.
 - **The figures that the rules are given:** how a day's sales and bruises are spread over its hours, and so what will sell in a shelf life; how heat and mist change that life, and how neighbors do for other produce; that mist goes no further sideways or downhill than it should; which produce rots when wet; and how many layers fit in a crate. The trading is also compared with a model that follows single pieces.
-- The order of crates in a row, where a dragged crate lands, how full a pile looks, that the checks find each trouble, how many pieces will spoil after the last closing, and that a fix helps.
+- The order of crates in a row, where a dragged crate lands, how full a pile looks, that the checks find each trouble, how many pieces will spoil after the last closing, that a fix helps and is the best one allowed, and that "Remove them", for crates with no room, leaves the losses as they were.
 - **That nothing panics.** Most claims are about calls that return. That ids are unique, numbers are in range and a false bottom fits its crate is checked at run time wherever it isn't proved, as when a design is loaded. If a saved design fails, the page says so, and shows another.
 
 To run the proofs and the tests:

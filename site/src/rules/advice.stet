@@ -20,38 +20,51 @@ const bare_cm_per_point = 6
 
 pub data Fix { label: Text, design: Design }
 
-pub fn fix_for(finding: Finding, design: Design) -> Fix? {
-  claim if finding.is_about(design) and result is some(fix) {
-    fix.design.keeps_dry_marks_of(design)
+// A lower score is better.
+data Scored { fix: Fix, score: Int }
+
+// The best fix that doesn't raise the whole stand's losses.
+pub fn fix_for(finding: Finding, plan: Plan) -> Fix? {
+  claim if finding.is_about(plan.design) and result is some(fix) {
+    fix.design.keeps_dry_marks_of(plan.design)
   }
 
-  claim if result is some(fix) { Plan(fix.design).losses() <= Plan(design).losses() }
+  claim if result is some(fix) { Plan(fix.design).losses() <= plan.losses() }
+
+  candidates(finding, plan.design).first_where(fix => Plan(fix.design).losses() <= plan.losses())
+}
+
+// The changes that help with a finding, best first, whatever they cost the other crates.
+fn candidates(finding: Finding, design: Design) -> List<Fix> {
+  claim if finding.is_about(design) {
+    every fix in result { fix.design.keeps_dry_marks_of(design) }
+  }
 
   display = finding.display
   section = display.spot.section
   match finding.trouble {
-    :crushing => raise_pile(section, display.pile, design)
-    :ripening => best_swap(section, design, (spot, spots) => is_ripened(spot, spots))
+    :crushing => if raise_pile(section, display.pile, design) is some(fix) { [fix] } else { [] }
+    :ripening => swaps(section, design, (spot, spots) => is_ripened(spot, spots))
     :blocked_mist => {
-      swap = best_swap(section, design, (spot, spots) => is_blocked(spot, spots, design))
       unmisted = design.with_section(Section { ..section, wants_mist: false })
-      swap else Fix { label: "Turn its mist off", design: unmisted }
+      swaps(section, design, (spot, spots) => is_blocked(spot, spots, design))
+        + [Fix { label: "Turn its mist off", design: unmisted }]
     }
-    :sells_out => best_restock(display, design, it => it.closing().missed)
-    :spoils => best_restock(display, design, it => it.overstock())
-    :looks_thin => best_restock(display, design, it => 100 - it.average_fullness(design))
+    :sells_out => restocks(display, design, it => it.closing().missed)
+    :spoils => restocks(display, design, it => it.overstock())
+    :looks_thin => restocks(display, design, it => 100 - it.average_fullness(design))
   }
 }
 
-pub fn first_fix(found: [Finding], design: Design) -> Fix? {
-  claim if (every it in found { it.is_about(design) }) and result is some(fix) {
-    fix.design.keeps_dry_marks_of(design)
+pub fn first_fix(found: [Finding], plan: Plan) -> Fix? {
+  claim if (every it in found { it.is_about(plan.design) }) and result is some(fix) {
+    fix.design.keeps_dry_marks_of(plan.design)
   }
 
-  claim if result is some(fix) { Plan(fix.design).losses() <= Plan(design).losses() }
+  claim if result is some(fix) { Plan(fix.design).losses() <= plan.losses() }
 
   for finding in found {
-    if fix_for(finding, design) is some(fix) { return fix }
+    if fix_for(finding, plan) is some(fix) { return fix }
   }
 
   none
@@ -66,7 +79,8 @@ pub fn with_every_fix(design: Design) -> Design {
   var seen = List<Design>()
   while not seen.has(mended) {
     seen.push(mended)
-    fix = first_fix(findings(Plan(mended)), mended) else break
+    plan = Plan(mended)
+    fix = first_fix(findings(plan), plan) else break
     mended = fix.design
   }
 
@@ -112,27 +126,39 @@ fn clashes(design: Design) -> Int {
     + spots.count(spot => is_blocked(spot, spots, design))
 }
 
+fn best_first(scored: [Scored]) -> List<Fix> {
+  claim every fix in result { scored.any(it => it.fix == fix) }
+
+  scored.sorted_by(it => it.score).map(it => it.fix)
+}
+
 // A swap has to cure this section, push no crate off the stand, and leave fewer clashes.
-fn best_swap(section: Section, design: Design, is_troubled: fn(Spot, [Spot]) -> Bool) -> Fix? {
-  claim if design.sections.has(section) and result is some(fix) {
-    fix.design.keeps_dry_marks_of(design)
+fn swaps(section: Section, design: Design, is_troubled: fn(Spot, [Spot]) -> Bool) -> List<Fix> {
+  claim if design.sections.has(section) {
+    every fix in result { fix.design.keeps_dry_marks_of(design) }
   }
 
-  var best: Fix? = none
-  var fewest = clashes(design)
+  clashes_now = clashes(design)
+  var found = List<Scored>()
   for other in design.spots() {
+    invariant if design.sections.has(section) {
+      every it in found { it.fix.design.keeps_dry_marks_of(design) }
+    }
+
     swapped = design.with_swap(section, other.section)
     spots = swapped.spots()
     if spots.any(spot => spot.section.id == section.id and is_troubled(spot, spots)) { continue }
 
-    count = clashes(swapped)
-    if count < fewest and swapped.crates_pushed_off(design) == 0 {
-      fewest = count
-      best = Fix { label: "Swap with the {other.name()}", design: swapped }
+    score = clashes(swapped)
+    if score < clashes_now and swapped.crates_pushed_off(design) == 0 {
+      found.push(Scored {
+        fix: Fix { label: "Swap with the {other.name()}", design: swapped },
+        score,
+      })
     }
   }
 
-  best
+  best_first(found)
 }
 
 // Each percent of sales that's missed or spoiled counts as three points of fullness.
@@ -143,16 +169,20 @@ fn cost(display: Display, design: Design) -> Int {
   lost + 100 - display.average_fullness(design)
 }
 
-// Of the changes that lessen `harm`, returns the one that leaves the crate best off overall.
-fn best_restock(display: Display, design: Design, harm: fn(Display) -> Int) -> Fix? {
-  claim if design.sections.has(display.spot.section) and result is some(fix) {
-    fix.design.keeps_dry_marks_of(design)
+// The changes that lessen `harm`, in order of how well off they leave the crate overall.
+fn restocks(display: Display, design: Design, harm: fn(Display) -> Int) -> List<Fix> {
+  claim if design.sections.has(display.spot.section) {
+    every fix in result { fix.design.keeps_dry_marks_of(design) }
   }
 
   clashes_now = clashes(design)
-  var best: Fix? = none
-  var to_beat = cost(display, design) - least_gain + 1
+  to_beat = cost(display, design) - least_gain + 1
+  var found = List<Scored>()
   for fix in restocking_options(display.spot.section, design) {
+    invariant if design.sections.has(display.spot.section) {
+      every it in found { it.fix.design.keeps_dry_marks_of(design) }
+    }
+
     spots = fix.design.spots()
     spot = spots.first_where(it => it.section.id == display.id()) else continue
     tried = Display(spot, spots, fix.design)
@@ -161,11 +191,10 @@ fn best_restock(display: Display, design: Design, harm: fn(Display) -> Int) -> F
     if harm(tried) >= harm(display) or score >= to_beat { continue }
     if clashes(fix.design) > clashes_now or fix.design.crates_pushed_off(design) > 0 { continue }
 
-    to_beat = score
-    best = fix
+    found.push(Scored { fix, score })
   }
 
-  best
+  best_first(found)
 }
 
 fn restocking_options(section: Section, design: Design) -> List<Fix> {

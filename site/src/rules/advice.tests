@@ -1,6 +1,8 @@
 import ./checks { Trouble, stops_short }
 import ./furniture { Stand }
-import ./helpers { crate_of, full_stand, misted, numbered, pieces_that_rot, random_design }
+import ./helpers {
+  crate_of, full_stand, misted, numbered, pieces_that_rot, random_design, stand_of, usual,
+}
 import ./stocking { Policy }
 
 fn bench_of(sections: [Section]) -> Design {
@@ -10,7 +12,7 @@ fn bench_of(sections: [Section]) -> Design {
 fn advice(trouble: Trouble, design: Design) -> Text? {
   found = findings(Plan(design))
   finding = found.first_where(it => it.trouble == trouble) else panic("the trouble wasn't found")
-  fix_for(finding, design)?.label
+  fix_for(finding, Plan(design))?.label
 }
 
 test "a swap puts something between two crates that clash" {
@@ -25,6 +27,27 @@ test "with nowhere to move, there's no swap" {
   design = bench_of([crate_of(:peaches), misted(crate_of(:lettuces))])
   expect advice(:ripening, design) is none
   expect advice(:blocked_mist, design) == "Turn its mist off"
+}
+
+test "when the best swap would spoil more, the next best is offered, or else turning the mist off" {
+  (radishes, carrots) = (misted(usual(:radishes)), misted(usual(:carrots)))
+  ripened = stand_of(:bench, [radishes, usual(:kiwis), carrots, usual(:bananas)])
+  expect advice(:ripening, ripened) == "Swap with the radishes (A1)"
+  expect advice(:ripening, Design { ..ripened, policy: :heaped }) == "Swap with the kiwis (A2)"
+
+  blocked = stand_of(:bench, [usual(:eggplants), usual(:eggplants), carrots, usual(:figs)])
+  expect advice(:blocked_mist, blocked) == "Swap with the eggplants (A1)"
+  expect advice(:blocked_mist, Design { ..blocked, policy: :heaped }) == "Turn its mist off"
+}
+
+test "a crate isn't narrowed so far that it lets on another which would sell out" {
+  tomatoes = Section { ..crate_of(:tomatoes, width: :wide), daily_sales: 12 }
+  design = stand_of(:bench, [tomatoes, usual(:peppers, width: :wide)])
+  expect advice(:looks_thin, design) == "Use a 30 cm crate with a false bottom of 8 cm"
+
+  left_out = Section { ..usual(:lemons, width: :double), id: 3, daily_sales: 5000 }
+  expect advice(:looks_thin, design.with_section(left_out))
+    == "Use a 60 cm crate with a false bottom of 8 cm"
 }
 
 test "a slow seller gets a narrower crate, and a fast one a wider" {
@@ -54,7 +77,7 @@ test "every fix changes something, and takes no crate off the stand" (
 ) {
   design = Design { stand, tilt, sections: numbered(sections), days: 2, policy }
   for finding in findings(Plan(design)) {
-    fix = fix_for(finding, design) else continue
+    fix = fix_for(finding, Plan(design)) else continue
     ids = fix.design.spots().map(spot => spot.section.id)
     expect fix.design != design and design.spots().all(spot => ids.has(spot.section.id))
   }
@@ -73,11 +96,12 @@ test "no fix of a random design loses more pieces, and nor does applying them al
   before = pieces_lost(design)
   expect Plan(design).losses() == before
   for finding in findings(Plan(design)) {
-    fix = fix_for(finding, design) else continue
+    fix = fix_for(finding, Plan(design)) else continue
     expect pieces_lost(fix.design) <= before
   }
 
   expect pieces_lost(with_every_fix(design)) <= before
+  expect pieces_lost(design.without(design.left_out().map(it => it.id))) == before
 }
 
 test "applying every fix mends a full stand that needs 48" {
@@ -91,5 +115,5 @@ test "applying every fix mends a full stand that needs 48" {
 test "no fix is left on offer once every fix has been applied" {
   set_time_limit(120s)
   mended = with_every_fix(full_stand(u32(each(0..12))))
-  expect findings(Plan(mended)).filter_map(it => fix_for(it, mended)?.label) == []
+  expect findings(Plan(mended)).filter_map(it => fix_for(it, Plan(mended))?.label) == []
 }

@@ -16,7 +16,7 @@ pub view Checklist() {
       <p>"No pile is too deep, no neighbor ripens another, and nothing sells out or spoils."</p>
     </div>
   }
-  if editor.findings.size > 1 and first_fix(editor.findings, editor.design) is not none {
+  if editor.findings.size > 1 and first_fix(editor.findings, editor.plan) is not none {
     <button on.click={editor.set(with_every_fix(editor.design))}>
       <Icon name={icons.wand_sparkles}/>"Apply every fix"
     </button>
@@ -50,7 +50,7 @@ view LeftOut(sections: [Section]) {
 }
 
 view Advice(finding: Finding) {
-  live fix = fix_for(finding, editor.design)
+  live fix = fix_for(finding, editor.plan)
 
   <li>
     <h2><Picture produce={finding.display.produce()} size={28}/>{finding.trouble.title}</h2>
