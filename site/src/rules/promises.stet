@@ -6,6 +6,8 @@ import ./display { Display }
 import ./layout { Spot }
 import ./misting { reaches }
 import ./plan { Plan }
+import ./produce { Produce }
+import ./ripening { is_ripened, ripens }
 
 // Hour 0 is 08:00.
 spec fn has_round(design: Design, hour: Int) -> Bool {
@@ -139,6 +141,21 @@ pub proof fn just_four_fruits_ripen_peaches_and_apricots(plan: Plan, display: Di
 
   spec whole_life = 36 * plan.design.climate.life_percent / 100
   claim display.terms.life == if has_gas { whole_life * 2 / 3 } else { whole_life }
+
+  spec spots = plan.design.spots()
+  prove every other in spots {
+    other.touches(display.spot) == share_an_edge(other, display.spot)
+  }
+
+  prove every source: Produce {
+    ripens(source, display.produce()) == (source is :apples | :pears | :bananas | :avocados)
+  }
+
+  prove has_gas == any other in spots {
+    other.touches(display.spot) and ripens(other.section.produce, display.produce())
+  }
+
+  prove has_gas == is_ripened(display.spot, spots)
 }
 
 pub proof fn the_sheet_has_each_round_once(plan: Plan, hour: Size) {

@@ -30,6 +30,10 @@ pub fn ripening_neighbors(target: Spot, spots: [Spot]) -> List<Spot> {
 }
 
 pub fn is_ripened(target: Spot, spots: [Spot]) -> Bool {
+  claim result == any spot in spots {
+    spot.touches(target) and ripens(spot.section.produce, target.section.produce)
+  }
+
   not ripening_neighbors(target, spots).is_empty()
 }
 
