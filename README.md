@@ -18,7 +18,7 @@ For a quick tour, start from "Peach cart, the old way", play it, and then apply 
 
 - There's one saved stand. "Start from" replaces it, and Undo doesn't outlast a reload or another tab's edit.
 - The browser has no lock on its storage, so if two tabs save within a few milliseconds, one change may be lost.
-- A sales figure is saved only at Enter, or on leaving its field, so one that's typed but not entered is lost at a reload.
+- A sales figure is saved only at Enter, or on leaving its field, so one that's typed but not entered is lost at a reload. Anything but a whole number from 0 to 5000, even a blank, is refused in those words, and the field goes back to the plan's figure.
 
 ## The rules, and what's proved
 

@@ -2,7 +2,7 @@ import json { Json }
 import ./furniture { Crate, Row }
 import ./produce { Produce }
 
-pub type DailySales = Int where 0 <= it <= 5000, "Enter a whole number from 0 to 5000."
+pub type DailySales = Int where 0 <= it <= 5000
 
 // One crate of one produce, as the manager has asked for it.
 pub data Section {

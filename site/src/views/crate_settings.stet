@@ -1,6 +1,8 @@
 // The choices for one section.
+import editing { Draft }
 import icons { Icon }
 import widgets/menus
+import widgets/toasts
 import ../editor
 import ../playback
 import ../rules/furniture { Crate, Depth, Width }
@@ -34,14 +36,7 @@ pub view CrateSettings(section: Section) {
     <p class="alert warning">"There's no room for this crate, so it isn't stocked."</p>
   }
   <CrateSize section={section}/>
-  <label class="beside">
-    "Expected sales, in pieces a day"
-    <input
-      inputmode="numeric"
-      value={section.daily_sales}
-      on.change={save(Section { ..section, daily_sales: value })}
-    />
-  </label>
+  <SalesField section={section}/>
   <MistSettings section={section} on.save={save(value)}/>
   <p class="hint">"Press another crate in the picture to change that one."</p>
 }
@@ -111,5 +106,32 @@ view CrateSize(section: Section) {
       on.input={resize(@crate.with_false_bottom(value), slider: :false_bottom)}
       on.change={editor.release_slider()}
     />
+  </label>
+}
+
+// A field that's tied to a number refuses bad text by itself, in words that can't be changed. A
+// draft takes any text, and leaves the refusing to this view.
+view SalesField(section: Section) {
+  var typed = Draft.of(section.daily_sales)
+
+  task follow_design {
+    restart on section.daily_sales
+
+    @typed.set(section.daily_sales)
+  }
+
+  fn enter() {
+    if @typed.value() is some(daily_sales) {
+      if editor.set(editor.design.with_section(Section { ..section, daily_sales })) { return }
+    } else {
+      toasts.show("Enter a whole number from 0 to 5000.", kind: :warning)
+    }
+
+    @typed.set(section.daily_sales)
+  }
+
+  <label class="beside">
+    "Expected sales, in pieces a day"
+    <input inputmode="numeric" value={edit @typed} on.change={enter()}/>
   </label>
 }

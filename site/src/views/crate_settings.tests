@@ -46,3 +46,20 @@ test "a figure is either saved, or else refused with the range, however the fiel
   expect saved_sales(tab) == [taken else 100, 50]
   expect says(tab, hint) == (taken is none) and not says(tab, "This isn't valid.")
 }
+
+test "the field goes back to the plan's figure after a refusal, an undo or a missed save" {
+  tab = open_with(bench)
+  for (typed, shown) in [("70", "70"), ("5001", "70"), ("5001", "70"), ("80", "80")] {
+    tab.type(sales, typed)
+    tab.press("enter")
+    expect tab.value(sales) == shown and tab.is_focused(sales)
+  }
+
+  tab.click("Undo")
+  expect tab.value(sales) == "70"
+
+  tab.store(:unsent, "design", json.encode(bench), is_heard: false)
+  tab.type(sales, "90")
+  tab.press("enter")
+  expect tab.value(sales) == "100" and saved_sales(tab) == [100, 50]
+}
