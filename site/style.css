@@ -50,14 +50,13 @@ body { background: var(--paper) }
 .slider > span { display: flex; justify-content: space-between }
 .beside { display: flex; justify-content: space-between; align-items: center }
 .beside input { width: 5.5rem; text-align: right }
-.beside input:invalid { border-color: var(--destructive) }
 
 .code { padding: 0.1em 0.4em; border-radius: 5px; background: var(--chosen); color: var(--primary-text); font-weight: 700 }
 .crate-heading { display: flex; align-items: center; gap: 0.5rem }
 .crate-heading [aria-label=Produce] { flex: 1; height: 2.8rem; font: 600 1.1rem var(--font-heading) }
 .crate-heading [aria-label=Produce] span { flex: 1; text-align: left }
 .produce-list { width: min(23rem, 95vw) }
-.produce-list small { margin-left: auto; padding-left: 0.5rem }
+.produce-list small { margin-left: auto; padding-left: 0.5rem; white-space: normal; text-align: right }
 
 .choices { display: grid; grid-template-columns: repeat(var(--columns), minmax(0, 1fr)); gap: 0.3rem; margin: 0; padding: 0; border: 0 }
 .choices legend { margin-bottom: 0.3rem; padding: 0; font-size: inherit; font-weight: 500 }
