@@ -31,7 +31,7 @@ The manager may ask for anything. That `Design` is turned into a `Plan`, which t
 - **With "Only what will sell", nothing spoils,** and a crate never holds more than shoppers will take within its shelf life, even if the plan ends sooner. That isn't bought by cheating: no piece outstays its life, a round holds nothing back that would both fit and sell, and each day's sales, made and missed, are exactly those expected. Shoppers still bruise a few pieces, which count as waste, but no more than was forecast. With "All that fits", each round fills the crate.
 - **The plan is the one that was asked for.** Each crate has the produce, size, false bottom, sales and dry mark that were chosen for it, and the stand's tilt, climate and rounds. A crate is left out only if it doesn't fit beside the others. None is planned twice, overlaps another or hangs off the stand.
 
-**No fix raises the stand's losses,** and nor does "Apply every fix", at any step. The losses are the pieces that spoil, counting those after the last closing, plus the sales that are missed, over all the crates on the stand. A crate that has no room isn't stocked, and counts for nothing until a change lets it on. Counting what spoils after the last closing is only tested.
+**No fix raises the stand's losses,** and nor does "Apply every fix", which takes those fixes one at a time. The losses are the pieces that spoil, counting those after the last closing, plus the sales that are missed, over all the crates on the stand. A crate that has no room isn't stocked, and counts for nothing until a change lets it on. Counting what spoils after the last closing is only tested.
 
 **A "Keep dry" mark stays on its crate.** That's proved of the functions behind a fix, "Apply every fix", a drag, a change of produce or of rounds, and adding, editing or removing another crate. A design is also proved to read back from its saved text unchanged.
 

@@ -158,6 +158,14 @@ pub proof fn just_four_fruits_ripen_peaches_and_apricots(plan: Plan, display: Di
   prove has_gas == is_ripened(display.spot, spots)
 }
 
+// advice.stet claims that no fix raises this figure.
+pub proof fn losses_are_what_spoils_and_what_is_missed(plan: Plan) {
+  spec last = (plan.design.days - 1) * 24 + 12
+  claim plan.losses() == plan.displays.sum(it => {
+    it.ledgers[last].spoiled + it.spoils_later() + it.ledgers[last].missed
+  })
+}
+
 pub proof fn the_sheet_has_each_round_once(plan: Plan, hour: Size) {
   spec is_due = hour <= (plan.design.days - 1) * 24 + 12 and has_round(plan.design, hour)
   claim plan.round_hours().has(hour) == is_due
