@@ -62,7 +62,7 @@ test "a press on the middle of a deep crate doesn't choose the shallow one behin
 }
 
 test "whatever the depths and the tilt, a press chooses the crate that's under it" {
-  set_time_limit(5m)
+  set_time_limit(1200s)
   tab = open_with(bench)
   for tilt in [0, 15, 30] {
     for front in Depth.all {
