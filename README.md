@@ -14,6 +14,17 @@ A web page for planning a fruit and vegetable stand that looks full while holdin
 
 For a quick tour, start from "Peach cart, the old way", play it, and then apply every fix.
 
+### The week
+
+- A plan is 1 to 7 days from a first day, which can't be closed. Closed days count among them, and the plan ends at the last closing within them.
+- Each weekday is open "All day" (08:00 to 20:00) or for the "Morning" (08:00 to 13:00), or is "Closed". It has a trade, from 10 to 300% of a usual day's, and may have rounds of its own besides those of every day. A time that's both is one round.
+- A crate's sales for a day are its expected sales times that percentage, to the nearest piece, with halves going up. A morning sells what that day would have sold by 13:00, and the rest isn't missed.
+- While the shop is shut, nothing is sold, bruised or refilled, but produce ages and spoils. A day keeps its trade and its rounds for when it's opened again.
+- The week repeats after the plan ends, so "Only what will sell" runs short-lived produce down before a closure, even one that's past the last planned day.
+- Where a crate misses sales on only one weekday, a round that's offered for that is for that weekday alone. No fix changes the hours, the trade or the first day.
+- "To order", on the sheet, has the pieces of each produce that are put out on each open day, with the opening stock in the first.
+- A stand that was saved before there were weeks starts on Monday, with every day at "All day" and 100%.
+
 ### Limits
 
 - There's one saved stand. "Start from" replaces it, and Undo doesn't outlast a reload or another tab's edit.
