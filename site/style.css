@@ -42,7 +42,7 @@ body { background: var(--paper) }
 
 .app > main > .sidebar { grid-area: 1 / 2 / span 3; position: sticky; top: 1rem; display: flex; flex-direction: column; max-height: calc(100dvh - 5rem) }
 .sidebar [role=tablist] { flex: none; gap: 0; padding: 0.25rem 1rem 0 }
-.sidebar [role=tab] { flex: 1; justify-content: center }
+.sidebar [role=tab] { flex: auto; justify-content: center }
 .sidebar [role=tabpanel] { display: grid; gap: 1rem; margin: 0; padding: 1rem; overflow-y: auto }
 .count { min-width: 1.5em; padding: 0 0.35em; border-radius: 1em; background: #ffc233; color: #3a2510; font: 700 0.8rem/1.5 var(--font-sans) }
 .switches { display: grid; grid-template-columns: 2fr 3fr }
@@ -50,6 +50,7 @@ body { background: var(--paper) }
 .slider > span { display: flex; justify-content: space-between }
 .beside { display: flex; justify-content: space-between; align-items: center }
 .beside input { width: 5.5rem; text-align: right }
+.beside select { width: auto }
 
 .code { padding: 0.1em 0.4em; border-radius: 5px; background: var(--chosen); color: var(--primary-text); font-weight: 700 }
 .crate-heading { display: flex; align-items: center; gap: 0.5rem }

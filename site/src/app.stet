@@ -4,7 +4,6 @@ import widgets/toasts
 import widgets/tooltips
 import ./editor
 import ./playback
-import ./rules/clock { hour_text }
 import ./scene/scene { Scene }
 import ./selection
 import ./sheet/sheet { SetupSheet }
@@ -69,7 +68,7 @@ view Page() {
       <Sidebar/>
       <LayoutBoard/>
       <section class="panel padded">
-        <header><h2>"Every piece"</h2><p>{hour_text(playback.hour)}</p></header>
+        <header><h2>"Every piece"</h2><p>{playback.hour_text}</p></header>
         <StockTable plan={editor.plan} hour={playback.hour}/>
       </section>
     </main>

@@ -11,7 +11,7 @@ test "the picture has one peach for each that's in the crate" {
 
 test "the page and its sheet fit a phone" {
   set_time_limit(120s)
-  tab = open_with(Design { ..bench, days: 6 })
+  tab = open_with(Design { ..bench, days: 7 })
   tab.resize(360, 740)
   expect not tab.overflows_horizontally(css("html"))
     and not tab.overflows_horizontally(css(".stage"))

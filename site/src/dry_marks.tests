@@ -56,12 +56,14 @@ test "a mark outlasts the stand's settings, another crate's coming and going, un
   tab = open_marked(neighbors)
   tab.click("Stand")
   tab.type("Tilt", "25")
-  for control in ["Market cart 2 × 180 cm, no water", "Island 2 × 240 cm", "Heat wave", "Refills"] {
+  for control in ["Market cart 2 × 180 cm, no water", "Island 2 × 240 cm", "Heat wave", "Week"] {
     tab.click(control)
   }
 
   tab.type("Days to plan", "1")
+  tab.type("First day", "Friday")
   for control in [
+    "Refills",
     "All that fits",
     "17:00",
     "Add a crate to row A",

@@ -47,9 +47,9 @@ test "shortening the plan while a later day is playing goes to its last hour" {
   tab = open_with(bench)
   tab.type("Hour", "20")
   tab.click("Play")
-  tab.click("Refills")
+  tab.click("Week")
   tab.type("Days to plan", "1")
-  expect tab.is_visible("Day 1, 20:00")
+  expect tab.is_visible("Monday, 20:00")
 }
 
 test "starting from an example can be undone" {

@@ -13,6 +13,7 @@ pub live last_step = @hours.size - 1
 // The plan may have been shortened since a step was chosen.
 pub live step = min(@wanted_step, @last_step)
 pub live hour = @hours[@step]
+pub live hour_text = editor.design.week.hour_text(@hour)
 
 pub fn pause() { @is_playing = false }
 

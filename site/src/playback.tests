@@ -12,7 +12,7 @@ test "the picture, the clock and the balance follow the hour" {
   expect balance(tab) == "176 opening, 0 refilled, 0 sold, 0 wasted, 176 remaining"
 
   tab.type("Hour", "5")
-  expect tab.texts(css(".now *")) == ["Day 1, 13:00", "Looks 49% full"]
+  expect tab.texts(css(".now *")) == ["Monday, 13:00", "Looks 49% full"]
   expect tab.attribute(css(".hour-hand"), "transform") == "rotate(390)"
   expect balance(tab) == "176 opening, 0 refilled, 60 sold, 1 wasted, 115 remaining"
   expect tab.count(css("[data-produce=peaches] .piece")) == 39
@@ -36,11 +36,11 @@ test "playing skips the night, stops at the end, and starts over" {
   tab = open_with(bench)
   tab.click("Play")
   wait(6s)
-  expect tab.is_visible("Day 2, 08:00")
+  expect tab.is_visible("Tuesday, 08:00")
   wait(20s)
-  expect tab.is_visible("Day 2, 20:00")
+  expect tab.is_visible("Tuesday, 20:00")
   tab.click("Play")
-  expect tab.is_visible("Day 1, 08:00") and tab.is_visible("Pause")
+  expect tab.is_visible("Monday, 08:00") and tab.is_visible("Pause")
 }
 
 test "choosing an hour stops the playing" {
@@ -48,7 +48,7 @@ test "choosing an hour stops the playing" {
   tab.click("Play")
   tab.type("Hour", "3")
   wait(3s)
-  expect tab.is_visible("Day 1, 11:00") and tab.is_visible("Play")
+  expect tab.is_visible("Monday, 11:00") and tab.is_visible("Play")
 }
 
 test "heaped peaches that don't sell get spots, and then are thrown away" {

@@ -5,6 +5,7 @@ import ./rules/furniture { Row }
 pub table Panel | label: Str {
   crate         | "Crate"
   stand         | "Stand"
+  week          | "Week"
   refills       | "Refills"
   checks        | "Checks"
 }

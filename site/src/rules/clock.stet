@@ -3,7 +3,7 @@
 
 pub const opens_at = 8
 pub const hours_open = 12
-pub const max_days = 6
+pub const max_days = 7
 
 pub type Days = Int where 1 <= it <= max_days
 
@@ -14,11 +14,10 @@ pub fn round_times() -> List<RoundTime> {
   List.filled_by(hours_open - 1, i => RoundTime(opens_at + 1 + i))
 }
 
-pub fn day_of(hour: Size) -> Int { hour / 24 + 1 }
+pub fn day_of(hour: Size) -> Size { hour / 24 }
 pub fn oclock_of(hour: Size) -> Int { (hour + opens_at) % 24 }
 
 pub fn time_text(oclock: Int) -> Text { "{oclock.zero_pad(2)}:00" }
-pub fn hour_text(hour: Size) -> Text { "Day {day_of(hour)}, {time_text(oclock_of(hour))}" }
 
 // Closing time on the last day.
 pub fn last_hour(days: Days) -> Size { (days - 1) * 24 + hours_open }
@@ -47,7 +46,5 @@ pub fn is_round(hour: Size, rounds: [RoundTime]) -> Bool {
   oclock_of(hour) == opens_at or rounds.any(oclock => oclock == oclock_of(hour))
 }
 
-expect open_hours(2)[11..15].map(hour_text)
-  == ["Day 1, 19:00", "Day 1, 20:00", "Day 2, 08:00", "Day 2, 09:00"]
-
+expect open_hours(2)[11..15] == [11, 12, 24, 25]
 expect open_hours(3).last() == last_hour(3)

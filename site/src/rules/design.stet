@@ -9,6 +9,7 @@ import ./produce { Produce }
 import ./ripening { Climate }
 import ./section { Section }
 import ./stocking { Policy }
+import ./week { Week }
 
 pub data Design {
   stand: Stand,
@@ -18,6 +19,7 @@ pub data Design {
   rounds: List<RoundTime> = [],
   climate: Climate = :warm,
   policy: Policy = :what_sells,
+  week: Week = Week {},
 } where has_unique_ids(sections)
 
 Design is Json

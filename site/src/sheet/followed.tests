@@ -11,7 +11,11 @@ import ../rules/helpers { crate_of, full_stand, numbered, random_design }
 import ../rules/plan { Plan }
 import ../rules/section { Section }
 import ../rules/stocking { Policy }
+import ../rules/week { Weekday }
 import ../views/units { kilograms }
+
+const weekdays: List<Text> =
+  ["Monday", "Tuesday", "Wednesday", "Thursday", "Friday", "Saturday", "Sunday"]
 
 data Placed { title: Text, section: Section, left: Int, right: Int }
 
@@ -58,11 +62,11 @@ fn read_table(tab: BrowserTab, selector: Str) -> List<Cells> {
 }
 
 // Returns the rounds by their hours since opening. They're printed in several tables, each with a
-// heading such as "Day 2", and then some such as "14:00 (9.5 kg)".
-fn read_rounds(tab: BrowserTab, crate_count: Int) -> Map<Int, Round> {
+// heading such as "Tuesday", and then some such as "14:00 (9.5 kg)".
+fn read_rounds(tab: BrowserTab, crate_count: Int, first: Weekday) -> Map<Int, Round> {
   var tables = List<List<Text>>()
   for heading in tab.texts(css("dialog .rounds thead th")) {
-    if heading.starts_with("Day") { tables.push([]) }
+    if weekdays.has(heading) { tables.push([]) }
     tables[tables.size - 1].push(heading)
   }
 
@@ -73,7 +77,8 @@ fn read_rounds(tab: BrowserTab, crate_count: Int) -> Map<Int, Round> {
     for column in 1..headings.size {
       var cells = Cells()
       for row in body.chunks(headings.size) { cells[row[0]] = row[column] }
-      hour = (number(headings[0][4..]) - 1) * 24 + number(headings[column][..2]) - 8
+      weekday = weekdays.find(headings[0]) else panic("a table has no weekday")
+      hour = (weekday + 7 - Int(first)) % 7 * 24 + number(headings[column][..2]) - 8
       expect rounds.keys().all(earlier => earlier < hour)
       rounds[hour] = Round { weight: headings[column][6..], cells }
     }
@@ -176,7 +181,7 @@ fn check_sheet(design: Design) {
   titles = crates.map(it => it.title)
   expect opening.map(it => it["Crate"]) == titles and closing.map(it => it["Crate"]) == titles
 
-  rounds = read_rounds(tab, crates.size)
+  rounds = read_rounds(tab, crates.size, design.week.first)
   hours = List.filled_by(design.days * 24 - 12, i => i + 1)
   expect rounds.keys()
     == hours.filter(hour => hour % 24 == 0 or design.rounds.any(it => it == hour % 24 + 8))
@@ -227,7 +232,7 @@ test "the sheet keeps every rule with extreme sales, and rounds that repeat or a
     stand: :bench,
     tilt: 30,
     sections: numbered(sections),
-    days: each(1, 6),
+    days: each(1, 7),
     rounds: [19, 9, 19],
     climate: :heatwave,
     policy: each(Policy.what_sells, :heaped),
@@ -240,7 +245,7 @@ test "the largest sheet keeps every rule, just before and after water starts to 
   check_sheet(Design {
     ..full_stand(1),
     tilt: each(19, 20),
-    days: 6,
+    days: 7,
     rounds: round_times(),
     policy: :heaped,
   })

@@ -4,6 +4,7 @@ import extra/data_table { column }
 import ../rules/clock { day_of, oclock_of, time_text }
 import ../rules/display { Display }
 import ../rules/plan { Plan }
+import ../rules/week { Weekday }
 import ../views/stock_table { crate_title }
 import ../views/units { kilograms }
 
@@ -28,25 +29,25 @@ pub view Rounds(plan: Plan) {
   live refill_hours = plan.round_hours().filter(hour => hour > 0)
 
   if @refill_hours.is_empty() { <p>"There are none."</p> }
-  for day in 1..=plan.design.days {
+  for day in 0..plan.design.days {
     hours_of_day = @refill_hours.filter(hour => day_of(hour) == day)
     for part, hours in hours_of_day.chunks(rounds_per_table) key part {
-      <RoundsTable plan={plan} day={day} hours={hours}/>
+      <RoundsTable plan={plan} weekday={plan.design.week.weekday(day)} hours={hours}/>
     }
   }
 }
 
-view RoundsTable(plan: Plan, day: Int, hours: [Size]) {
+view RoundsTable(plan: Plan, weekday: Weekday, hours: [Size]) {
   // A round's column is named by its position in `hours`.
   live round_columns = List.filled_by(
     hours.size,
     i => column("{i}", heading(plan, hours[i]), numeric: true, has_data: false),
   )
-  live columns = [column("crate", "Day {day}", sortable: false)] + @round_columns
+  live columns = [column("crate", weekday.label, sortable: false)] + @round_columns
   live lines = plan.in_order().map(display => line_for(display, hours))
   live table = data_table.table(@lines, line => line.crate, @columns)
 
-  <data_table.Table table={@table} label="Rounds on day {day}" class="rounds" cards={false}>
+  <data_table.Table table={@table} label="Rounds on {weekday.label}" class="rounds" cards={false}>
     view cell(line, field) {
       if field.to_int() is some(position) {
         if line.refills.get(position) is some(refill) and refill.pieces > 0 {

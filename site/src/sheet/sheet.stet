@@ -20,7 +20,8 @@ pub view SetupSheet(on.close) {
         <h2>"Setup sheet"</h2>
         <p>
           "{@design.stand.label}, tilted {@design.tilt}° · "
-          "{@design.days.with_noun("day", "days")} · {@design.climate.label}"
+          "{@design.days.with_noun("day", "days")} from {@design.week.first.label} · "
+          "{@design.climate.label}"
         </p>
       </hgroup>
       <div class="row">
@@ -32,7 +33,7 @@ pub view SetupSheet(on.close) {
     </header>
     <StandMap plan={@plan}/>
     <Warnings/>
-    <h3>"Opening, at {time_text(opens_at)} on day 1"</h3>
+    <h3>"Opening, at {time_text(opens_at)} on {@design.week.first.label}"</h3>
     <OpeningTable plan={@plan}/>
     <h3>"Refill rounds"</h3>
     <p>"Bring the first number, and stop filling at the second. Put the older pieces on top."</p>

@@ -28,7 +28,7 @@ test "the sheet has the opening quantities, each round and the closing count" {
   expect cells(tab, ".opening tbody")
     == "A1 Peaches|80|12.0 kg|60 × 20 cm|14 cm|2 layers|Keep dry|36 h|"
       + "A2 Lemons|96|11.5 kg|60 × 20 cm|14 cm|2 layers|Off|240 h"
-  expect cells(tab, ".rounds thead") == "Day 1|14:00 (9.5 kg)|Day 2|08:00 (12.1 kg)|14:00 (9.5 kg)"
+  expect cells(tab, ".rounds thead") == "Monday|14:00 (9.5 kg)|Tuesday|08:00 (12.1 kg)|14:00 (9.5 kg)"
   expect cells(tab, ".rounds tbody")
     == "A1 Peaches|+46 to 80|A2 Lemons|+22 to 96|"
       + "A1 Peaches|+58 to 80|+46 to 80|A2 Lemons|+28 to 96|+22 to 96"
@@ -81,11 +81,11 @@ test "one day with no rounds says so, and a bare stand has no sheet" {
 test "the largest sheet has every crate and round, fits A4 and prints without the page" {
   set_time_limit(120s)
   sections = numbered(List.filled_by(24, i => crate_of(:cucumbers, row: i % 3, width: :half)))
-  tab = open_sheet(Design { stand: :tiers, tilt: 0, days: 6, rounds: round_times(), sections })
+  tab = open_sheet(Design { stand: :tiers, tilt: 0, days: 7, rounds: round_times(), sections })
   tab.resize(720, 1000)
   tab.set_printing(true)
   expect tab.count(css(".opening tbody tr")) == 24
-  expect tab.texts(css(".rounds thead th:not(:first-child)")).size == 71
+  expect tab.texts(css(".rounds thead th:not(:first-child)")).size == 83
   expect tab.bounding_boxes(css("dialog table")).all(box => box.x + box.width <= 720.0)
   expect not tab.is_visible(css(".scene")) and not tab.is_visible("Print")
 }

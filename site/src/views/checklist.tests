@@ -29,7 +29,7 @@ test "following the fixes clears the first example" {
 test "selling out is reported with its time" {
   tab = open_with(Design { ..bench, rounds: [] })
   expect sentences(tab)[0]
-    == "The peaches (A1) first run out by 19:00 on day 1, and miss 44 sales in all."
+    == "The peaches (A1) first run out by 19:00 on Monday, and miss 44 sales in all."
 }
 
 test "spoiling is reported with its count" {

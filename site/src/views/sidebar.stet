@@ -4,6 +4,7 @@ import ../selection { Panel }
 import ./checklist { Checklist }
 import ./crate_settings { CrateSettings }
 import ./stand_settings { RefillSettings, StandSettings }
+import ./week_settings { WeekSettings }
 
 pub view Sidebar() {
   <aside class="panel sidebar" aria-label="Settings">
@@ -27,6 +28,7 @@ pub view Sidebar() {
           <p class="empty">"The stand is bare. Press a + on one of its shelves to add a crate."</p>
         }
         :stand => <StandSettings/>
+        :week => <WeekSettings/>
         :refills => <RefillSettings/>
         :checks => <Checklist/>
       }

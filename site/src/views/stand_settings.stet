@@ -1,6 +1,6 @@
 // The choices that apply to the whole stand.
 import ../editor
-import ../rules/clock { max_days, opens_at, round_times, time_text }
+import ../rules/clock { opens_at, round_times, time_text }
 import ../rules/design { Design }
 import ../rules/furniture { Stand, max_tilt }
 import ../rules/misting { runoff_tilt }
@@ -96,16 +96,4 @@ pub view RefillSettings() {
     </fieldset>
     <p class="hint">"There's always one at opening. The rushes are at 11:00 and 18:00."</p>
   </div>
-  <label class="slider">
-    <span>"Days to plan" <b>{@current.days}</b></span>
-    <input
-      type="range"
-      aria-label="Days to plan"
-      min="1"
-      max={max_days}
-      value={@current.days}
-      on.input={editor.set(Design { ..@current, days: value }, slider: :days)}
-      on.change={editor.release_slider()}
-    />
-  </label>
 }

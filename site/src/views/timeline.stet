@@ -2,7 +2,7 @@
 import icons { Icon }
 import ../editor
 import ../playback
-import ../rules/clock { day_of, hour_text, is_round }
+import ../rules/clock { day_of, is_round }
 
 pub view Timeline() {
   <div class="timeline">
@@ -14,17 +14,17 @@ pub view Timeline() {
       <Icon name={if playback.is_playing { icons.pause } else { icons.play }}/>
     </button>
     <p class="now">
-      <strong>{hour_text(playback.hour)}</strong>
+      <strong>{playback.hour_text}</strong>
       <span>"Looks {editor.plan.fullness_at(playback.hour)}% full"</span>
     </p>
-    <div class="track">
+    <div class="track" style.--days={editor.design.days}>
       <div class="days" aria-hidden="true">
-        for day in 1..=editor.design.days { <Day day={day}/> }
+        for day in 0..editor.design.days { <Day day={day}/> }
       </div>
       <input
         type="range"
         aria-label="Hour"
-        aria-valuetext={hour_text(playback.hour)}
+        aria-valuetext={playback.hour_text}
         min="0"
         max={playback.last_step}
         value={playback.step}
@@ -37,7 +37,9 @@ pub view Timeline() {
   </div>
 }
 
-view Day(day: Int) {
+view Day(day: Size) {
+  live name = editor.design.week.weekday(day).label
+
   <div class="day">
     <div class="bars">
       for hour in playback.hours.filter(it => day_of(it) == day) {
@@ -49,6 +51,6 @@ view Day(day: Int) {
         ></div>
       }
     </div>
-    <small>"Day {day}"</small>
+    <small>{@name[..3]}<span class="rest">{@name[3..]}</span></small>
   </div>
 }

@@ -28,7 +28,7 @@ pub fn describe(finding: Finding, design: Design) -> Text {
     :crushing => crushing(display)
     :ripening => ripened(display, design)
     :blocked_mist => unmisted(display.spot, design)
-    :sells_out => sold_out(display)
+    :sells_out => sold_out(display, design)
     :spoils => overstocked(display)
     :looks_thin => "look only {display.average_fullness(design)}% full on average"
   }
@@ -54,9 +54,9 @@ fn unmisted(spot: Spot, design: Design) -> Text {
   "get no mist, since it would wet the {names(dry_in_reach(spot, design.spots(), design.tilt))}"
 }
 
-fn sold_out(display: Display) -> Text {
+fn sold_out(display: Display, design: Design) -> Text {
   hour = display.ledgers.find_where(it => it.missed > 0) else panic("no sale was missed")
-  "first run out by {time_text(oclock_of(hour))} on day {day_of(hour)}, "
+  "first run out by {time_text(oclock_of(hour))} on {design.week.weekday(day_of(hour)).label}, "
     + "and miss {display.closing().missed.with_noun("sale", "sales")} in all"
 }
 
