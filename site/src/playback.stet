@@ -1,13 +1,12 @@
 // Which hour the page is showing.
 import ./editor
-import ./rules/clock { open_hours }
 
 const time_per_hour = 450ms
 
 var wanted_step = 0
 pub var is_playing = false
 
-pub live hours = open_hours(editor.design.days)
+pub live hours = editor.design.open_hours()
 pub live last_step = @hours.size - 1
 
 // The plan may have been shortened since a step was chosen.

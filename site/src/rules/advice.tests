@@ -3,6 +3,7 @@ import ./furniture { Stand }
 import ./helpers {
   crate_of, full_stand, misted, numbered, pieces_that_rot, random_design, stand_of, usual,
 }
+import ./model
 import ./stocking { Policy }
 
 fn bench_of(sections: [Section]) -> Design {
@@ -86,7 +87,8 @@ test "every fix changes something, and takes no crate off the stand" (
 // Counts what rots piece by piece, and takes what's sold from what the manager expects to sell.
 fn pieces_lost(design: Design) -> Int {
   Plan(design).displays.sum(it => {
-    pieces_that_rot(it) + design.days * it.spot.section.daily_sales - it.closing().sold
+    expected = model.wanted(design.week, it.spot.section.daily_sales, design.days * 24).sum()
+    pieces_that_rot(it) + expected - it.closing().sold
   })
 }
 

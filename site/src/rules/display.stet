@@ -1,5 +1,5 @@
 // One crate on the stand, with all that happens to it.
-import ./clock { Days, last_hour, open_hours }
+import ./clock { Days }
 import ./design { Design }
 import ./forecast { Forecast }
 import ./layout { Spot }
@@ -10,7 +10,7 @@ import ./produce { Percent, Produce }
 import ./ripening { is_ripened, shelf_life }
 import ./stocking { Terms, play_out }
 
-// `ledgers` has an entry for each hour, including those of the night.
+// `ledgers` has an entry for each hour, including those when the shop is shut.
 pub type Display {
   pub readonly spot: Spot,
   pub readonly pile: Pile,
@@ -36,6 +36,7 @@ pub spec fn Display.follows(self, design: Design, spots: [Spot]) -> Bool {
       == shelf_life(section.produce, design.climate, @is_wet, is_ripened(@spot, spots))
     and @terms.forecast.daily_sales == section.daily_sales
     and @terms.forecast.bruising == section.produce.habits().bruising
+    and @terms.forecast.week == design.week
     and @terms.rounds == design.rounds
     and @terms.policy == design.policy
     and @ledgers == play_out(@terms, design.days)
@@ -43,7 +44,7 @@ pub spec fn Display.follows(self, design: Design, spots: [Spot]) -> Bool {
 
 // `spots` is the whole layout of the design.
 pub fn Display.new(spot: Spot, spots: [Spot], design: Design) -> Display {
-  claim result.spot == spot and result.ledgers.size == last_hour(design.days) + 1
+  claim result.spot == spot and result.ledgers.size == design.last_hour() + 1
   claim result.follows(design, spots)
   claim if spots.has(spot) and spot.section.stays_dry() { not result.is_wet }
   claim if design.policy == :what_sells {
@@ -56,10 +57,7 @@ pub fn Display.new(spot: Spot, spots: [Spot], design: Design) -> Display {
   terms = Terms {
     capacity: pile.capacity(),
     life: shelf_life(section.produce, design.climate, is_wet, is_ripened(spot, spots)),
-    forecast: Forecast {
-      daily_sales: section.daily_sales,
-      bruising: section.produce.habits().bruising,
-    },
+    forecast: Forecast(section.daily_sales, section.produce.habits().bruising, design.week),
     rounds: design.rounds,
     policy: design.policy,
   }
@@ -70,7 +68,7 @@ pub fn Display.new(spot: Spot, spots: [Spot], design: Design) -> Display {
 
 fn stock(pile: Pile, terms: Terms, days: Days) -> List<Ledger> {
   proved require terms.capacity == pile.capacity()
-  claim result.size == last_hour(days) + 1
+  claim result.size == terms.forecast.week.last_hour(days) + 1
   claim every ledger in result {
     pile.depth_of(ledger.remaining) <= pile.produce.piece().bears
   }
@@ -85,7 +83,7 @@ pub fn Display.closing(self) -> Ledger { @ledgers[@ledgers.size - 1] }
 pub fn Display.fullness_at(self, hour: Size) -> Percent { @pile.fullness(@ledgers[hour].remaining) }
 
 pub fn Display.average_fullness(self, design: Design) -> Int {
-  hours = open_hours(design.days)
+  hours = design.open_hours()
   hours.sum(hour => Int(@fullness_at(hour))) / hours.size
 }
 
@@ -123,5 +121,5 @@ pub fn Display.overstock(self) -> Int { @closing().spoiled + @spoils_later() }
 // What this crate would waste if it were kept looking full with fruit alone.
 pub fn Display.solid_heap_waste(self, design: Design) -> Int {
   terms = Terms { ..@terms, capacity: @pile.solid_heap(), policy: :heaped }
-  play_out(terms, design.days)[last_hour(design.days)].waste()
+  play_out(terms, design.days)[design.last_hour()].waste()
 }

@@ -1,23 +1,51 @@
 // What shoppers are expected to take from one crate.
-import ./clock { hours_open }
+import ./clock { day_of }
 import ./produce { Percent }
 import ./section { DailySales }
+import ./week { Day, Week }
 
 // How much of a day's sales have been made by each hour since opening. There's a rush before
 // lunch, and a larger one after work.
 const percent_sold: [Percent; 13] = [0, 4, 11, 21, 32, 40, 45, 50, 56, 65, 78, 92, 100]
 
-pub data Forecast { daily_sales: DailySales, bruising: Percent }
+// `sold_before` has the sales before each of the first eight days, so that they're added up once.
+pub type Forecast {
+  pub readonly daily_sales: DailySales,
+  pub readonly bruising: Percent,
+  pub readonly week: Week,
+  sold_before: [Int; 8],
+}
+  claim @sold_before[0] == 0
+  claim every day in 0..7 {
+    @sold_before[day + 1] == @sold_before[day] + sold_within(24, @week.on(day), @daily_sales)
+  }
 
 // The pieces that shoppers want in one hour, and those that they bruise while choosing.
 pub data Demand { wanted: Size, bruised: Size }
 
-// Rounding a running total, and not each hour, makes every day add up to exactly its sales.
-pub fn Forecast.sales_by(self, hour: Size) -> Int {
-  claim if hour % 24 == 0 { result == hour / 24 * @daily_sales }
-  claim if hour % 24 >= hours_open { result == (hour / 24 + 1) * @daily_sales }
+// The sales in a day's first hours. Rounding a running total, and not each hour, makes a whole day
+// add up to exactly its sales.
+fn sold_within(hours: Size, day: Day, daily_sales: DailySales) -> Int {
+  whole_day = (daily_sales * day.trade + 50) / 100
+  whole_day * percent_sold[min(hours, day.hours.length)] / 100
+}
 
-  @daily_sales * (hour / 24 * 100 + percent_sold[min(hour % 24, hours_open)]) / 100
+pub fn Forecast.new(daily_sales: DailySales, bruising: Percent, take week: Week) -> Forecast {
+  claim result.daily_sales == daily_sales and result.bruising == bruising and result.week == week
+
+  var sold_before = [0; 8]
+  for day in 0..7 {
+    sold_before[day + 1] = sold_before[day] + sold_within(24, week.on(day), daily_sales)
+  }
+
+  Forecast { daily_sales, bruising, week, sold_before }
+}
+
+pub fn Forecast.sales_by(self, hour: Size) -> Int {
+  day = day_of(hour)
+  day / 7 * @sold_before[7]
+    + @sold_before[day % 7]
+    + sold_within(hour % 24, @week.on(day), @daily_sales)
 }
 
 pub fn Forecast.bruised_by(self, hour: Size) -> Int { @sales_by(hour) * @bruising / 100 }
@@ -39,8 +67,12 @@ pub fn Forecast.during(self, hour: Size) -> Demand {
   }
 }
 
-test "every day sells exactly its figure, and the night sells nothing" (forecast: Forecast) {
-  for opening in [0, 24, 120] {
+test "every day sells exactly its figure, and the night sells nothing" (
+  daily_sales: DailySales,
+  bruising: Percent,
+) {
+  forecast = Forecast(daily_sales, bruising, Week {})
+  for opening in [0, 24, 120, 168] {
     day = List.filled_by(24, hour => forecast.during(opening + hour).wanted)
     expect day[..12].sum() == forecast.daily_sales and day[12..].sum() == 0
   }

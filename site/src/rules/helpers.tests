@@ -7,6 +7,7 @@ import ./ripening { Climate }
 import ./stocking { Policy }
 import ./produce { Produce }
 import ./section { Section }
+import ./week { Day, Hours, Week, Weekday }
 
 // A section in a shallow crate with no false bottom.
 pub fn crate_of(produce: Produce, row: Int = 0, width: Width = :standard) -> Section {
@@ -52,20 +53,55 @@ pub fn random_design(seed: u32, crate_count: Size) -> Design {
     })
   }
 
-  var rounds = List<RoundTime>()
-  for oclock in round_times() {
-    if dice.below(4) == 0 { rounds.push(oclock) }
-  }
-
+  rounds = random_rounds(edit dice, 4)
   Design {
     stand: Stand.all[dice.below(4)],
     tilt: dice.below(31),
     sections,
-    days: dice.below(6) + 1,
+    days: dice.below(7) + 1,
     rounds,
     climate: Climate.all[dice.below(3)],
     policy: Policy.all[dice.below(2)],
+    week: if dice.below(4) == 0 { Week {} } else { random_week(seed) },
   }
+}
+
+fn random_rounds(edit dice: random.Rng, one_in: Int) -> List<RoundTime> {
+  var rounds = List<RoundTime>()
+  for oclock in round_times() {
+    if dice.below(one_in) == 0 { rounds.push(oclock) }
+  }
+
+  rounds
+}
+
+pub fn random_week(seed: u32) -> Week {
+  var dice = random.new(seed)
+  first = dice.below(7)
+  var days = [Day {}; 7]
+  for weekday in 0..7 {
+    days[weekday] = Day {
+      hours: [Hours.all_day, :all_day, :morning, :closed][
+        dice.below(if weekday == first { 3 } else { 4 })
+      ],
+      trade: 10 + dice.below(291),
+      rounds: random_rounds(edit dice, 8),
+    }
+  }
+
+  Week { first: Weekday.all[first], days }
+}
+
+// A week of usual days, apart from its Saturday and its Sunday.
+pub fn week_from(first: Weekday, saturday: Day = Day {}, sunday: Day = Day {}) -> Week {
+  Week { first, days: [Day {}, Day {}, Day {}, Day {}, Day {}, saturday, sunday] }
+}
+
+// The ticket's 120 cm of peaches, from Friday, with a busy Saturday and a closed Sunday.
+pub const long_weekend = Design {
+  ..stand_of(:bench, [usual(:peaches, width: :double)]),
+  days: 4,
+  week: week_from(:friday, saturday: Day { trade: 150 }, sunday: Day { hours: :closed }),
 }
 
 // A random design with the most crates that a stand can take.

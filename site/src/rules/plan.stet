@@ -1,5 +1,4 @@
 // A design with the rules applied. The picture, the figures and the setup sheet all read a Plan.
-import ./clock { is_round, last_hour, open_hours }
 import ./design { Design }
 import ./display { Display }
 import ./layout { has_room }
@@ -71,21 +70,21 @@ pub fn Plan.fullness_at(self, hour: Size) -> Int {
 }
 
 pub fn Plan.average_fullness(self) -> Int {
-  hours = open_hours(@design.days)
+  hours = @design.open_hours()
   hours.sum(hour => @fullness_at(hour)) / hours.size
 }
 
 // The first of these is hour 0, when the opening stock is put out.
 pub fn Plan.round_hours(self) -> List<Size> {
   claim every hour: Size {
-    result.has(hour) == (hour <= last_hour(@design.days) and is_round(hour, @design.rounds))
+    result.has(hour) == (hour <= @design.last_hour() and @design.is_round(hour))
   }
 
   claim every later in 0..result.size {
     every earlier in 0..later { result[earlier] < result[later] }
   }
 
-  open_hours(@design.days).filter(hour => is_round(hour, @design.rounds))
+  @design.open_hours().filter(hour => @design.is_round(hour))
 }
 
 // The weight of some pieces from each display.

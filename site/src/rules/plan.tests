@@ -1,8 +1,10 @@
-import ./clock { Days, RoundTime, last_hour }
+import ./clock { Days, RoundTime }
 import ./furniture { Stand, Tilt }
-import ./helpers { crate_of, misted, numbered, stand_of, usual }
+import ./helpers { crate_of, misted, numbered, random_design, random_week, stand_of, usual }
+import ./model
 import ./section { Section }
 import ./stocking { Policy }
+import ./week { Week }
 
 fn bench_of(sections: [Section]) -> Plan {
   Plan(Design { stand: :bench, tilt: 10, sections: numbered(sections) })
@@ -48,12 +50,29 @@ test "the rounds bring every piece that's sold, wasted or left" (
   days: Days,
   rounds: List<RoundTime>,
   policy: Policy,
+  seed: u32?,
 ) {
-  plan = Plan(Design { stand, tilt, sections: numbered(sections), days, rounds, policy })
+  week = if seed is some(number) { random_week(number) } else { Week {} }
+  plan = Plan(Design { stand, tilt, sections: numbered(sections), days, rounds, policy, week })
   for display in plan.displays {
-    closing = display.ledgers[last_hour(days)]
+    closing = display.ledgers[model.last_closing(week, days)]
     brought = plan.round_hours().sum(hour => display.brought_at(hour))
     expect brought == closing.sold + closing.bruised + closing.spoiled + closing.remaining
-    expect closing.sold + closing.missed == days * display.spot.section.daily_sales
+    expect closing.sold + closing.missed
+      == model.wanted(week, display.spot.section.daily_sales, days * 24).sum()
+  }
+}
+
+test "fullness is averaged from each opening to its closing, both included" (seed: u32) {
+  plan = Plan(random_design(seed, 6))
+  week = plan.design.week
+  hours = List
+    .filled_by(plan.design.days * 24, hour => Size(hour))
+    .filter(hour => model.is_trading(week, hour) or (hour > 0 and model.is_trading(week, hour - 1)))
+
+  expect plan.average_fullness() == hours.sum(hour => plan.fullness_at(hour)) / hours.size
+  for display in plan.displays {
+    expect display.average_fullness(plan.design)
+      == hours.sum(hour => Int(display.fullness_at(hour))) / hours.size
   }
 }

@@ -8,10 +8,26 @@ import ./misting { reaches }
 import ./plan { Plan }
 import ./produce { Produce }
 import ./ripening { is_ripened, ripens }
+import ./week { Day }
 
-// Hour 0 is 08:00.
+// Hour 0 is 08:00 on the first day.
+spec fn day_at(design: Design, hour: Int) -> Day {
+  design.week.days[(Int(design.week.first) + hour / 24) % 7]
+}
+
+// Whether the shop is shut from this hour to the next.
+spec fn is_shut(design: Design, hour: Int) -> Bool {
+  match day_at(design, hour).hours {
+    :all_day => hour % 24 + 8 >= 20
+    :morning => hour % 24 + 8 >= 13
+    :closed => true
+  }
+}
+
 spec fn has_round(design: Design, hour: Int) -> Bool {
-  hour % 24 == 0 or any oclock in design.rounds { oclock == hour % 24 + 8 }
+  is_daily = any oclock in design.rounds { oclock == hour % 24 + 8 }
+  is_extra = any oclock in day_at(design, hour).rounds { oclock == hour % 24 + 8 }
+  not is_shut(design, hour) and (hour % 24 == 0 or is_daily or is_extra)
 }
 
 spec fn must_stay_dry(display: Display) -> Bool {
@@ -35,7 +51,11 @@ spec fn share_an_edge(first: Spot, second: Spot) -> Bool {
 pub proof fn every_hour_is_planned(plan: Plan, display: Display) {
   require plan.displays.has(display)
 
-  claim display.ledgers.size == (plan.design.days - 1) * 24 + 13
+  // The plan ends at the last closing within its days.
+  spec last = plan.design.last_hour()
+  claim display.ledgers.size == last + 1
+  claim 1 <= last < plan.design.days * 24 and not is_shut(plan.design, last - 1)
+  claim every hour in last..plan.design.days * 24 { is_shut(plan.design, hour) }
 }
 
 pub proof fn stock_arrives_only_on_a_round(plan: Plan, display: Display, hour: Size) {
@@ -82,10 +102,16 @@ pub proof fn no_piece_outstays_its_life(plan: Plan, display: Display, hour: Size
 }
 
 pub proof fn each_day_has_the_expected_sales(plan: Plan, display: Display, day: Int) {
-  require plan.displays.has(display) and 1 <= day <= plan.design.days
+  require plan.displays.has(display) and 0 <= day < plan.design.days
+  require not is_shut(plan.design, day * 24)
 
-  spec closing = display.ledgers[(day - 1) * 24 + 12]
-  claim closing.sold + closing.missed == day * display.spot.section.daily_sales
+  spec today = day_at(plan.design, day * 24)
+  spec whole_day = (display.spot.section.daily_sales * today.trade + 50) / 100
+  spec opening = display.ledgers[day * 24]
+  spec closing = display.ledgers[day * 24 + if today.hours == :morning { 5 } else { 12 }]
+  claim display.ledgers[0].sold + display.ledgers[0].missed == 0
+  claim closing.sold + closing.missed - opening.sold - opening.missed
+    == if today.hours == :morning { whole_day * 40 / 100 } else { whole_day }
 }
 
 // A part layer counts as a whole one, and each degree of tilt as 1.5 mm.
@@ -160,14 +186,14 @@ pub proof fn just_four_fruits_ripen_peaches_and_apricots(plan: Plan, display: Di
 
 // advice.stet claims that no fix raises this figure.
 pub proof fn losses_are_what_spoils_and_what_is_missed(plan: Plan) {
-  spec last = (plan.design.days - 1) * 24 + 12
+  spec last = plan.design.last_hour()
   claim plan.losses() == plan.displays.sum(it => {
     it.ledgers[last].spoiled + it.spoils_later() + it.ledgers[last].missed
   })
 }
 
 pub proof fn the_sheet_has_each_round_once(plan: Plan, hour: Size) {
-  spec is_due = hour <= (plan.design.days - 1) * 24 + 12 and has_round(plan.design, hour)
+  spec is_due = hour <= plan.design.last_hour() and has_round(plan.design, hour)
   claim plan.round_hours().has(hour) == is_due
   claim plan.round_hours().count(it => it == hour) <= 1
 }
@@ -175,7 +201,7 @@ pub proof fn the_sheet_has_each_round_once(plan: Plan, hour: Size) {
 pub proof fn the_sheet_balances(plan: Plan, display: Display) {
   require plan.displays.has(display)
 
-  spec closing = display.ledgers[(plan.design.days - 1) * 24 + 12]
+  spec closing = display.ledgers[plan.design.last_hour()]
   claim plan.round_hours().sum(hour => display.brought_at(hour))
     == closing.sold + closing.bruised + closing.spoiled + closing.remaining
 

@@ -1,6 +1,6 @@
 // Plays out the trading of one crate, and decides what each round puts in it.
 import json { Json }
-import ./clock { Days, RoundTime, is_round, last_hour }
+import ./clock { Days, RoundTime }
 import ./forecast { Forecast }
 import ./ledger { Ledger }
 import ./ripening { Life }
@@ -21,6 +21,8 @@ pub data Terms {
   policy: Policy,
 }
 
+fn Terms.is_round(self, hour: Size) -> Bool { @forecast.week.is_round(hour, @rounds) }
+
 // The pieces that shoppers will take before anything that's put out at this hour spoils.
 fn Terms.sellable(self, hour: Size) -> Int {
   @forecast.taken_by(hour + @life) - @forecast.taken_by(hour)
@@ -35,26 +37,26 @@ fn Terms.level(self, hour: Size) -> Size {
 
 // Returns the ledger for each hour of these days, as it is after that hour's round.
 pub fn play_out(terms: Terms, days: Days) -> List<Ledger> {
-  claim result.size == last_hour(days) + 1
+  claim result.size == terms.forecast.week.last_hour(days) + 1
   claim every ledger in result { ledger.remaining <= terms.capacity }
 
   // Stock only arrives at opening and on a round, so a sheet of the rounds misses none of it.
   claim result[0].refills == 0
   claim every hour in 1..result.size {
     result[hour].opening == result[0].opening
-      and (is_round(hour, terms.rounds) or result[hour].refills == result[hour - 1].refills)
+      and (terms.is_round(hour) or result[hour].refills == result[hour - 1].refills)
   }
 
   // A round holds nothing back that would both fit and sell.
   claim every hour in 0..result.size {
-    if is_round(hour, terms.rounds) {
+    if terms.is_round(hour) {
       result[hour].remaining >= min(terms.capacity, terms.sellable(hour))
     }
   }
 
   claim if terms.policy == :heaped {
     every hour in 0..result.size {
-      if is_round(hour, terms.rounds) { result[hour].remaining == terms.capacity }
+      if terms.is_round(hour) { result[hour].remaining == terms.capacity }
     }
   }
 
@@ -92,7 +94,7 @@ pub fn play_out(terms: Terms, days: Days) -> List<Ledger> {
 
   var ledger = Ledger(terms.level(0))
   var ledgers: List<Ledger> = [ledger]
-  for hour in 1..=last_hour(days) {
+  for hour in 1..=terms.forecast.week.last_hour(days) {
     invariant ledgers.size == hour and ledger == ledgers[hour - 1]
 
     // Whatever is left of each hour's stock will still be taken before it spoils.
@@ -112,7 +114,7 @@ pub fn play_out(terms: Terms, days: Days) -> List<Ledger> {
     proof terms.forecast.never_falls(u16(hour - 1 + terms.life))
     ledger.trade(terms.forecast.during(hour - 1))
     if hour >= terms.life { ledger.spoil_first(ledgers[hour - terms.life].received()) }
-    if is_round(hour, terms.rounds) { ledger.top_up(terms.level(hour)) }
+    if terms.is_round(hour) { ledger.top_up(terms.level(hour)) }
     prove if terms.policy == :what_sells { ledger.remaining <= max(0, terms.sellable(hour)) }
     ledgers.push(ledger)
   }

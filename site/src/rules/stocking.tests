@@ -1,8 +1,12 @@
+import ./helpers { random_week }
+import ./model
+import ./week { Week }
+
 // A hundred a day sell 4, 7, 10, 11, 8, 5, 5, 6, 9, 13, 14 and 8 in the hours from 08:00.
 const usual = Terms {
   capacity: 60,
   life: 100,
-  forecast: Forecast { daily_sales: 100, bruising: 0 },
+  forecast: Forecast(100, 0, Week {}),
   rounds: [],
   policy: :what_sells,
 }
@@ -29,19 +33,27 @@ test "the ledgers match a crate of single pieces" (
   sales: u8,
   rounds: List<RoundTime>,
   policy: Policy,
+  seed: u32?,
+  days: Days,
 ) {
   life = Int(hours) % 50 + 1
-  forecast = Forecast { daily_sales: sales, bruising: 7 }
+  week = if seed is some(number) { random_week(number) } else { Week {} }
+  wanted = model.wanted(week, sales, days * 24 + life)
+  bruises = model.bruised(wanted, 7)
+  ledgers =
+    play_out(Terms { capacity, life, forecast: Forecast(sales, 7, week), rounds, policy }, days)
+  expect ledgers.size == model.last_closing(week, days) + 1
+
   var crate = Deque<Int>()
   var received = 0, sold = 0, bruised = 0, spoiled = 0, missed = 0
-  for hour, ledger in play_out(Terms { capacity, life, forecast, rounds, policy }, 4) {
+  for hour, ledger in ledgers {
     while crate.first() is some(arrival) and hour - arrival >= life {
       _ = crate.pop_front()
       spoiled += 1
     }
 
-    if hour % 24 == 0 or rounds.any(oclock => oclock == hour % 24 + 8) {
-      ahead = List.filled_by(life, i => forecast.during(hour + i)).sum(it => it.wanted + it.bruised)
+    if model.has_round(week, rounds, hour) {
+      ahead = wanted[hour..hour + life].sum() + bruises[hour..hour + life].sum()
       while crate.size < capacity and (policy == :heaped or crate.size < ahead) {
         crate.push_back(hour)
         received += 1
@@ -51,11 +63,11 @@ test "the ledgers match a crate of single pieces" (
     expect (ledger.received(), ledger.remaining) == (received, crate.size)
     expect (ledger.sold, ledger.missed) == (sold, missed)
     expect (ledger.bruised, ledger.spoiled) == (bruised, spoiled)
-    for _ in 0..forecast.during(hour).wanted {
+    for _ in 0..wanted[hour] {
       if crate.pop_front() is none { missed += 1 } else { sold += 1 }
     }
 
-    for _ in 0..forecast.during(hour).bruised {
+    for _ in 0..bruises[hour] {
       if crate.pop_front() is not none { bruised += 1 }
     }
   }

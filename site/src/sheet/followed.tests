@@ -2,20 +2,21 @@
 // layout, the spray and the piles are worked out afresh here, so they share no slip with the rules.
 import test_tabs { BrowserTab, css }
 import ../fixtures { open_with }
-import ../rules/clock { Days, round_times }
+import ../rules/clock { round_times }
 import ../rules/design { Design }
 import ../rules/examples { Example }
-import ../rules/forecast { Forecast }
 import ../rules/furniture { Tilt }
 import ../rules/helpers { crate_of, full_stand, numbered, random_design }
+import ../rules/model
 import ../rules/plan { Plan }
 import ../rules/section { Section }
 import ../rules/stocking { Policy }
-import ../rules/week { Weekday }
+import ../rules/week { Week, Weekday }
 import ../views/units { kilograms }
 
-const weekdays: List<Text> =
-  ["Monday", "Tuesday", "Wednesday", "Thursday", "Friday", "Saturday", "Sunday"]
+const weekdays: List<Text> = [
+  "Monday", "Tuesday", "Wednesday", "Thursday", "Friday", "Saturday", "Sunday",
+]
 
 data Placed { title: Text, section: Section, left: Int, right: Int }
 
@@ -117,21 +118,19 @@ fn layers_for(section: Section, tilt: Tilt) -> Int {
 }
 
 // Does just what the sheet says with one crate, piece by piece, and counts it at the last closing.
-fn follow(crate: Placed, days: Days, opening: Cells, rounds: Map<Int, Round>, closing: Cells) {
+fn follow(crate: Placed, design: Design, opening: Cells, rounds: Map<Int, Round>, closing: Cells) {
   section = crate.section
   piece = section.produce.piece()
   per_layer = (section.crate.width.cm * 10 / piece.width) * (400 / piece.length)
   limit = amount(opening["At most"]) * per_layer
   life = amount(opening["Pull after"])
-  forecast = Forecast {
-    daily_sales: section.daily_sales,
-    bruising: section.produce.habits().bruising,
-  }
+  wanted = model.wanted(design.week, section.daily_sales, design.days * 24)
+  bruises = model.bruised(wanted, section.produce.habits().bruising)
 
   var arrivals = Deque<Int>()
   var refilled = 0, sold = 0, bruised = 0, spoiled = 0
   for _ in 0..number(opening["Pieces"]) { arrivals.push_back(0) }
-  for hour in 0..=days * 24 - 12 {
+  for hour in 0..=model.last_closing(design.week, design.days) {
     while arrivals.first() is some(arrival) and hour - arrival >= life {
       _ = arrivals.pop_front()
       spoiled += 1
@@ -145,11 +144,11 @@ fn follow(crate: Placed, days: Days, opening: Cells, rounds: Map<Int, Round>, cl
     }
 
     expect arrivals.size <= limit
-    for _ in 0..forecast.during(hour).wanted {
+    for _ in 0..wanted[hour] {
       if arrivals.pop_front() is not none { sold += 1 }
     }
 
-    for _ in 0..forecast.during(hour).bruised {
+    for _ in 0..bruises[hour] {
       if arrivals.pop_front() is not none { bruised += 1 }
     }
   }
@@ -182,9 +181,8 @@ fn check_sheet(design: Design) {
   expect opening.map(it => it["Crate"]) == titles and closing.map(it => it["Crate"]) == titles
 
   rounds = read_rounds(tab, crates.size, design.week.first)
-  hours = List.filled_by(design.days * 24 - 12, i => i + 1)
-  expect rounds.keys()
-    == hours.filter(hour => hour % 24 == 0 or design.rounds.any(it => it == hour % 24 + 8))
+  hours = List.filled_by(design.days * 24 - 1, i => i + 1)
+  expect rounds.keys() == hours.filter(hour => model.has_round(design.week, design.rounds, hour))
   for _, round in rounds {
     expect round.cells.keys() == titles
     expect round.weight == "({weight(crates, it => brought(round.cells[it.title]))})"
@@ -200,7 +198,7 @@ fn check_sheet(design: Design) {
     expect amount(cells["At most"]) == layers_for(crate.section, design.tilt)
     expect cells["Mist"] == mist_for(crate, crates, design)
     expect amount(cells["Pull after"]) == plan.display(crate.section.id)?.terms.life
-    follow(crate, design.days, cells, rounds, closing[i])
+    follow(crate, design, cells, rounds, closing[i])
   }
 }
 
@@ -246,6 +244,7 @@ test "the largest sheet keeps every rule, just before and after water starts to 
     ..full_stand(1),
     tilt: each(19, 20),
     days: 7,
+    week: Week {},
     rounds: round_times(),
     policy: :heaped,
   })

@@ -2,7 +2,7 @@
 import icons { Icon }
 import widgets/dialog
 import ../editor
-import ../rules/clock { last_hour, opens_at, time_text }
+import ../rules/clock { opens_at, time_text }
 import ../rules/plan { Plan }
 import ../views/picture { Picture }
 import ../views/stock_table { StockTable }
@@ -39,7 +39,7 @@ pub view SetupSheet(on.close) {
     <p>"Bring the first number, and stop filling at the second. Put the older pieces on top."</p>
     <Rounds plan={@plan}/>
     <h3>"Expected by the last closing"</h3>
-    <StockTable plan={@plan} hour={last_hour(@design.days)} sortable={false}/>
+    <StockTable plan={@plan} hour={@design.last_hour()} sortable={false}/>
   </dialog.Dialog>
 }
 

@@ -28,7 +28,8 @@ test "the sheet has the opening quantities, each round and the closing count" {
   expect cells(tab, ".opening tbody")
     == "A1 Peaches|80|12.0 kg|60 × 20 cm|14 cm|2 layers|Keep dry|36 h|"
       + "A2 Lemons|96|11.5 kg|60 × 20 cm|14 cm|2 layers|Off|240 h"
-  expect cells(tab, ".rounds thead") == "Monday|14:00 (9.5 kg)|Tuesday|08:00 (12.1 kg)|14:00 (9.5 kg)"
+  expect cells(tab, ".rounds thead")
+    == "Monday|14:00 (9.5 kg)|Tuesday|08:00 (12.1 kg)|14:00 (9.5 kg)"
   expect cells(tab, ".rounds tbody")
     == "A1 Peaches|+46 to 80|A2 Lemons|+22 to 96|"
       + "A1 Peaches|+58 to 80|+46 to 80|A2 Lemons|+28 to 96|+22 to 96"

@@ -1,13 +1,12 @@
 // The stand's totals.
 import ../editor
 import ../playback
-import ../rules/clock { last_hour }
 import ./units { kilograms }
 
 // How the whole run turns out.
 pub view Outcome() {
   live plan = editor.plan
-  live closing = @plan.ledger_at(last_hour(@plan.design.days))
+  live closing = @plan.ledger_at(@plan.design.last_hour())
   live solid_heap_grams = @plan.grams(it => it.solid_heap_waste(@plan.design))
 
   <dl class="outcome">

@@ -2,7 +2,7 @@
 import icons { Icon }
 import ../editor
 import ../playback
-import ../rules/clock { day_of, is_round }
+import ../rules/clock { day_of }
 
 pub view Timeline() {
   <div class="timeline">
@@ -45,7 +45,7 @@ view Day(day: Size) {
       for hour in playback.hours.filter(it => day_of(it) == day) {
         <div
           class="bar"
-          class.round={is_round(hour, editor.design.rounds)}
+          class.round={editor.design.is_round(hour)}
           class.current={hour == playback.hour}
           style.height="{editor.plan.fullness_at(hour)}%"
         ></div>

@@ -11,7 +11,7 @@ pub view WeekSettings() {
     "First day"
     <select
       value={@current.week.first}
-      on.change={editor.set(Design { ..@current, week: Week { first: value } })}
+      on.change={editor.set(Design { ..@current, week: Week { ..@current.week, first: value } })}
     >
       for weekday in Weekday.all { <option value={weekday.name}>{weekday.label}</option> }
     </select>

@@ -1,0 +1,98 @@
+// The owner's cases of a real week, as the page shows them.
+import test_tabs { BrowserTab, css, wait }
+import ./fixtures { open_with }
+import ./rules/design { Design }
+import ./rules/helpers { long_weekend, stand_of, usual, week_from }
+import ./rules/week { Day }
+
+with test_tabs
+
+const heaped_weekend = Design { ..long_weekend, policy: :heaped }
+
+// Each day's name, and then its times without their weights.
+fn round_headings(tab: BrowserTab) -> Text {
+  tab.texts(css(".rounds thead th")).map(it => Text(it.cut(' ').0)).join(" ")
+}
+
+fn refills(tab: BrowserTab) -> List<Text> {
+  tab.texts(css(".rounds tbody tr > :not(:first-child)"))
+}
+
+// The first crate's opening, refilled, sold, bruised, spoiled and remaining pieces.
+fn counts(tab: BrowserTab, part: Str = "main") -> Text {
+  tab.texts(css("{part} .stock tbody :is(th, td)"))[1..7].join(" ")
+}
+
+fn now(tab: BrowserTab) -> Text { tab.texts(css(".now strong")).join("") }
+
+fn play_an_hour(tab: BrowserTab) {
+  tab.click("Play")
+  wait(500ms)
+  tab.click("Pause")
+}
+
+test "peaches are run down before a closed Sunday, and Play skips it" {
+  tab = open_with(long_weekend)
+  expect tab.texts(css(".outcome dd"))[4..] == ["0", "of 490 expected"]
+  tab.type("Hour", "25")
+  expect (now(tab), counts(tab)) == ("Saturday, 20:00", "160 204 350 14 0 0")
+  play_an_hour(tab)
+  expect now(tab) == "Monday, 08:00"
+
+  tab.click("Setup sheet")
+  expect round_headings(tab) == "Friday 14:00 Saturday 08:00 14:00 Monday 08:00 14:00"
+  expect refills(tab) == ["+65 to 160", "+80 to 160", "+59 to 121", "+160 to 160", "+65 to 160"]
+  expect counts(tab, part: "dialog") == "160 429 490 19 0 80"
+}
+
+test "heaped peaches spoil while the shop is shut" {
+  tab = open_with(heaped_weekend)
+  tab.type("Hour", "25")
+  expect (now(tab), counts(tab)) == ("Saturday, 20:00", "160 243 350 14 0 39")
+  tab.type("Hour", "26")
+  expect (now(tab), counts(tab)) == ("Monday, 08:00", "160 403 350 14 39 160")
+  tab.click("Setup sheet")
+  expect refills(tab)[2] == "+98 to 160"
+}
+
+test "a plan ends at its last closing, and looks ahead to the closure after it" {
+  days = each(2, 3)
+  tab = open_with(Design { ..long_weekend, days })
+  expect tab.attribute("Hour", "max") == "25"
+  tab.type("Hour", "25")
+  expect now(tab) == "Saturday, 20:00"
+  tab.click("Setup sheet")
+  expect refills(tab) == ["+65 to 160", "+80 to 160", "+59 to 121"]
+  expect counts(tab, part: "dialog") == "160 204 350 14 0 0"
+
+  heaped = open_with(Design { ..heaped_weekend, days })
+  heaped.click(css("[role=tab]:last-child"))
+  expect heaped.texts(css(".findings p")) == [
+    "The peaches (A1) are overstocked, and 39 will spoil before they can sell, counting 39 after the last closing.",
+  ]
+}
+
+test "solid heaps spoil over a closed Sunday too" {
+  // A heap is 320. Of those put out by Saturday's last round, 121 leave that afternoon and the
+  // other 199 spoil. With the 19 that are bruised, that's 218 peaches of 150 g.
+  expect open_with(long_weekend).is_visible("solid heaps would waste 32.7 kg")
+}
+
+test "a morning sells what it would have by 13:00, and has no round from then on" {
+  tab = open_with(Design {
+    ..stand_of(:bench, [usual(:tomatoes)]),
+    days: 2,
+    rounds: [12, 13],
+    week: week_from(:sunday, sunday: Day { hours: :morning, trade: 125 }),
+  })
+
+  expect tab.texts(css(".outcome dd"))[4..] == ["0", "of 195 expected"]
+  tab.type("Hour", "5")
+  expect (now(tab), counts(tab)) == ("Sunday, 13:00", "80 53 65 1 0 67")
+  play_an_hour(tab)
+  expect now(tab) == "Monday, 08:00"
+
+  tab.click("Setup sheet")
+  expect round_headings(tab) == "Sunday 12:00 Monday 08:00 12:00 13:00"
+  expect refills(tab) == ["+53 to 80", "+13 to 80", "+43 to 80", "+11 to 80"]
+}
