@@ -2,7 +2,9 @@ import json { Json }
 import ./furniture { Crate, Row }
 import ./produce { Produce }
 
-pub type DailySales = Int where 0 <= it <= 5000
+pub const max_daily_sales = 5000
+
+pub type DailySales = Int where 0 <= it <= max_daily_sales
 
 // One crate of one produce, as the manager has asked for it.
 pub data Section {

@@ -1,16 +1,15 @@
 // The choices for one section.
-import editing { Draft }
 import icons { Icon }
 import widgets/menus
-import widgets/toasts
 import ../editor
 import ../playback
 import ../rules/furniture { Crate, Depth, Width }
 import ../rules/produce { Produce }
-import ../rules/section { Section }
+import ../rules/section { Section, max_daily_sales }
 import ./choices { Choices }
 import ./cutaway { Cutaway }
 import ./mist_settings { MistSettings }
+import ./number_field { NumberField }
 import ./picture { Picture }
 
 fn save(section: Section) { editor.set(editor.design.with_section(section)) }
@@ -36,7 +35,15 @@ pub view CrateSettings(section: Section) {
     <p class="alert warning">"There's no room for this crate, so it isn't stocked."</p>
   }
   <CrateSize section={section}/>
-  <SalesField section={section}/>
+  <label class="beside">
+    "Expected sales, in pieces a day"
+    <NumberField
+      number={section.daily_sales}
+      low={0}
+      high={max_daily_sales}
+      on.enter={save(Section { ..section, daily_sales: value })}
+    />
+  </label>
   <MistSettings section={section} on.save={save(value)}/>
   <p class="hint">"Press another crate in the picture to change that one."</p>
 }
@@ -106,32 +113,5 @@ view CrateSize(section: Section) {
       on.input={resize(@crate.with_false_bottom(value), slider: :false_bottom)}
       on.change={editor.release_slider()}
     />
-  </label>
-}
-
-// A field that's tied to a number refuses bad text by itself, in words that can't be changed. A
-// draft takes any text, and leaves the refusing to this view.
-view SalesField(section: Section) {
-  var typed = Draft.of(section.daily_sales)
-
-  task follow_design {
-    restart on section.daily_sales
-
-    @typed.set(section.daily_sales)
-  }
-
-  fn enter() {
-    if @typed.value() is some(daily_sales) {
-      if editor.set(editor.design.with_section(Section { ..section, daily_sales })) { return }
-    } else {
-      toasts.show("Enter a whole number from 0 to 5000.", kind: :warning)
-    }
-
-    @typed.set(section.daily_sales)
-  }
-
-  <label class="beside">
-    "Expected sales, in pieces a day"
-    <input inputmode="numeric" value={edit @typed} on.change={enter()}/>
   </label>
 }
