@@ -14,6 +14,11 @@ pub fn round_times() -> List<RoundTime> {
   List.filled_by(hours_open - 1, i => RoundTime(opens_at + 1 + i))
 }
 
+// The times stay in order, and aren't repeated.
+pub fn with_time(rounds: [RoundTime], oclock: RoundTime, is_made: Bool) -> List<RoundTime> {
+  round_times().filter(time => if time == oclock { is_made } else { rounds.has(time) })
+}
+
 pub fn day_of(hour: Size) -> Size { hour / 24 }
 pub fn oclock_of(hour: Size) -> Int { (hour + opens_at) % 24 }
 

@@ -2,7 +2,7 @@
 // the rules are kept when it's turned into a plan.
 import json { Json }
 import extra/sortable/moves { Move }
-import ./clock { Days, RoundTime, round_times }
+import ./clock { Days, RoundTime, with_time }
 import ./furniture { Crate, Row, Stand, Tilt, Width }
 import ./layout { Spot, lay_out }
 import ./produce { Produce }
@@ -142,6 +142,5 @@ pub fn Design.with_move(self, move: Move<Int>) -> Design {
 pub fn Design.with_round(self, oclock: RoundTime, is_made: Bool) -> Design {
   claim result.sections == @sections
 
-  rounds = round_times().filter(time => if time == oclock { is_made } else { @rounds.has(time) })
-  Design { ..self, rounds }
+  Design { ..self, rounds: with_time(@rounds, oclock, is_made) }
 }

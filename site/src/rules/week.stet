@@ -1,6 +1,6 @@
 // The shop's week, which repeats. A `day` counts from 0 on the first day, as an `hour` does.
 import json { Json }
-import ./clock { Days, RoundTime, day_of, hours_open, oclock_of, opens_at, time_text }
+import ./clock { Days, RoundTime, day_of, hours_open, oclock_of, opens_at, time_text, with_time }
 
 pub table Weekday | label: Str {
   monday          | "Monday"
@@ -19,8 +19,11 @@ pub table Hours | label: Str | length: Size {
   closed        | "Closed"   | 0
 }
 
+pub const min_trade = 10
+pub const max_trade = 300
+
 // A percentage of a usual day's sales.
-pub type Trade = Int where 10 <= it <= 300
+pub type Trade = Int where min_trade <= it <= max_trade
 
 // `rounds` are made besides those of every day. They and the trade are kept while it's closed.
 pub data Day { hours: Hours = :all_day, trade: Trade = 100, rounds: List<RoundTime> = [] }
@@ -33,6 +36,34 @@ Weekday is Json
 Hours is Json
 Day is Json
 Week is Json
+
+pub fn Day.with_round(self, oclock: RoundTime, is_made: Bool) -> Day {
+  Day { ..self, rounds: with_time(@rounds, oclock, is_made) }
+}
+
+pub fn Week.of(self, weekday: Weekday) -> read Day { @days[Int(weekday)] }
+
+pub fn Week.starting_on(self, first: Weekday) -> Week? {
+  claim (result is none) == (@of(first).hours == :closed)
+  claim if result is some(week) { week.first == first and week.days == @days }
+
+  if @of(first).hours == :closed { return none }
+  Week { ..self, first }
+}
+
+pub fn Week.with_day(self, weekday: Weekday, day: Day) -> Week? {
+  claim (result is none) == (weekday == @first and day.hours == :closed)
+  claim if result is some(week) {
+    week.first == @first and every other: Weekday {
+      week.of(other) == if other == weekday { day } else { @of(other) }
+    }
+  }
+
+  if weekday == @first and day.hours == :closed { return none }
+  var days = @days
+  days[Int(weekday)] = day
+  Week { ..self, days }
+}
 
 pub fn Week.weekday(self, day: Size) -> Weekday { Weekday.all[(Int(@first) + day) % 7] }
 pub fn Week.on(self, day: Size) -> read Day { @days[(Int(@first) + day) % 7] }

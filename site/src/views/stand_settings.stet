@@ -94,6 +94,9 @@ pub view RefillSettings() {
         </button>
       }
     </fieldset>
-    <p class="hint">"There's always one at opening. The rushes are at 11:00 and 18:00."</p>
+    <p class="hint">
+      "There's always one at opening. The rushes are at 11:00 and 18:00. "
+      "Under Week, a day can have extra rounds of its own."
+    </p>
   </div>
 }

@@ -1,18 +1,27 @@
-// The days to plan.
+// The days to plan, and each weekday's hours, trade and extra rounds.
+import widgets/toasts
 import ../editor
-import ../rules/clock { max_days }
+import ../rules/clock { max_days, opens_at, round_times, time_text }
 import ../rules/design { Design }
-import ../rules/week { Week, Weekday }
+import ../rules/week { Day, Hours, Week, Weekday, max_trade, min_trade }
+import ./number_field { NumberField }
 
 live current = editor.design
+
+fn save(changed: Week?) {
+  if changed is some(week) {
+    editor.set(Design { ..@current, week })
+  } else {
+    toasts.show("The plan must start on a day when the shop opens.", kind: :warning)
+  }
+}
+
+fn save_day(weekday: Weekday, day: Day) { save(@current.week.with_day(weekday, day)) }
 
 pub view WeekSettings() {
   <label class="beside">
     "First day"
-    <select
-      value={@current.week.first}
-      on.change={editor.set(Design { ..@current, week: Week { ..@current.week, first: value } })}
-    >
+    <select value={@current.week.first} on.change={save(@current.week.starting_on(value))}>
       for weekday in Weekday.all { <option value={weekday.name}>{weekday.label}</option> }
     </select>
   </label>
@@ -28,4 +37,70 @@ pub view WeekSettings() {
       on.change={editor.release_slider()}
     />
   </label>
+  <div>
+    <div class="line headings" aria-hidden="true">
+      <span></span><span>"Hours"</span><span>"Trade"</span>
+    </div>
+    for weekday in Weekday.all { <DaySettings weekday={weekday}/> }
+    <p class="hint">
+      "All day is 08:00 to 20:00, and a morning ends at 13:00. Trade is a percentage of a usual day's. "
+      "The week repeats, so days after the plan count toward what will sell."
+    </p>
+  </div>
+}
+
+view DaySettings(weekday: Weekday) {
+  live day = @current.week.of(weekday)
+
+  <div class="weekday">
+    <div class="line">
+      <b>{weekday.label}</b>
+      <select
+        aria-label="Hours on {weekday.label}"
+        value={@day.hours}
+        on.change={save_day(weekday, Day { ..@day, hours: value })}
+      >
+        for hours in Hours.all { <option value={hours.name}>{hours.label}</option> }
+      </select>
+      <label class="input">
+        <NumberField
+          aria-label="Trade on {weekday.label}"
+          number={@day.trade}
+          low={min_trade}
+          high={max_trade}
+          on.enter={save_day(weekday, Day { ..@day, trade: value })}
+        />
+        <span>"%"</span>
+      </label>
+    </div>
+    <ExtraRounds weekday={weekday} day={@day}/>
+  </div>
+}
+
+view ExtraRounds(weekday: Weekday, day: Day) {
+  <details name="extra-rounds">
+    <summary>
+      "Extra rounds"
+      <span class="sr-only">" on {weekday.label}"</span>
+      <span class="times">{day.rounds.map(it => time_text(it)).join(", ")}</span>
+    </summary>
+    <div class="choices" style.--columns="4">
+      for oclock in round_times() {
+        is_made = day.rounds.has(oclock)
+        <button
+          type="button"
+          aria-label="{time_text(oclock)} on {weekday.label}"
+          aria-pressed={is_made}
+          on.click={save_day(weekday, day.with_round(oclock, not is_made))}
+        >
+          {time_text(oclock)}
+          if oclock >= opens_at + day.hours.length {
+            <small>"shut"</small>
+          } else if @current.rounds.has(oclock) {
+            <small>"every day"</small>
+          }
+        </button>
+      }
+    </div>
+  </details>
 }

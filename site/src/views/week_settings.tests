@@ -1,12 +1,36 @@
-import test_tabs { css }
+import json
+import test_tabs { BrowserTab, css, open_blank_tab, wait }
 import ../fixtures { bench, open_with }
+import ../rules/helpers { week_from }
 
 with test_tabs
 
+const must_open = "The plan must start on a day when the shop opens."
+const trade_range = "Enter a whole number from 10 to 300."
+
+fn open_week(design: Design) -> BrowserTab {
+  tab = open_with(design)
+  tab.click("Week")
+  tab
+}
+
+fn says(tab: BrowserTab, text: Str) -> Bool { tab.has_text(css("body"), text) }
+
+fn saved(tab: BrowserTab) -> Design {
+  text = tab.stored(:unsent, "design") else panic("nothing is saved")
+  json.try_decode<Design>(text) else panic("the saved design can't be read")
+}
+
+fn set_trade(tab: BrowserTab, weekday: Str, typed: Str) {
+  tab.type("Trade on {weekday}", typed)
+  tab.press("enter")
+}
+
+fn show_rounds(tab: BrowserTab, weekday: Str) { tab.click(css("summary", showing: weekday)) }
+
 test "seven days from a Friday are named on the chart and on the sheet, even after a reload" {
   set_time_limit(120s)
-  tab = open_with(bench)
-  tab.click("Week")
+  tab = open_week(bench)
   tab.type("First day", "Friday")
   tab.type("Days to plan", "7")
   tab.reload()
@@ -16,4 +40,127 @@ test "seven days from a Friday are named on the chart and on the sheet, even aft
   expect tab.texts(css(".rounds thead th:first-child")) == names
   expect tab.is_visible("Opening, at 08:00 on Friday")
   expect tab.is_visible("Bench, tilted 10° · 7 days from Friday · Warm")
+}
+
+test "a trade is either saved, or else refused with the range" {
+  set_time_limit(120s)
+  (typed, taken) = each<(Str, Int?)>(
+    ("10", 10),
+    ("300", 300),
+    ("9", none),
+    ("301", none),
+    ("12.5", none),
+    ("", none),
+    ("lots", none),
+  )
+
+  tab = open_week(bench)
+  set_trade(tab, "Saturday", typed)
+  expect saved(tab)
+    == Design { ..bench, week: week_from(:monday, saturday: Day { trade: taken else 100 }) }
+  expect tab.value("Trade on Saturday") == "{taken else 100}"
+  expect says(tab, trade_range) == (taken is none) and tab.is_disabled("Undo") == (taken is none)
+}
+
+test "the first day can't be closed" {
+  tab = open_week(bench)
+  tab.type("Hours on Monday", "Closed")
+  expect says(tab, must_open) and tab.value("Hours on Monday") == "all_day"
+  expect saved(tab) == bench and tab.is_disabled("Undo")
+}
+
+test "another day can be closed, and then can't be the first" {
+  tab = open_week(bench)
+  tab.type("Hours on Sunday", "Closed")
+  expect not says(tab, must_open)
+  tab.type("First day", "Sunday")
+  expect says(tab, must_open) and tab.value("First day") == "monday"
+  expect saved(tab) == Design { ..bench, week: week_from(:monday, sunday: Day { hours: :closed }) }
+}
+
+test "a saved week that starts on a closed day, or has too large a trade, can't be read" {
+  text = json.encode(Design { ..bench, week: week_from(:monday, sunday: Day { hours: :closed }) })
+  expect json.try_decode<Design>(text.replace("monday", "saturday")) is not none
+  expect json.try_decode<Design>(text.replace("monday", "sunday")) is none
+  expect json.try_decode<Design>(text.replace(`"trade":100`, `"trade":301`)) is none
+}
+
+test "a day keeps its trade and its rounds while it's shut, and a time that's both is one round" {
+  set_time_limit(120s)
+  tab = open_week(bench)
+  set_trade(tab, "Tuesday", "200")
+  show_rounds(tab, "Tuesday")
+  for time in ["17:00", "14:00", "12:00"] { tab.click("{time} on Tuesday") }
+
+  // Monday has two rounds, and expects 150 sales.
+  for (hours, rounds, sales) in [("Morning", 4, 270), ("Closed", 2, 150), ("All day", 6, 450)] {
+    tab.type("Hours on Tuesday", hours)
+    tab.reload()
+    expect tab.count(css(".bar.round")) == rounds and tab.is_visible("of {sales} expected")
+    tab.click("Week")
+    expect says(tab, "12:00, 14:00, 17:00") and tab.value("Trade on Tuesday") == "200"
+  }
+
+  // Without the round of every day, Tuesday still has its own.
+  for control in ["Refills", "14:00"] { tab.click(control) }
+  expect tab.count(css(".bar.round")) == 5
+}
+
+test "each change to the week is one step to undo" {
+  set_time_limit(120s)
+  tab = open_week(bench)
+  var designs: List<Design> = [bench]
+  for (control, typed) in [
+    ("First day", "Friday"), ("Days to plan", "7"), ("Hours on Sunday", "Morning"),
+  ] {
+    tab.type(control, typed)
+    designs.push(saved(tab))
+  }
+
+  set_trade(tab, "Saturday", "150")
+  show_rounds(tab, "Saturday")
+  for time in ["17:00", "11:00", "17:00"] {
+    designs.push(saved(tab))
+    tab.click("{time} on Saturday")
+  }
+
+  expect saved(tab).week
+    == week_from(:friday, saturday: Day { trade: 150, rounds: [11] }, sunday: Day {
+      hours: :morning,
+    })
+
+  for design in reverse designs {
+    tab.click("Undo")
+    expect saved(tab) == design
+  }
+
+  expect ["First day", "Hours on Sunday", "Trade on Saturday"].map(it => tab.value(it)).join(" ")
+    == "monday all_day 100"
+}
+
+test "a tab that missed another's change to the week doesn't save over it" {
+  tab = open_week(bench)
+  other = Design { ..bench, week: week_from(:sunday) }
+  tab.store(:unsent, "design", json.encode(other), is_heard: false)
+  tab.type("Hours on Sunday", "Closed")
+  expect saved(tab) == other and tab.value("Hours on Sunday") == "all_day"
+}
+
+test "the week fits a phone, and its controls are large enough for a finger" {
+  set_time_limit(120s)
+  tab = open_blank_tab()
+  tab.add_touch_screen()
+  tab.resize(360, 740)
+  tab.visit("/")
+  tab.tap("Week")
+
+  // A second tap in the same place, at once, would be ignored as a double press.
+  wait(1s)
+  tab.tap(css("summary", showing: "Wednesday"))
+  for part in ["html", "[role=tablist]", "[role=tabpanel]"] {
+    expect not tab.overflows_horizontally(css(part))
+  }
+
+  boxes = tab.bounding_boxes(css(".sidebar :is(select, .input, summary, details[open] button)"))
+  expect boxes.size == 33 and boxes.all(box => box.width >= 40.0 and box.height >= 40.0)
 }
