@@ -21,6 +21,9 @@ pub fn go_to(chosen: Int) {
   @wanted_step = chosen.clamp(0, @last_step)
 }
 
+// If the shop is shut then, this goes to the closing before.
+pub fn go_to_hour(chosen: Int) { go_to(@hours.count(it => it <= chosen) - 1) }
+
 pub fn toggle() {
   if not @is_playing and @step == @last_step { @wanted_step = 0 }
   @is_playing = not @is_playing

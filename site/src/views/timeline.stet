@@ -2,9 +2,28 @@
 import icons { Icon }
 import ../editor
 import ../playback
-import ../rules/clock { day_of }
+import ../rules/clock { day_of, hours_open }
+
+// Every day is as wide as this many bars, so a morning or a closed day leaves a gap.
+const bars_per_day = hours_open + 1
+
+// The slider's steps leave out those gaps, so it can't tell which bar is under the pointer.
+fn point_at(event: PointerEvent) {
+  bars = editor.design.days * bars_per_day
+  bar = (event.x / event.width * F64(bars)).floor().to_int_clamped(0, bars - 1)
+  playback.go_to_hour(bar / bars_per_day * 24 + bar % bars_per_day)
+}
 
 pub view Timeline() {
+  var is_dragging = false
+
+  fn start_dragging(event: PointerEvent) {
+    if event.button != 0 { return }
+    @is_dragging = true
+    point_at(event)
+    Window.focus("hour")
+  }
+
   <div class="timeline">
     <button
       class="play"
@@ -18,10 +37,21 @@ pub view Timeline() {
       <span>"Looks {editor.plan.fullness_at(playback.hour)}% full"</span>
     </p>
     <div class="track" style.--days={editor.design.days}>
-      <div class="days" aria-hidden="true">
+      <div
+        class="days"
+        aria-hidden="true"
+        style.--bars={bars_per_day}
+        on.pointerdown={start_dragging(event)}
+        on.pointermove={if @is_dragging { point_at(event) }}
+        on.pointerup={@is_dragging = false}
+        on.pointercancel={@is_dragging = false}
+        // This leaves the focus on the slider.
+        on.mousedown={event.prevent_default()}
+      >
         for day in 0..editor.design.days { <Day day={day}/> }
       </div>
       <input
+        id="hour"
         type="range"
         aria-label="Hour"
         aria-valuetext={playback.hour_text}
@@ -42,6 +72,7 @@ view Day(day: Size) {
 
   <div class="day">
     <div class="bars">
+      if editor.design.week.on(day).hours == :closed { <span class="closed">"Closed"</span> }
       for hour in playback.hours.filter(it => day_of(it) == day) {
         <div
           class="bar"
