@@ -96,3 +96,20 @@ test "a morning sells what it would have by 13:00, and has no round from then on
   expect round_headings(tab) == "Sunday 12:00 Monday 08:00 12:00 13:00"
   expect refills(tab) == ["+53 to 80", "+13 to 80", "+43 to 80", "+11 to 80"]
 }
+
+test "sales that are missed on Saturday alone get a round on Saturday alone" {
+  tab = open_with(Design {
+    ..stand_of(:bench, [usual(:peaches), usual(:lemons, width: :double), usual(:onions)]),
+    days: 2,
+    week: week_from(:friday, saturday: Day { trade: 120 }),
+  })
+
+  tab.click(css("[role=tab]:last-child"))
+  expect tab.texts(css(".findings p"))[0]
+    == "The peaches (A1) first run out by 19:00 on Saturday, and miss 15 sales in all."
+  tab.click("Add a round at 18:00 on Saturday")
+  expect tab.texts(css(".outcome .figure"))[2] == "0"
+  tab.click("Setup sheet")
+  expect round_headings(tab) == "Friday 14:00 Saturday 08:00 14:00 18:00"
+  expect tab.texts(css(".rounds tbody tr:first-child > :last-child"))[1] == "+58 to 80"
+}

@@ -1,7 +1,7 @@
 // Looks for one change that helps with a finding, by trying the likely ones. A fix is only another
 // design, so it can't break a rule, as long as it keeps the manager's dry marks.
 import ./checks { Finding, findings, is_blocked }
-import ./clock { round_times, time_text }
+import ./clock { RoundTime, round_times, time_text }
 import ./design { Design }
 import ./display { Display }
 import ./furniture { Crate, Tilt, Width }
@@ -11,6 +11,7 @@ import ./plan { Plan }
 import ./produce { Produce }
 import ./ripening { is_ripened }
 import ./section { Section }
+import ./week { Weekday }
 
 // A change that lowers a crate's cost by less than this isn't worth offering.
 const least_gain = 3
@@ -50,7 +51,8 @@ fn candidates(finding: Finding, design: Design) -> List<Fix> {
       swaps(section, design, (spot, spots) => is_blocked(spot, spots, design))
         + [Fix { label: "Turn its mist off", design: unmisted }]
     }
-    :sells_out => restocks(display, design, it => it.closing().missed)
+    :sells_out =>
+      restocks(display, design, it => it.closing().missed, round_day: display.only_short_day())
     :spoils => restocks(display, design, it => it.overstock())
     :looks_thin => restocks(display, design, it => 100 - it.average_fullness(design))
   }
@@ -169,8 +171,14 @@ fn cost(display: Display, design: Design) -> Int {
   lost + 100 - display.average_fullness(design)
 }
 
-// The changes that lessen `harm`, in order of how well off they leave the crate overall.
-fn restocks(display: Display, design: Design, harm: fn(Display) -> Int) -> List<Fix> {
+// The changes that lessen `harm`, in order of how well off they leave the crate overall. A round is
+// added on `round_day` alone, or else on every day.
+fn restocks(
+  display: Display,
+  design: Design,
+  harm: fn(Display) -> Int,
+  round_day: Weekday? = none,
+) -> List<Fix> {
   claim if design.sections.has(display.spot.section) {
     every fix in result { fix.design.keeps_dry_marks_of(design) }
   }
@@ -178,7 +186,7 @@ fn restocks(display: Display, design: Design, harm: fn(Display) -> Int) -> List<
   clashes_now = clashes(design)
   to_beat = cost(display, design) - least_gain + 1
   var found = List<Scored>()
-  for fix in restocking_options(display.spot.section, design) {
+  for fix in restocking_options(display.spot.section, design, round_day) {
     invariant if design.sections.has(display.spot.section) {
       every it in found { it.fix.design.keeps_dry_marks_of(design) }
     }
@@ -197,7 +205,7 @@ fn restocks(display: Display, design: Design, harm: fn(Display) -> Int) -> List<
   best_first(found)
 }
 
-fn restocking_options(section: Section, design: Design) -> List<Fix> {
+fn restocking_options(section: Section, design: Design, round_day: Weekday?) -> List<Fix> {
   claim if design.sections.has(section) {
     every fix in result { fix.design.keeps_dry_marks_of(design) }
   }
@@ -216,12 +224,15 @@ fn restocking_options(section: Section, design: Design) -> List<Fix> {
     design: Design { ..design, policy: :what_sells },
   })
 
-  for oclock in round_times() {
-    options.push(Fix {
-      label: "Add a round at {time_text(oclock)}",
-      design: design.with_round(oclock, true),
-    })
-  }
-
+  for oclock in round_times() { options.push(add_round(oclock, round_day, design)) }
   options
+}
+
+fn add_round(oclock: RoundTime, round_day: Weekday?, design: Design) -> Fix {
+  label = "Add a round at {time_text(oclock)}"
+  weekday = round_day else return Fix { label, design: design.with_round(oclock, true) }
+  Fix {
+    label: "{label} on {weekday.label}",
+    design: Design { ..design, week: design.week.with_round(weekday, oclock) },
+  }
 }

@@ -2,9 +2,11 @@ import ./checks { Trouble, stops_short }
 import ./furniture { Stand }
 import ./helpers {
   crate_of, full_stand, misted, numbered, pieces_that_rot, random_design, stand_of, usual,
+  week_from,
 }
 import ./model
 import ./stocking { Policy }
+import ./week { Day }
 
 fn bench_of(sections: [Section]) -> Design {
   Design { stand: :bench, tilt: 10, sections: numbered(sections) }
@@ -57,6 +59,45 @@ test "a slow seller gets a narrower crate, and a fast one a wider" {
   expect advice(:looks_thin, bench_of([figs])) == "Use a 30 cm crate with a false bottom of 8 cm"
   expect advice(:sells_out, bench_of([Section { ..crate_of(:peaches), daily_sales: 90 }]))
     == "Use a 120 cm crate with a false bottom of 8 cm"
+}
+
+test "a round is offered for every day if sales are missed on two, even if those aren't in a row" {
+  design = Design {
+    ..stand_of(:bench, [usual(:peaches), usual(:lemons, width: :double), usual(:onions)]),
+    week: week_from(:saturday, saturday: Day { trade: 120 }, sunday: Day { hours: :closed }),
+  }
+
+  // 16:00, 17:00 and 18:00 do equally well, and the first is offered.
+  expect advice(:sells_out, design) == "Add a round at 16:00 on Saturday"
+  var busier = design
+  busier.week.days[0].trade = 120
+  expect advice(:sells_out, busier) == "Add a round at 18:00"
+}
+
+test "a fix adds a round to one weekday just if its crate misses sales on that day alone" (
+  seed: u32,
+) {
+  design = random_design(seed, 10)
+  plan = Plan(design)
+  for finding in findings(plan) {
+    ledgers = finding.display.ledgers
+    var short_days = Set<Int>()
+    for hour in 1..ledgers.size {
+      if ledgers[hour].missed > ledgers[hour - 1].missed {
+        _ = short_days.add((Int(design.week.first) + (hour - 1) / 24) % 7)
+      }
+    }
+
+    is_for_one_day = finding.trouble == :sells_out and short_days.size == 1
+    for fix in candidates(finding, design) {
+      is_round = fix.label.starts_with("Add a round")
+      expect (fix.design.rounds != design.rounds) == (is_round and not is_for_one_day)
+      for weekday in 0..7 {
+        expect (fix.design.week.days[weekday] != design.week.days[weekday])
+          == (is_round and is_for_one_day and short_days.has(weekday))
+      }
+    }
+  }
 }
 
 test "a pile that stops short can always be raised without losing a piece" (

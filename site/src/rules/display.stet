@@ -1,5 +1,5 @@
 // One crate on the stand, with all that happens to it.
-import ./clock { Days }
+import ./clock { Days, day_of }
 import ./design { Design }
 import ./forecast { Forecast }
 import ./layout { Spot }
@@ -9,6 +9,7 @@ import ./pile { Pile }
 import ./produce { Percent, Produce }
 import ./ripening { is_ripened, shelf_life }
 import ./stocking { Terms, play_out }
+import ./week { Weekday }
 
 // `ledgers` has an entry for each hour, including those when the shop is shut.
 pub type Display {
@@ -91,6 +92,14 @@ pub fn Display.average_fullness(self, design: Design) -> Int {
 pub fn Display.brought_at(self, hour: Size) -> Int {
   if hour == 0 { return @ledgers[0].opening }
   @ledgers[hour].refills - @ledgers[hour - 1].refills
+}
+
+// The weekday on which this crate misses sales, if there's just one.
+pub fn Display.only_short_day(self) -> Weekday? {
+  first = try @ledgers.find_where(it => it.missed > 0)
+  last = try @ledgers.find_where(it => it.missed == @closing().missed)
+  if day_of(first) != day_of(last) { return none }
+  @terms.forecast.week.weekday(day_of(first))
 }
 
 // The pieces in the crate that are in the last quarter of their life.

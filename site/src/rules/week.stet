@@ -65,6 +65,10 @@ pub fn Week.with_day(self, weekday: Weekday, day: Day) -> Week? {
   Week { ..self, days }
 }
 
+pub fn Week.with_round(self, weekday: Weekday, oclock: RoundTime) -> Week {
+  @with_day(weekday, @of(weekday).with_round(oclock, true)) else panic("a round closes no day")
+}
+
 pub fn Week.weekday(self, day: Size) -> Weekday { Weekday.all[(Int(@first) + day) % 7] }
 pub fn Week.on(self, day: Size) -> read Day { @days[(Int(@first) + day) % 7] }
 
