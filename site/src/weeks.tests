@@ -3,7 +3,8 @@ import test_tabs { BrowserTab, css, wait }
 import ./fixtures { open_with }
 import ./rules/design { Design }
 import ./rules/helpers { long_weekend, stand_of, usual, week_from }
-import ./rules/week { Day }
+import ./rules/section { Section }
+import ./rules/week { Day, Week }
 
 with test_tabs
 
@@ -22,6 +23,8 @@ fn refills(tab: BrowserTab) -> List<Text> {
 fn counts(tab: BrowserTab, part: Str = "main") -> Text {
   tab.texts(css("{part} .stock tbody :is(th, td)"))[1..7].join(" ")
 }
+
+fn order(tab: BrowserTab) -> Text { tab.texts(css(".order :is(th, td)")).join("|") }
 
 fn now(tab: BrowserTab) -> Text { tab.texts(css(".now strong")).join("") }
 
@@ -43,6 +46,7 @@ test "peaches are run down before a closed Sunday, and Play skips it" {
   expect round_headings(tab) == "Friday 14:00 Saturday 08:00 14:00 Monday 08:00 14:00"
   expect refills(tab) == ["+65 to 160", "+80 to 160", "+59 to 121", "+160 to 160", "+65 to 160"]
   expect counts(tab, part: "dialog") == "160 429 490 19 0 80"
+  expect order(tab) == "Produce|Friday|Saturday|Monday|In all|About|Peaches|225|139|225|589|88.4 kg"
 }
 
 test "heaped peaches spoil while the shop is shut" {
@@ -64,6 +68,7 @@ test "a plan ends at its last closing, and looks ahead to the closure after it" 
   tab.click("Setup sheet")
   expect refills(tab) == ["+65 to 160", "+80 to 160", "+59 to 121"]
   expect counts(tab, part: "dialog") == "160 204 350 14 0 0"
+  expect order(tab) == "Produce|Friday|Saturday|In all|About|Peaches|225|139|364|54.6 kg"
 
   heaped = open_with(Design { ..heaped_weekend, days })
   heaped.click(css("[role=tab]:last-child"))
@@ -112,4 +117,17 @@ test "sales that are missed on Saturday alone get a round on Saturday alone" {
   tab.click("Setup sheet")
   expect round_headings(tab) == "Friday 14:00 Saturday 08:00 14:00 18:00"
   expect tab.texts(css(".rounds tbody tr:first-child > :last-child"))[1] == "+58 to 80"
+}
+
+test "the order adds a produce's crates together, and leaves out a crate that has no room" {
+  slow_peaches = Section { ..usual(:peaches), daily_sales: 30 }
+  crates = [usual(:peaches), usual(:lemons), slow_peaches, usual(:onions, width: :double)]
+  tab = open_with(Design {
+    ..stand_of(:bench, crates),
+    week: Week { ..long_weekend.week, first: :saturday },
+  })
+
+  tab.click("Setup sheet")
+  expect order(tab)
+    == "Produce|Saturday|Monday|In all|About|Lemons|123|51|174|20.9 kg|Peaches|206|208|414|62.1 kg"
 }

@@ -41,6 +41,7 @@ pub spec fn Design.keeps_dry_marks_of(self, before: Design) -> Bool {
 pub proof fn Design.reads_back(self) { claim json.try_decode<Design>(json.encode(self)) == self }
 
 pub fn Design.last_hour(self) -> Size { @week.last_hour(@days) }
+pub fn Design.open_days(self) -> List<Size> { @week.open_days(@days) }
 pub fn Design.open_hours(self) -> List<Size> { @week.open_hours(@days) }
 pub fn Design.is_round(self, hour: Size) -> Bool { @week.is_round(hour, @rounds) }
 

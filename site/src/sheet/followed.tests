@@ -169,6 +169,38 @@ fn weight(crates: [Placed], pieces: fn(Placed) -> Int) -> Text {
   kilograms(crates.sum(it => pieces(it) * it.section.produce.piece().grams))
 }
 
+// Adds up the opening quantities and the rounds by hand, as the manager used to.
+fn check_order(order: [Cells], design: Design, opening: [Cells], rounds: Map<Int, Round>) {
+  crates = place(design)
+  names = Set.of(crates.map(it => Text(it.section.produce.label))).keys().sorted()
+  expect order.map(it => it["Produce"]) == names
+  for cells in order {
+    own = crates.filter(it => it.section.produce.label == cells["Produce"])
+    var expected = Cells(), total = 0
+    expected["Produce"] = cells["Produce"]
+    for day in 0..design.days {
+      if not model.is_trading(design.week, day * 24) { continue }
+      var pieces = 0
+      for crate in own {
+        if day == 0 {
+          pieces += opening.filter(it => it["Crate"] == crate.title).sum(it => number(it["Pieces"]))
+        }
+
+        for hour, round in rounds {
+          if hour / 24 == day { pieces += brought(round.cells[crate.title]) }
+        }
+      }
+
+      expected[weekdays[(Int(design.week.first) + day) % 7]] = "{pieces}"
+      total += pieces
+    }
+
+    expected["In all"] = "{total}"
+    expected["About"] = weight(own[..1], _ => total)
+    expect cells == expected and cells.keys() == expected.keys()
+  }
+}
+
 fn check_sheet(design: Design) {
   crates = place(design)
   tab = open_with(design)
@@ -188,6 +220,7 @@ fn check_sheet(design: Design) {
     expect round.weight == "({weight(crates, it => brought(round.cells[it.title]))})"
   }
 
+  check_order(read_table(tab, ".order"), design, opening, rounds)
   plan = Plan(design)
   for i, crate in crates {
     (cells, box) = (opening[i], crate.section.crate)

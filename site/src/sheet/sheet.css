@@ -11,10 +11,11 @@ h3 + p { break-after: avoid }
 figcaption { margin: 0; text-align: center }
 
 .setup-sheet :global(:is(th, td)) { height: auto; padding: 0.2rem 0.4rem; background: white; font-size: 0.8rem }
+.setup-sheet :global(.order :is(th, td):not(:first-child)) { padding-left: 0.1rem }
 .setup-sheet :global(.quantity) { font-weight: 700 }
 .setup-sheet :global(.rounds) { margin-top: 0.7rem }
 .setup-sheet :global(.rounds thead th) { color: black; font-weight: 700 }
-.setup-sheet :global(:is(.rounds, .opening, .stock)) { break-inside: avoid }
+.setup-sheet :global(:is(.order, .rounds, .opening, .stock)) { break-inside: avoid }
 
 @media print {
   .setup-sheet { width: auto; max-width: none }

@@ -9,6 +9,7 @@ import ../views/stock_table { StockTable }
 import ../views/wording { describe, describe_left_out }
 import ./opening { OpeningTable }
 import ./rounds { Rounds }
+import ./to_order { OrderTable }
 
 pub view SetupSheet(on.close) {
   live plan = editor.plan
@@ -33,6 +34,9 @@ pub view SetupSheet(on.close) {
     </header>
     <StandMap plan={@plan}/>
     <Warnings/>
+    <h3>"To order"</h3>
+    <p>"The pieces that are put out each day, with the opening stock in the first."</p>
+    <OrderTable plan={@plan}/>
     <h3>"Opening, at {time_text(opens_at)} on {@design.week.first.label}"</h3>
     <OpeningTable plan={@plan}/>
     <h3>"Refill rounds"</h3>

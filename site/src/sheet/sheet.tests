@@ -2,9 +2,11 @@ import test_tabs { BrowserTab, css }
 import ../fixtures { bench, open_with }
 import ../rules/clock { round_times }
 import ../rules/design { Design }
-import ../rules/furniture { Depth }
+import ../rules/furniture { Crate, Depth }
 import ../rules/helpers { crate_of, misted, numbered, stand_of, usual }
+import ../rules/produce { Produce }
 import ../rules/section { Section }
+import ../rules/week { Day, Week }
 
 with test_tabs
 
@@ -89,6 +91,36 @@ test "the largest sheet has every crate and round, fits A4 and prints without th
   expect tab.texts(css(".rounds thead th:not(:first-child)")).size == 83
   expect tab.bounding_boxes(css("dialog table")).all(box => box.x + box.width <= 720.0)
   expect not tab.is_visible(css(".scene")) and not tab.is_visible("Print")
+}
+
+test "seven days of the largest order fit across A4" {
+  set_time_limit(120s)
+  crate = Crate { width: :double, depth: :deep }
+  produce = each(Produce.cucumbers, :carrots, :melons)
+  sections = numbered(List.filled_by(6, i => Section {
+    id: 0,
+    row: i % 3,
+    produce,
+    crate,
+    daily_sales: 5000,
+  }))
+
+  week = Week { days: [Day { trade: 300 }; 7] }
+  tab = open_sheet(Design {
+    stand: :tiers,
+    tilt: 0,
+    days: 7,
+    rounds: round_times(),
+    sections,
+    week,
+  })
+
+  // That's 18 cm, which leaves margins of 1.5.
+  tab.resize(680, 1000)
+  tab.set_printing(true)
+  headings = tab.bounding_boxes(css(".order thead th"))
+  expect headings.size == 10 and headings.all(box => box.x + box.width <= 680.0)
+  expect not tab.overflows_horizontally(css(".order"))
 }
 
 test "the map has the back row at the top" {
