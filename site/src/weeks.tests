@@ -1,13 +1,16 @@
 // The owner's cases of a real week, as the page shows them.
-import test_tabs { BrowserTab, css, wait }
+import json
+import test_tabs { BrowserTab, TabStorageArea, css, open_tab, wait }
 import ./fixtures { open_with }
 import ./rules/design { Design }
+import ./rules/examples { Example }
 import ./rules/helpers { long_weekend, stand_of, usual, week_from }
 import ./rules/section { Section }
 import ./rules/week { Day, Week }
 
 with test_tabs
 
+const old_summer: Str = embed "saved_before_weeks.json"
 const heaped_weekend = Design { ..long_weekend, policy: :heaped }
 
 // Each day's name, and then its times without their weights.
@@ -25,6 +28,11 @@ fn counts(tab: BrowserTab, part: Str = "main") -> Text {
 }
 
 fn order(tab: BrowserTab) -> Text { tab.texts(css(".order :is(th, td)")).join("|") }
+
+// How full it looks, what's thrown away, the sales that are missed and those that are expected.
+fn outcome(tab: BrowserTab) -> List<Text> {
+  tab.texts(css(".outcome .figure, .outcome div:last-child dd:last-child"))
+}
 
 fn now(tab: BrowserTab) -> Text { tab.texts(css(".now strong")).join("") }
 
@@ -130,4 +138,41 @@ test "the order adds a produce's crates together, and leaves out a crate that ha
   tab.click("Setup sheet")
   expect order(tab)
     == "Produce|Saturday|Monday|In all|About|Lemons|123|51|174|20.9 kg|Peaches|206|208|414|62.1 kg"
+}
+
+test "the example of a real week misses sales only on Saturday, until that has another round" {
+  set_time_limit(120s)
+  tab = open_with(long_weekend)
+  for control in ["Start from", "Summer wall, a real week"] { tab.click(control) }
+  expect outcome(tab) == ["90%", "20.4 kg", "30", "of 5,355 expected"]
+
+  tab.click("Setup sheet")
+  expect order(tab).contains("|Peaches|224|116|134|137|163|223|135|1132|")
+  shortages = tab.texts(css("dialog li")).filter(it => it.contains("run out"))
+  expect shortages.size > 0 and shortages.all(it => it.contains("on Saturday"))
+
+  for control in ["Close", "Week", "Extra rounds on Saturday", "17:00 on Saturday"] {
+    tab.click(control)
+  }
+
+  expect outcome(tab)[2] == "0"
+}
+
+test "a summer wall that was saved before there were weeks opens on Monday, with its figures" {
+  expect json.try_decode<Design>(old_summer) == Example.summer.design()
+
+  // With six days it isn't the example, which the page would show if it found nothing saved.
+  tab = open_tab("/")
+  days = each(3, 6)
+  tab.store(
+    each(TabStorageArea.unsent, :local),
+    "design",
+    old_summer.replace(`"days":3`, `"days":` + "{days}"),
+  )
+  tab.reload()
+  expect now(tab) == "Monday, 08:00" and tab.count(css(".unread")) == 0
+  expect tab.count(css(".bar")) == days * 13
+  if days == 3 {
+    expect outcome(tab) == ["91%", "7.8 kg", "0", "of 2,304 expected"]
+  }
 }

@@ -3,17 +3,27 @@ import ./design { Design }
 import ./furniture { Crate, Depth, Row, Width }
 import ./produce { Produce }
 import ./section { Section }
+import ./week { Day, Week }
 
 pub table Example | label: Str {
   summer          | "Summer wall"
+  summer_week     | "Summer wall, a real week"
   greens          | "Misted greens"
   cart            | "Peach cart, the old way"
   empty           | "Empty stand"
 }
 
+const real_week = Week {
+  days: [
+    Day { trade: 80 }, Day { trade: 80 }, Day { trade: 100 }, Day { trade: 90 }, Day { trade: 130 },
+    Day { trade: 170 }, Day { hours: :morning, trade: 120 },
+  ],
+}
+
 pub fn Example.design(self) -> Design {
   match self {
-    :summer => Design { stand: :tiers, tilt: 18, rounds: [11, 16], sections: summer_sections() }
+    :summer => summer_wall()
+    :summer_week => Design { ..summer_wall(), days: 7, week: real_week }
     :greens => Design { stand: :island, tilt: 24, rounds: [12, 17], sections: greens_sections() }
     :cart => Design {
       stand: :cart,
@@ -24,6 +34,10 @@ pub fn Example.design(self) -> Design {
     }
     :empty => Design { stand: :island, tilt: 15, rounds: [11, 16] }
   }
+}
+
+fn summer_wall() -> Design {
+  Design { stand: :tiers, tilt: 18, rounds: [11, 16], sections: summer_sections() }
 }
 
 // The figs and the eggplants are badly placed on purpose, so that a first visit has checks to try.

@@ -237,7 +237,7 @@ fn check_sheet(design: Design) {
 
 test "staff who follow an example's sheet get the counts that it prints" with test_tabs {
   set_time_limit(120s)
-  check_sheet(each(Example.summer, :greens, :cart).design())
+  check_sheet(each(Example.summer, :summer_week, :greens, :cart).design())
 }
 
 // Opening a sheet takes seconds, so this has only a few seeds.
