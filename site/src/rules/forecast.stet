@@ -48,10 +48,14 @@ pub fn Forecast.sales_by(self, hour: Size) -> Int {
     + sold_within(hour % 24, @week.on(day), @daily_sales)
 }
 
-pub fn Forecast.bruised_by(self, hour: Size) -> Int { @sales_by(hour) * @bruising / 100 }
+fn Forecast.bruises(self, sales: Int) -> Int { sales * @bruising / 100 }
+pub fn Forecast.bruised_by(self, hour: Size) -> Int { @bruises(@sales_by(hour)) }
 
 // All the pieces that would have left the crate by this hour, if it never ran out.
-pub fn Forecast.taken_by(self, hour: Size) -> Int { @sales_by(hour) + @bruised_by(hour) }
+pub fn Forecast.taken_by(self, hour: Size) -> Int {
+  sales = @sales_by(hour)
+  sales + @bruises(sales)
+}
 
 pub proof fn Forecast.never_falls(self, hour: u16) {
   claim @taken_by(hour) <= @taken_by(Int(hour) + 1)
@@ -61,10 +65,8 @@ pub proof fn Forecast.never_falls(self, hour: u16) {
 pub fn Forecast.during(self, hour: Size) -> Demand {
   claim result.wanted + result.bruised == @taken_by(hour + 1) - @taken_by(hour)
 
-  Demand {
-    wanted: @sales_by(hour + 1) - @sales_by(hour),
-    bruised: @bruised_by(hour + 1) - @bruised_by(hour),
-  }
+  (before, after) = (@sales_by(hour), @sales_by(hour + 1))
+  Demand { wanted: after - before, bruised: @bruises(after) - @bruises(before) }
 }
 
 test "every day sells exactly its figure, and the night sells nothing" (

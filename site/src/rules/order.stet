@@ -19,9 +19,8 @@ fn order_for(produce: Produce, plan: Plan) -> Order {
   crates = plan.displays.filter(it => it.produce() == produce)
   Order {
     produce,
-    daily: plan.design.open_days().map(
-      day => received_before(day + 1, crates) - received_before(day, crates)
-    ),
+    daily: plan.design.open_days()
+      .map(day => received_before(day + 1, crates) - received_before(day, crates)),
   }
 }
 
