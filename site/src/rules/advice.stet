@@ -30,6 +30,7 @@ pub fn fix_for(finding: Finding, plan: Plan) -> Fix? {
     fix.design.keeps_dry_marks_of(plan.design)
   }
 
+  claim if result is some(fix) { fix.design.keeps_week_of(plan.design) }
   claim if result is some(fix) { Plan(fix.design).losses() <= plan.losses() }
 
   candidates(finding, plan.design).first_where(fix => Plan(fix.design).losses() <= plan.losses())
@@ -40,6 +41,8 @@ fn candidates(finding: Finding, design: Design) -> List<Fix> {
   claim if finding.is_about(design) {
     every fix in result { fix.design.keeps_dry_marks_of(design) }
   }
+
+  claim every fix in result { fix.design.keeps_week_of(design) }
 
   display = finding.display
   section = display.spot.section
@@ -63,6 +66,7 @@ pub fn first_fix(found: [Finding], plan: Plan) -> Fix? {
     fix.design.keeps_dry_marks_of(plan.design)
   }
 
+  claim if result is some(fix) { fix.design.keeps_week_of(plan.design) }
   claim if result is some(fix) { Plan(fix.design).losses() <= plan.losses() }
 
   for finding in found {
@@ -74,7 +78,7 @@ pub fn first_fix(found: [Finding], plan: Plan) -> Fix? {
 
 // One fix can call for another, so this also stops if they lead back to an earlier design.
 pub fn with_every_fix(design: Design) -> Design {
-  claim result.keeps_dry_marks_of(design)
+  claim result.keeps_dry_marks_of(design) and result.keeps_week_of(design)
   claim Plan(result).losses() <= Plan(design).losses()
 
   var mended = design
@@ -140,12 +144,16 @@ fn swaps(section: Section, design: Design, is_troubled: fn(Spot, [Spot]) -> Bool
     every fix in result { fix.design.keeps_dry_marks_of(design) }
   }
 
+  claim every fix in result { fix.design.keeps_week_of(design) }
+
   clashes_now = clashes(design)
   var found = List<Scored>()
   for other in design.spots() {
     invariant if design.sections.has(section) {
       every it in found { it.fix.design.keeps_dry_marks_of(design) }
     }
+
+    invariant every it in found { it.fix.design.keeps_week_of(design) }
 
     swapped = design.with_swap(section, other.section)
     spots = swapped.spots()
@@ -183,6 +191,8 @@ fn restocks(
     every fix in result { fix.design.keeps_dry_marks_of(design) }
   }
 
+  claim every fix in result { fix.design.keeps_week_of(design) }
+
   clashes_now = clashes(design)
   to_beat = cost(display, design) - least_gain + 1
   var found = List<Scored>()
@@ -190,6 +200,8 @@ fn restocks(
     invariant if design.sections.has(display.spot.section) {
       every it in found { it.fix.design.keeps_dry_marks_of(design) }
     }
+
+    invariant every it in found { it.fix.design.keeps_week_of(design) }
 
     spots = fix.design.spots()
     spot = spots.first_where(it => it.section.id == display.id()) else continue
@@ -209,6 +221,8 @@ fn restocking_options(section: Section, design: Design, round_day: Weekday?) -> 
   claim if design.sections.has(section) {
     every fix in result { fix.design.keeps_dry_marks_of(design) }
   }
+
+  claim every fix in result { fix.design.keeps_week_of(design) }
 
   var options = List<Fix>()
   room = section.crate.width.cm + design.free_cm(section.row)

@@ -37,6 +37,14 @@ pub spec fn Design.keeps_dry_marks_of(self, before: Design) -> Bool {
   }
 }
 
+// The same days are planned, and each has the same hours and trade. Only the rounds may differ.
+pub spec fn Design.keeps_week_of(self, before: Design) -> Bool {
+  @days == before.days and @week.first == before.week.first and every weekday in 0..7 {
+    (now, was) = (@week.days[weekday], before.week.days[weekday])
+    now.hours == was.hours and now.trade == was.trade
+  }
+}
+
 // What's saved loses nothing, such as a dry mark.
 pub proof fn Design.reads_back(self) { claim json.try_decode<Design>(json.encode(self)) == self }
 

@@ -112,6 +112,12 @@ pub fn Display.tired_at(self, hour: Size) -> Int {
 // The pieces that are left at the last closing, and that will spoil unsold as trade goes on. Older
 // pieces go first, so that's the largest excess that any hour's stock has when its life ends.
 pub fn Display.spoils_later(self) -> Int {
+  spec last = @ledgers.size - 1
+  claim result == 0 or any hour in max(0, last - @terms.life)..=last {
+    @ledgers[hour].received() - @ledgers[last].gone()
+      > @terms.forecast.taken_by(hour + @terms.life) - @terms.forecast.taken_by(last)
+  }
+
   end = @ledgers.size - 1
   forecast = @terms.forecast
   var excess = 0

@@ -36,7 +36,14 @@ pub fn Plan.new(design: Design) -> Plan {
   }
 
   spots = design.spots()
-  Plan { design, displays: spots.map(spot => Display(spot, spots, design)) }
+  var displays = List<Display>()
+  for at, spot in spots {
+    invariant displays.map(it => it.spot) == spots[..at]
+
+    displays.push(Display(spot, spots, design))
+  }
+
+  Plan { design, displays }
 }
 
 pub fn Plan.display(self, id: Int) -> read Display? { @displays.first_where(it => it.id() == id) }

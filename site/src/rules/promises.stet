@@ -30,6 +30,17 @@ spec fn has_round(design: Design, hour: Int) -> Bool {
   not is_shut(design, hour) and (hour % 24 == 0 or is_daily or is_extra)
 }
 
+// A half goes up, and 40% of a day's sales are made by 13:00.
+spec fn sales_on(design: Design, display: Display, day: Int) -> Int {
+  today = day_at(design, day * 24)
+  whole_day = (display.spot.section.daily_sales * today.trade + 50) / 100
+  match today.hours {
+    :all_day => whole_day
+    :morning => whole_day * 40 / 100
+    :closed => 0
+  }
+}
+
 spec fn must_stay_dry(display: Display) -> Bool {
   display.spot.section.is_marked_dry or display.spot.section.produce.water == :dry
 }
@@ -67,6 +78,19 @@ pub proof fn stock_arrives_only_on_a_round(plan: Plan, display: Display, hour: S
     or display.ledgers[hour].refills == display.ledgers[hour - 1].refills
 }
 
+pub proof fn a_shut_shop_does_no_trade(plan: Plan, display: Display, hour: Size) {
+  require plan.displays.has(display) and 1 <= hour < display.ledgers.size
+
+  spec before = display.ledgers[hour - 1]
+  spec after = display.ledgers[hour]
+  claim if is_shut(plan.design, hour) { after.refills == before.refills }
+  claim if is_shut(plan.design, hour - 1) {
+    after.sold == before.sold and after.bruised == before.bruised and after.missed == before.missed
+  }
+
+  if is_shut(plan.design, hour - 1) { display.terms.forecast.rests_while_shut(u16(hour - 1)) }
+}
+
 pub proof fn a_round_holds_nothing_back(plan: Plan, display: Display, hour: Size) {
   require plan.displays.has(display) and hour < display.ledgers.size
   require has_round(plan.design, hour)
@@ -82,6 +106,41 @@ pub proof fn only_what_will_sell_spoils_nothing(plan: Plan, display: Display) {
   require plan.displays.has(display) and plan.design.policy == :what_sells
 
   claim every ledger in display.ledgers { ledger.spoiled == 0 }
+  claim display.spoils_later() == 0
+
+  // Whatever is left of any hour's stock at the last closing will be taken within its life.
+  spec last = display.ledgers.size - 1
+  spec forecast = display.terms.forecast
+  claim every hour in 0..=last {
+    display.ledgers[hour].received() - display.ledgers[last].gone()
+      <= max(0, forecast.taken_by(hour + display.terms.life) - forecast.taken_by(last))
+  }
+
+  spec life = display.terms.life
+  prove every hour in 0..=last {
+    display.ledgers[hour].received() - display.ledgers[last].gone()
+      <= max(0, forecast.taken_by(hour + life) - forecast.taken_by(last))
+  }
+
+  prove every hour in max(0, last - life)..=last {
+    forecast.taken_by(last) <= forecast.taken_by(hour + life)
+  } by {
+    forecast.never_falls_between(u16(last), u16(hour + life))
+  }
+}
+
+// What will sell goes by this forecast, for however many weeks after the plan.
+pub proof fn the_forecast_follows_the_week(plan: Plan, display: Display, day: u16, hour: u16) {
+  require plan.displays.has(display)
+
+  spec forecast = display.terms.forecast
+  spec opening = Int(day) * 24
+  claim forecast.sales_by(0) == 0
+  claim forecast.sales_by(opening + 24) - forecast.sales_by(opening)
+    == sales_on(plan.design, display, day)
+  claim if is_shut(plan.design, hour) {
+    forecast.taken_by(Int(hour) + 1) == forecast.taken_by(hour)
+  }
 }
 
 pub proof fn a_careful_crate_holds_only_what_will_sell(plan: Plan, display: Display, hour: Size) {
@@ -106,12 +165,20 @@ pub proof fn each_day_has_the_expected_sales(plan: Plan, display: Display, day: 
   require not is_shut(plan.design, day * 24)
 
   spec today = day_at(plan.design, day * 24)
-  spec whole_day = (display.spot.section.daily_sales * today.trade + 50) / 100
   spec opening = display.ledgers[day * 24]
   spec closing = display.ledgers[day * 24 + if today.hours == :morning { 5 } else { 12 }]
   claim display.ledgers[0].sold + display.ledgers[0].missed == 0
   claim closing.sold + closing.missed - opening.sold - opening.missed
-    == if today.hours == :morning { whole_day * 40 / 100 } else { whole_day }
+    == sales_on(plan.design, display, day)
+
+  spec forecast = display.terms.forecast
+  spec end = day * 24 + if today.hours == :morning { 5 } else { 12 }
+  prove display.ledgers[0].sold + display.ledgers[0].missed == forecast.sales_by(0)
+  prove forecast.sales_by(0) == 0
+  prove end < display.ledgers.size
+  prove opening.sold + opening.missed == forecast.sales_by(day * 24)
+  prove closing.sold + closing.missed == forecast.sales_by(end)
+  prove forecast.sales_by(end) - forecast.sales_by(day * 24) == sales_on(plan.design, display, day)
 }
 
 // A part layer counts as a whole one, and each degree of tilt as 1.5 mm.

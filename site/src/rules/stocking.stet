@@ -92,10 +92,34 @@ pub fn play_out(terms: Terms, days: Days) -> List<Ledger> {
     every hour, ledger in result { ledger.remaining <= max(0, terms.sellable(hour)) }
   }
 
+  // What's left at the last closing will be taken before it spoils too.
+  claim if terms.policy == :what_sells {
+    last = result.size - 1
+    every hour in 0..=last {
+      result[hour].received() - result[last].gone()
+        <= max(0, terms.forecast.taken_by(hour + terms.life) - terms.forecast.taken_by(last))
+    }
+  }
+
+  // Nothing is sold, missed or bruised in an hour that has no shoppers.
+  claim every hour in 1..result.size {
+    (before, after) = (result[hour - 1], result[hour])
+    if terms.forecast.sales_by(hour) == terms.forecast.sales_by(hour - 1) {
+      after.sold == before.sold
+        and after.missed == before.missed
+        and after.bruised == before.bruised
+    }
+  }
+
   var ledger = Ledger(terms.level(0))
   var ledgers: List<Ledger> = [ledger]
   for hour in 1..=terms.forecast.week.last_hour(days) {
     invariant ledgers.size == hour and ledger == ledgers[hour - 1]
+
+    invariant every past, it in ledgers {
+      it.sold + it.missed == terms.forecast.sales_by(past)
+        and it.bruised <= terms.forecast.bruised_by(past)
+    }
 
     // Whatever is left of each hour's stock will still be taken before it spoils.
     invariant if terms.policy == :what_sells {
