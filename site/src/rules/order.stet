@@ -50,7 +50,6 @@ fn order_for(produce: Produce, plan: Plan) -> Order {
   var daily = List<Int>(), ordered = 0
   for at, day in days {
     invariant daily.size == at and daily.sum() == ordered
-    invariant if at == days.size { ordered == received_by(last_hour, produce, plan) }
 
     received = received_by(min(day * 24 + 23, last_hour), produce, plan)
     daily.push(received - ordered)

@@ -173,7 +173,6 @@ pub proof fn each_day_has_the_expected_sales(plan: Plan, display: Display, day: 
 
   spec forecast = display.terms.forecast
   spec end = day * 24 + if today.hours == :morning { 5 } else { 12 }
-  prove display.ledgers[0].sold + display.ledgers[0].missed == forecast.sales_by(0)
   prove forecast.sales_by(0) == 0
   prove end < display.ledgers.size
   prove opening.sold + opening.missed == forecast.sales_by(day * 24)

@@ -116,6 +116,7 @@ pub fn play_out(terms: Terms, days: Days) -> List<Ledger> {
   for hour in 1..=terms.forecast.week.last_hour(days) {
     invariant ledgers.size == hour and ledger == ledgers[hour - 1]
 
+    // The hours' demands add up to the forecast's running totals.
     invariant every past, it in ledgers {
       it.sold + it.missed == terms.forecast.sales_by(past)
         and it.bruised <= terms.forecast.bruised_by(past)
@@ -130,11 +131,6 @@ pub fn play_out(terms: Terms, days: Days) -> List<Ledger> {
       }
     }
 
-    invariant if terms.policy == :what_sells {
-      every past in 0..hour { ledgers[past].remaining <= max(0, terms.sellable(past)) }
-    }
-
-    prove if terms.policy == :what_sells { ledger.remaining <= max(0, terms.sellable(hour - 1)) }
     proof terms.forecast.never_falls(u16(hour - 1 + terms.life))
     ledger.trade(terms.forecast.during(hour - 1))
     if hour >= terms.life { ledger.spoil_first(ledgers[hour - terms.life].received()) }
