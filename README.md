@@ -7,12 +7,12 @@ A web page for planning a fruit and vegetable stand that looks full while holdin
 
 ## Using it
 
-1. Press a crate in the picture to choose its produce, size, false bottom, expected sales and mist. **Stand** and **Refills** have the rest, and **Layout** moves crates by dragging.
+1. Press a crate in the picture to choose its produce, size, false bottom, expected sales and mist. **Week** has the days to plan, with their hours, trade and extra rounds. **Stand** and **Refills** have the rest, and **Layout** moves crates by dragging.
 2. Press Play (or P), or drag along the chart, to watch sales hollow out the piles. Each piece in a crate is drawn, and gets spots in the last quarter of its life.
 3. Open **Checks** for crushing depth, ripening neighbors, blocked mist, and crates that sell out, spoil or look thin. A crate that's too deep for its fruit is left looking hollow, and the checks say why. Most come with a fix: the best one that doesn't raise the stand's losses, if there is one. You can still make any change by hand, and every change can be undone (Ctrl+Z).
-4. Print the **Setup sheet**, which has the opening quantities and each refill round.
+4. Print the **Setup sheet**, which has what to order each day, the opening quantities and each refill round.
 
-For a quick tour, start from "Peach cart, the old way", play it, and then apply every fix.
+For a quick tour, start from "Peach cart, the old way", play it, and then apply every fix. "Summer wall, a real week" has a busy Saturday and a short Sunday.
 
 ### The week
 
@@ -21,28 +21,33 @@ For a quick tour, start from "Peach cart, the old way", play it, and then apply 
 - A crate's sales for a day are its expected sales times that percentage, to the nearest piece, with halves going up. A morning sells what that day would have sold by 13:00, and the rest isn't missed.
 - While the shop is shut, nothing is sold, bruised or refilled, but produce ages and spoils. A day keeps its trade and its rounds for when it's opened again.
 - The week repeats after the plan ends, so "Only what will sell" runs short-lived produce down before a closure, even one that's past the last planned day.
-- Where a crate misses sales on only one weekday, a round that's offered for that is for that weekday alone. No fix changes the hours, the trade or the first day.
-- "To order", on the sheet, has the pieces of each produce that are put out on each open day, with the opening stock in the first.
+- Where a crate misses sales on only one weekday, a round that's offered for that is for that weekday alone. Like any refill fix, it's offered only if it does enough good over the whole plan, so a few missed sales in a week may get none. No fix changes the hours, the trade or the first day.
+- "To order", on the sheet, has the pieces of each produce that are put out on each open day, with the opening stock in the first. Each line ends with its own total, in pieces and kilograms.
 - A stand that was saved before there were weeks starts on Monday, with every day at "All day" and 100%.
 
 ### Limits
 
 - There's one saved stand. "Start from" replaces it, and Undo doesn't outlast a reload or another tab's edit.
 - The browser has no lock on its storage, so if two tabs save within a few milliseconds, one change may be lost.
-- A sales figure is saved only at Enter, or on leaving its field, so one that's typed but not entered is lost at a reload. Anything but a whole number from 0 to 5000, even a blank, is refused in those words, and the field goes back to the plan's figure.
+- A sales or trade figure is saved only at Enter, or on leaving its field, so one that's typed but not entered is lost at a reload. Anything but a whole number from 0 to 5000 for sales, or 10 to 300 for trade, even a blank, is refused in those words, and the field goes back to the plan's figure.
+- Where the chart has no room for "Wednesday", as with seven days on a phone, it shortens each name to three letters.
 
 ## The rules, and what's proved
 
 The manager may ask for anything. That `Design` is turned into a `Plan`, which the picture, the figures and the sheet all read. These are proved for every plan, at every hour of it. Most of the claims are in promises.stet, and on the types `Plan`, `Display` and `Ledger`.
 
-- **Opening stock plus refills equals sales, waste and what remains,** in whole pieces, for each crate and for the stand, each of whose counts is the sum of its crates'. Stock arrives only at each day's opening or on a round that was chosen. The rounds that the sheet is given are just those, once each, and what they bring adds up to the closing count.
+- **Opening stock plus refills equals sales, waste and what remains,** in whole pieces, for each crate and for the stand, each of whose counts is the sum of its crates'. Stock arrives only at an open day's opening, or on a round that was chosen for every day or for that weekday. The rounds that the sheet is given are just those, once each, and what they bring adds up to the closing count.
+- **Nothing is sold, bruised or refilled while the shop is shut,** and no sale is missed then. The plan ends at the last closing within its days.
+- **Each produce's daily orders add up to exactly its opening stock plus refills,** over all its crates. Each produce on the stand has one order, with as many figures as there are open days, and no other produce has any. That each piece is under the right day is only tested.
 - **No pile is deeper than its fruit can bear,** counting a part layer as a whole one, and adding 1.5 mm for each degree of tilt. Nor is a crate that's filled to its "At most" layers.
 - **Mist never reaches produce that's marked to stay dry.** On a stand with water, a nozzle that's asked for opens exactly when it would wet no such crate, and a crate is wet exactly when an open nozzle reaches it. No nozzle opens over a dry crate, or within 15 cm to either side of one that's in its own row, the next row behind or the next row down, or from a tilt of 20° in any lower row. Spray never reaches two rows behind.
 - **Peaches and apricots lose a third of their life exactly when they touch apples, pears, bananas or avocados,** and only once.
-- **With "Only what will sell", nothing spoils,** and a crate never holds more than shoppers will take within its shelf life, even if the plan ends sooner. That isn't bought by cheating: no piece outstays its life, a round holds nothing back that would both fit and sell, and each day's sales, made and missed, are exactly those expected. Shoppers still bruise a few pieces, which count as waste, but no more than was forecast. With "All that fits", each round fills the crate.
-- **The plan is the one that was asked for.** Each crate has the produce, size, false bottom, sales and dry mark that were chosen for it, and the stand's tilt, climate and rounds. A crate is left out only if it doesn't fit beside the others. None is planned twice, overlaps another or hangs off the stand.
+- **With "Only what will sell", nothing spoils in any week, even after the last closing,** and a crate never holds more than shoppers will take within its shelf life. That goes by the days that really come next, with their hours and trade. That isn't bought by cheating: no piece outstays its life, a round holds nothing back that would both fit and sell, and each day's sales, made and missed, are exactly those expected for its trade and its hours. Shoppers still bruise a few pieces, which count as waste, but no more than was forecast. With "All that fits", each round fills the crate.
+- **The plan is the one that was asked for.** Each crate has the produce, size, false bottom, sales and dry mark that were chosen for it, and the stand's tilt, climate, rounds and week. A crate is left out only if it doesn't fit beside the others. None is planned twice, overlaps another or hangs off the stand.
 
-**No fix raises the stand's losses,** and nor does "Apply every fix", which takes those fixes one at a time. The losses are the pieces that spoil, counting those after the last closing, plus the sales that are missed, over all the crates on the stand. A crate that has no room isn't stocked, and counts for nothing until a change lets it on. Counting what spoils after the last closing is only tested.
+**No fix raises the stand's losses,** and nor does "Apply every fix", which takes those fixes one at a time. The losses are the pieces that spoil, counting those after the last closing, plus the sales that are missed, over all the crates on the stand. A crate that has no room isn't stocked, and counts for nothing until a change lets it on. With "All that fits", counting what spoils after the last closing is only tested.
+
+**No fix changes the hours, the trade, the first day or the number of days,** and nor does "Apply every fix". A change to the week is refused exactly when it would close the first day, and otherwise changes just what was asked.
 
 **A "Keep dry" mark stays on its crate.** That's proved of the functions behind a fix, "Apply every fix", a drag, a change of produce or of rounds, and adding, editing or removing another crate. A design is also proved to read back from its saved text unchanged.
 
@@ -51,10 +56,10 @@ The manager may ask for anything. That `Design` is turned into a `Plan`, which t
 These are only tested:
 
 - **That the controls call those functions, with the design as it now is.** dry_marks.tests follows a mark through each setting, the fixes, a drag, undo, a reload, a second tab and full storage. A tab that has missed another's save catches up before it opens the sheet, and refuses one edit rather than save over it.
-- **All that the page draws or prints,** apart from two claims: a line of the stock table balances, and the sheet's word for mist is "On" just for an open nozzle. Page tests read back figures that were worked out by hand. sheet/followed.tests does what the printed sheet says, piece by piece, for 33 designs of up to 24 crates and 71 refills. It checks the balance, the layers, the "to" levels and the Mist column against a model of its own.
-- **The figures that the rules are given:** how a day's sales and bruises are spread over its hours, and so what will sell in a shelf life; how heat and mist change that life, and how neighbors do for other produce; that mist goes no further sideways or downhill than it should; which produce rots when wet; and how many layers fit in a crate. The trading is also compared with a model that follows single pieces.
-- The order of crates in a row, where a dragged crate lands, how full a pile looks, that the checks find each trouble, how many pieces will spoil after the last closing, that a fix helps and is the best one allowed, and that "Remove them", for crates with no room, leaves the losses as they were.
-- **That nothing panics.** Most claims are about calls that return. That ids are unique, numbers are in range and a false bottom fits its crate is checked at run time wherever it isn't proved, as when a design is loaded. If a saved design fails, the page says so, and shows another.
+- **All that the page draws or prints,** apart from two claims: a line of the stock table balances, and the sheet's word for mist is "On" just for an open nozzle. Page tests read back figures that were worked out by hand. sheet/followed.tests does what the printed sheet says, piece by piece, for 34 designs of up to 24 crates and 83 refills. It checks the balance, the layers, the "to" levels, the Mist column and each day's order against a model of its own.
+- **The figures that the rules are given:** how a day's sales and bruises are spread over its hours, and so what will sell in a shelf life; how heat and mist change that life, and how neighbors do for other produce; that mist goes no further sideways or downhill than it should; which produce rots when wet; and how many layers fit in a crate. The trading is also compared with a model that follows single pieces through random weeks.
+- The order of crates in a row, where a dragged crate lands, how full a pile looks and its average, the order's alphabetical lines and its weights, that the checks find each trouble, how many pieces will spoil after the last closing, that a fix helps and is the best one allowed, which days a fix's round is for, and that "Remove them", for crates with no room, leaves the losses as they were.
+- **That nothing panics.** Most claims are about calls that return. That ids are unique, numbers are in range, the first day is open and a false bottom fits its crate is checked at run time wherever it isn't proved, as when a design is loaded. If a saved design fails, the page says so, and shows another.
 
 To run the proofs and the tests:
 
@@ -65,8 +70,8 @@ To run the proofs and the tests:
 
 The proofs are about this model, and its numbers are estimates that weren't measured in a shop. Those for each produce are in site/src/rules/produce.stet.
 
-- The shop opens from 08:00 to 20:00, every day sells exactly as expected, and the stand stays up after the last planned day, so the last round fills it as usual. The figures stop at the last closing, but the checks also count what's left then and will spoil.
-- Refills arrive fresh, and produce stays out and ages overnight. Older pieces are put on top and sell first.
+- Every day sells exactly as expected, and the stand stays up after the last planned day, so the last round fills it for the days that follow. Shoppers who find the shop shut don't come back on another day, beyond what its trade says. The figures stop at the last closing, but the checks also count what's left then and will spoil.
+- Refills arrive fresh, and produce stays out and ages while the shop is shut. Older pieces are put on top and sell first.
 - Spray drifts 15 cm to each side and falls on the next row down. From a tilt of 20° it runs down every row. It also reaches the next row behind, across the same width, whatever the crates' depths and the tilt, but never two rows behind. Produce that rots when wet can't lose its dry mark.
 - Neighbors that give off ethylene take a third off a sensitive produce's life, once however many there are, and mist adds half to a thirsty one's. Peaches and apricots are ripened only by apples, pears, bananas and avocados. Crates that only meet at a corner aren't neighbors.
 - "Solid heaps" are the same crates kept looking full with fruit alone. That's only a figure to compare with, and ignores crushing.
