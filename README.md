@@ -47,7 +47,7 @@ The manager may ask for anything. That `Design` is turned into a `Plan`, which t
 
 **No fix raises the stand's losses,** and nor does "Apply every fix", which takes those fixes one at a time. The losses are the pieces that spoil, counting those after the last closing, plus the sales that are missed, over all the crates on the stand. A crate that has no room isn't stocked, and counts for nothing until a change lets it on. With "All that fits", counting what spoils after the last closing is only tested.
 
-**No fix changes the hours, the trade, the first day or the number of days,** and nor does "Apply every fix". A change to the week is refused exactly when it would close the first day, and otherwise changes just what was asked.
+**No fix changes the hours, the trade, the first day or the number of days,** and nor does "Apply every fix". The functions behind the Week tab refuse a new first day or new hours exactly when the plan would start on a closed day, and otherwise change just the day that was named.
 
 **A "Keep dry" mark stays on its crate.** That's proved of the functions behind a fix, "Apply every fix", a drag, a change of produce or of rounds, and adding, editing or removing another crate. A design is also proved to read back from its saved text unchanged.
 
