@@ -5,9 +5,19 @@ A web page for planning a fruit and vegetable stand that looks full while holdin
     stet run --watch    # serves the page, and prints its address
     stet release        # writes the site to site/dist
 
+## A question for the owner
+
+**Should a round ever go over its level to bring a nearer number of trays?** For now it never does. "Refill in whole trays" asks for the nearest number, but the level is always the most that the crate may hold, so one piece more breaks a rule that must always hold:
+
+- Where the fruit sets the level, it would crush. A 120 cm crate bears 160 peaches, so in trays of 90 it opens with 90, and not 180.
+- Where the crate sets it, the pile would be over the sheet's "At most" layers, and roll off. A crate that holds 96 lemons opens with 50 in trays of 50, and not 100.
+- Where "Only what will sell" sets it, the rest would spoil. If 25 figs will go within their life, a tray of 40 isn't put out, and their sales are missed.
+
+So the number is the nearest that keeps those rules, which is always the one at or below the level. All of the ticket's cases come out as written. The last two limits could be eased if you'd accept the overfill or the waste.
+
 ## Using it
 
-1. Press a crate in the picture to choose its produce, size, false bottom, expected sales and mist. **Week** has the days to plan, with their hours, trade and extra rounds. **Stand** and **Refills** have the rest, and **Layout** moves crates by dragging.
+1. Press a crate in the picture to choose its produce, size, false bottom, expected sales, pieces per tray and mist. **Week** has the days to plan, with their hours, trade and extra rounds. **Stand** and **Refills** have the rest, and **Layout** moves crates by dragging.
 2. Press Play (or P), or drag along the chart, to watch sales hollow out the piles. Each piece in a crate is drawn, and gets spots in the last quarter of its life.
 3. Open **Checks** for crushing depth, ripening neighbors, blocked mist, and crates that sell out, spoil or look thin. A crate that's too deep for its fruit is left looking hollow, and the checks say why. Most come with a fix: the best one that doesn't raise the stand's losses, if there is one. You can still make any change by hand, and every change can be undone (Ctrl+Z).
 4. Print the **Setup sheet**, which has what to order each day, the opening quantities and each refill round.
@@ -25,11 +35,18 @@ For a quick tour, start from "Peach cart, the old way", play it, and then apply 
 - "To order", on the sheet, has the pieces of each produce that are put out on each open day, with the opening stock in the first. Each line ends with its own total, in pieces and kilograms.
 - A stand that was saved before there were weeks starts on Monday, with every day at "All day" and 100%.
 
+### Trays
+
+- Each crate has its "Pieces per tray", from 1 to 200. It starts at 1, which means loose, as in every example and every stand that was saved before there were trays. Choosing another produce puts it back to 1, and no fix changes it.
+- The opening stock and each refill are whole trays: as many as go in without passing the level that the round would fill the crate to if it were loose. That may be none, and the sales that this loses are missed. It's the same for "Only what will sell" and "All that fits".
+- The picture, the figures, the checks and the fixes all follow the trays. "Solid heaps" are worked out loose.
+- On the sheet, a crate in trays opens with "150 (5 trays)", and a refill reads "+60 to 145 (2 trays)". With no trays they read "0" and "–". "To order" is in pieces.
+
 ### Limits
 
 - There's one saved stand. "Start from" replaces it, and Undo doesn't outlast a reload or another tab's edit.
 - The browser has no lock on its storage, so if two tabs save within a few milliseconds, one change may be lost.
-- A sales or trade figure is saved only at Enter, or on leaving its field, so one that's typed but not entered is lost at a reload. Anything but a whole number from 0 to 5000 for sales, or 10 to 300 for trade, even a blank, is refused in those words, and the field goes back to the plan's figure.
+- A sales, tray or trade figure is saved only at Enter, or on leaving its field, so one that's typed but not entered is lost at a reload. Anything but a whole number from 0 to 5000 for sales, 1 to 200 for a tray, or 10 to 300 for trade, even a blank, is refused in those words, and the field goes back to the plan's figure.
 - Where the chart has no room for "Wednesday", as with seven days on a phone, it shortens each name to three letters.
 
 ## The rules, and what's proved
