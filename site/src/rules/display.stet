@@ -8,6 +8,7 @@ import ./misting
 import ./pile { Pile }
 import ./produce { Percent, Produce }
 import ./ripening { is_ripened, shelf_life }
+import ./section { loose }
 import ./stocking { Terms, play_out }
 import ./week { Weekday }
 
@@ -40,6 +41,7 @@ pub spec fn Display.follows(self, design: Design, spots: [Spot]) -> Bool {
     and @terms.forecast.week == design.week
     and @terms.rounds == design.rounds
     and @terms.policy == design.policy
+    and @terms.pieces_per_tray == section.pieces_per_tray
     and @ledgers == play_out(@terms, design.days)
 }
 
@@ -61,6 +63,7 @@ pub fn Display.new(spot: Spot, spots: [Spot], design: Design) -> Display {
     forecast: Forecast(section.daily_sales, section.produce.habits().bruising, design.week),
     rounds: design.rounds,
     policy: design.policy,
+    pieces_per_tray: section.pieces_per_tray,
   }
 
   is_spraying = misting.is_open(spot, spots, design.stand, design.tilt)
@@ -133,8 +136,8 @@ pub fn Display.spoils_later(self) -> Int {
 // All the pieces that are put out and then spoil, whether or not the plan has ended by then.
 pub fn Display.overstock(self) -> Int { @closing().spoiled + @spoils_later() }
 
-// What this crate would waste if it were kept looking full with fruit alone.
+// What this crate would waste if it were kept looking full with loose fruit alone.
 pub fn Display.solid_heap_waste(self, design: Design) -> Int {
-  terms = Terms { ..@terms, capacity: @pile.solid_heap(), policy: :heaped }
+  terms = Terms { ..@terms, capacity: @pile.solid_heap(), policy: :heaped, pieces_per_tray: loose }
   play_out(terms, design.days)[design.last_hour()].waste()
 }

@@ -6,7 +6,7 @@ import ./furniture { Crate, Depth, Stand, Width }
 import ./ripening { Climate }
 import ./stocking { Policy }
 import ./produce { Produce }
-import ./section { Section }
+import ./section { PiecesPerTray, Section }
 import ./week { Day, Hours, Week, Weekday }
 
 // A section in a shallow crate with no false bottom.
@@ -25,6 +25,10 @@ pub fn stand_of(stand: Stand, sections: [Section]) -> Design {
 }
 
 pub fn misted(section: Section) -> Section { Section { ..section, wants_mist: true } }
+
+pub fn in_trays(section: Section, pieces_per_tray: PiecesPerTray) -> Section {
+  Section { ..section, pieces_per_tray }
+}
 
 // Gives the sections the ids 1, 2, 3 and so on.
 pub fn numbered(sections: [Section]) -> List<Section> {

@@ -25,11 +25,9 @@ pub proof fn Ledger.balances(self) {
   claim @opening + @refills == @received() == @gone() + @remaining
 }
 
-// A crate that's already above the level is left alone.
-pub fn Ledger.top_up(edit self, level: Size) {
-  added = max(0, level - @remaining)
-  @refills += added
-  @remaining += added
+pub fn Ledger.refill(edit self, pieces: Size) {
+  @refills += pieces
+  @remaining += pieces
 }
 
 pub fn Ledger.trade(edit self, demand: Demand) {

@@ -91,15 +91,16 @@ pub proof fn a_shut_shop_does_no_trade(plan: Plan, display: Display, hour: Size)
   if is_shut(plan.design, hour - 1) { display.terms.forecast.rests_while_shut(u16(hour - 1)) }
 }
 
-pub proof fn a_round_holds_nothing_back(plan: Plan, display: Display, hour: Size) {
+pub proof fn a_round_holds_no_tray_back(plan: Plan, display: Display, hour: Size) {
   require plan.displays.has(display) and hour < display.ledgers.size
   require has_round(plan.design, hour)
 
   spec fits = display.pile.columns * display.pile.ranks * display.pile.layers
   spec forecast = display.terms.forecast
   spec sells = forecast.taken_by(hour + display.terms.life) - forecast.taken_by(hour)
-  claim min(fits, sells) <= display.ledgers[hour].remaining <= fits
-  claim if plan.design.policy == :heaped { display.ledgers[hour].remaining == fits }
+  spec tray = display.spot.section.pieces_per_tray
+  claim min(fits, sells) - tray < display.ledgers[hour].remaining <= fits
+  claim if plan.design.policy == :heaped { fits - tray < display.ledgers[hour].remaining }
 }
 
 pub proof fn only_what_will_sell_spoils_nothing(plan: Plan, display: Display) {

@@ -4,6 +4,7 @@ import ./clock { Days, RoundTime }
 import ./forecast { Forecast }
 import ./ledger { Ledger }
 import ./ripening { Life }
+import ./section { PiecesPerTray }
 
 // How far a round tops a crate up.
 pub table Policy | label: Str {
@@ -19,6 +20,7 @@ pub data Terms {
   forecast: Forecast,
   rounds: List<RoundTime>,
   policy: Policy,
+  pieces_per_tray: PiecesPerTray,
 }
 
 fn Terms.is_round(self, hour: Size) -> Bool { @forecast.week.is_round(hour, @rounds) }
@@ -35,6 +37,13 @@ fn Terms.level(self, hour: Size) -> Size {
   }
 }
 
+// The pieces that a round brings to a crate which holds this many. One more tray may come nearer to
+// the level, but it's never brought, since anything over the level wouldn't fit or wouldn't sell.
+fn Terms.to_bring(self, hour: Size, held: Size) -> Size {
+  room = max(0, @level(hour) - held)
+  room - room % @pieces_per_tray
+}
+
 // Returns the ledger for each hour of these days, as it is after that hour's round.
 pub fn play_out(terms: Terms, days: Days) -> List<Ledger> {
   claim result.size == terms.forecast.week.last_hour(days) + 1
@@ -47,16 +56,24 @@ pub fn play_out(terms: Terms, days: Days) -> List<Ledger> {
       and (terms.is_round(hour) or result[hour].refills == result[hour - 1].refills)
   }
 
-  // A round holds nothing back that would both fit and sell.
+  // It arrives in whole trays.
+  claim result[0].opening % terms.pieces_per_tray == 0
+  claim every hour in 1..result.size {
+    (result[hour].refills - result[hour - 1].refills) % terms.pieces_per_tray == 0
+  }
+
+  // A round holds back no tray that would both fit and sell.
   claim every hour in 0..result.size {
     if terms.is_round(hour) {
-      result[hour].remaining >= min(terms.capacity, terms.sellable(hour))
+      result[hour].remaining + terms.pieces_per_tray > min(terms.capacity, terms.sellable(hour))
     }
   }
 
   claim if terms.policy == :heaped {
     every hour in 0..result.size {
-      if terms.is_round(hour) { result[hour].remaining == terms.capacity }
+      if terms.is_round(hour) {
+        result[hour].remaining + terms.pieces_per_tray > terms.capacity
+      }
     }
   }
 
@@ -111,7 +128,7 @@ pub fn play_out(terms: Terms, days: Days) -> List<Ledger> {
     }
   }
 
-  var ledger = Ledger(terms.level(0))
+  var ledger = Ledger(terms.to_bring(0, 0))
   var ledgers: List<Ledger> = [ledger]
   for hour in 1..=terms.forecast.week.last_hour(days) {
     invariant ledgers.size == hour and ledger == ledgers[hour - 1]
@@ -134,7 +151,7 @@ pub fn play_out(terms: Terms, days: Days) -> List<Ledger> {
     proof terms.forecast.never_falls(u16(hour - 1 + terms.life))
     ledger.trade(terms.forecast.during(hour - 1))
     if hour >= terms.life { ledger.spoil_first(ledgers[hour - terms.life].received()) }
-    if terms.is_round(hour) { ledger.top_up(terms.level(hour)) }
+    if terms.is_round(hour) { ledger.refill(terms.to_bring(hour, ledger.remaining)) }
     prove if terms.policy == :what_sells { ledger.remaining <= max(0, terms.sellable(hour)) }
     ledgers.push(ledger)
   }

@@ -9,6 +9,7 @@ const usual = Terms {
   forecast: Forecast(100, 0, Week {}),
   rounds: [],
   policy: :what_sells,
+  pieces_per_tray: 1,
 }
 
 test "sales hollow out a crate, and a round fills it again" {
@@ -26,6 +27,20 @@ test "a crate that's heaped wastes what a careful one never puts out" {
   expect (heaped[25].spoiled, heaped[26].spoiled, heaped[36].sold) == (0, 39, 200)
 }
 
+// Tries each number of trays, and keeps the first that comes nearest to the level. It passes over
+// any that would overfill the crate, or put out what won't sell when that's been ruled out.
+fn nearest_trays(held: Int, tray: Int, fits: Int, sells: Int, policy: Policy) -> Int {
+  level = if policy == :heaped { fits } else { min(fits, sells) }
+  var best = 0
+  for trays in 1..=fits {
+    filled = held + trays * tray
+    is_allowed = filled <= fits and (policy == :heaped or filled <= sells)
+    if is_allowed and (filled - level).abs() < (held + best * tray - level).abs() { best = trays }
+  }
+
+  best
+}
+
 // The model keeps the hour at which each piece arrived, where the real code keeps only totals.
 test "the ledgers match a crate of single pieces" (
   capacity: u8,
@@ -35,13 +50,15 @@ test "the ledgers match a crate of single pieces" (
   policy: Policy,
   seed: u32?,
   days: Days,
+  tray: PiecesPerTray,
 ) {
+  pieces_per_tray = each<PiecesPerTray>(1, tray, tray % 12 + 2)
   life = Int(hours) % 50 + 1
   week = if seed is some(number) { random_week(number) } else { Week {} }
   wanted = model.wanted(week, sales, days * 24 + life)
   bruises = model.bruised(wanted, 7)
-  ledgers =
-    play_out(Terms { capacity, life, forecast: Forecast(sales, 7, week), rounds, policy }, days)
+  forecast = Forecast(sales, 7, week)
+  ledgers = play_out(Terms { capacity, life, forecast, rounds, policy, pieces_per_tray }, days)
   expect ledgers.size == model.last_closing(week, days) + 1
 
   var crate = Deque<Int>()
@@ -54,7 +71,8 @@ test "the ledgers match a crate of single pieces" (
 
     if model.has_round(week, rounds, hour) {
       ahead = wanted[hour..hour + life].sum() + bruises[hour..hour + life].sum()
-      while crate.size < capacity and (policy == :heaped or crate.size < ahead) {
+      trays = nearest_trays(crate.size, pieces_per_tray, capacity, ahead, policy)
+      for _ in 0..trays * pieces_per_tray {
         crate.push_back(hour)
         received += 1
       }

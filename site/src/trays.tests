@@ -1,0 +1,111 @@
+// The owner's cases of refills in whole trays, as the page shows them.
+import json
+import test_tabs { BrowserTab, css, open_tab }
+import ./fixtures { open_with }
+import ./rules/design { Design }
+import ./rules/examples { Example }
+import ./rules/helpers { in_trays, stand_of, usual, week_from }
+import ./rules/section { Section }
+import ./rules/stocking { Policy }
+import ./rules/week { Day }
+
+with test_tabs
+
+const old_week: Str = embed "saved_before_trays.json"
+const peaches = usual(:peaches, width: :double)
+
+fn bench_of(sections: [Section], days: Int = 1) -> Design {
+  Design { ..stand_of(:bench, sections), days }
+}
+
+fn open_sheet(design: Design) -> BrowserTab {
+  tab = open_with(design)
+  tab.click("Setup sheet")
+  tab
+}
+
+// The first crate's opening, refilled, sold, bruised, spoiled and remaining pieces.
+fn closing(tab: BrowserTab) -> Text {
+  tab.texts(css("dialog .stock tbody :is(th, td)"))[1..7].join(" ")
+}
+
+fn missed(tab: BrowserTab) -> Text { tab.texts(css(".outcome .figure"))[2] }
+
+test "peaches come in trays of 30, and solid heaps of them are still loose" {
+  tab = open_with(bench_of([in_trays(peaches, 30)], days: 2))
+  expect tab.count(css("[data-produce=peaches] .piece")) == 150 and missed(tab) == "0"
+  expect tab.is_visible("solid heaps would waste 6.0 kg")
+  tab.click("Setup sheet")
+  expect closing(tab) == "150 210 280 11 0 69"
+  expect open_with(bench_of([peaches], days: 2)).is_visible("solid heaps would waste 6.0 kg")
+}
+
+test "loose peaches beside those in trays are stocked as before, and ordered with them" {
+  slow_peaches = Section { ..usual(:peaches), daily_sales: 30 }
+  tab = open_sheet(bench_of([in_trays(peaches, 30), usual(:lemons), slow_peaches], days: 2))
+  expect tab.texts(css(".opening tbody .quantity"))[2] == "62"
+  expect tab.texts(css(".rounds tbody tr:last-child > :not(:first-child)"))
+    == ["–", "+31 to 62", "–"]
+  expect tab.texts(css(".order tbody tr:last-child > *"))[..4] == ["Peaches", "272", "181", "453"]
+}
+
+test "a round brings nothing to a crate that has no room for a tray" {
+  tab = open_sheet(Design { ..bench_of([in_trays(usual(:lemons), 48)]), rounds: [11, 14] })
+  expect closing(tab) == "96 0 40 0 0 56"
+}
+
+test "the sales that trays lose are missed, and the checks say so" {
+  tab = open_with(bench_of([in_trays(usual(:tomatoes), 40)]))
+  tab.click(css("[role=tab]:last-child"))
+  expect missed(tab) == "13" and tab.texts(css(".findings h2")) == ["Sells out"]
+  tab.click("Setup sheet")
+  expect closing(tab) == "80 40 117 3 0 0"
+}
+
+test "all that fits comes in trays too, and spoils over a closed Sunday" {
+  tab = open_sheet(Design {
+    ..bench_of([in_trays(peaches, 25)], days: 3),
+    policy: :heaped,
+    week: week_from(:saturday, saturday: Day { trade: 150 }, sunday: Day { hours: :closed }),
+  })
+
+  expect closing(tab) == "150 325 350 14 32 79"
+}
+
+test "figs whose tray is too large are never put out" {
+  tab = open_with(bench_of([in_trays(usual(:figs), 60)]))
+  expect missed(tab) == "24" and tab.count(css(".piece")) == 0
+  tab.click("Setup sheet")
+  expect closing(tab) == "0 0 0 0 0 0"
+}
+
+test "a nearer tray isn't brought if it would crush the fruit or overfill the crate" {
+  set_time_limit(120s)
+
+  // Their levels are 160 and 96, so 180 and 100 would be the nearest at opening.
+  (section, counts) = each(
+    (in_trays(peaches, 90), "90 90 140 5 0 35"),
+    (in_trays(usual(:lemons), 50), "50 50 40 0 0 60"),
+  )
+
+  expect closing(open_sheet(Design { ..bench_of([section]), policy: each(Policy.all) })) == counts
+}
+
+test "a nearer tray isn't brought if some of it would spoil, unless all that fits is asked for" {
+  // The crate holds 60 figs, and shoppers take 25 within their life.
+  figs = bench_of([in_trays(usual(:figs), 40)])
+  expect closing(open_sheet(figs)) == "0 0 0 0 0 0"
+  expect closing(open_sheet(Design { ..figs, policy: :heaped })) == "40 0 24 1 0 15"
+}
+
+test "the example of a real week is loose, and so is a copy that was saved before trays" {
+  set_time_limit(120s)
+  expect Example.all.all(it => it.design().sections.all(section => section.pieces_per_tray == 1))
+  expect json.try_decode<Design>(old_week) == Example.summer_week.design()
+
+  tab = open_tab("/")
+  tab.store(:unsent, "design", old_week)
+  tab.reload()
+  expect tab.texts(css(".outcome .figure")) == ["90%", "20.4 kg", "30"]
+  expect tab.is_visible("of 5,355 expected")
+}
