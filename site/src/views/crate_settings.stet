@@ -5,7 +5,7 @@ import ../editor
 import ../playback
 import ../rules/furniture { Crate, Depth, Width }
 import ../rules/produce { Produce }
-import ../rules/section { Section, max_daily_sales }
+import ../rules/section { Section, loose, max_daily_sales, max_tray }
 import ./choices { Choices }
 import ./cutaway { Cutaway }
 import ./mist_settings { MistSettings }
@@ -44,6 +44,18 @@ pub view CrateSettings(section: Section) {
       on.enter={save(Section { ..section, daily_sales: value })}
     />
   </label>
+  <div>
+    <label class="beside">
+      "Pieces per tray"
+      <NumberField
+        number={section.pieces_per_tray}
+        low={loose}
+        high={max_tray}
+        on.enter={save(Section { ..section, pieces_per_tray: value })}
+      />
+    </label>
+    <p class="hint">"{loose} is loose. A round brings only whole trays, and never overfills."</p>
+  </div>
   <MistSettings section={section} on.save={save(value)}/>
   <p class="hint">"Press another crate in the picture to change that one."</p>
 }
