@@ -40,7 +40,7 @@ For a quick tour, start from "Peach cart, the old way", play it, and then apply 
 - Each crate has its "Pieces per tray", from 1 to 200. It starts at 1, which means loose, as in every example and every stand that was saved before there were trays. Choosing another produce puts it back to 1, and no fix changes it.
 - The opening stock and each refill are whole trays: as many as go in without passing the level that the round would fill the crate to if it were loose. That may be none, and the sales that this loses are missed. It's the same for "Only what will sell" and "All that fits".
 - The picture, the figures, the checks and the fixes all follow the trays. "Solid heaps" are worked out loose.
-- On the sheet, a crate in trays opens with "150 (5 trays)", and a refill reads "+60 to 145 (2 trays)". With no trays they read "0" and "–". "To order" is in pieces.
+- On the sheet, a crate in trays opens with "150 (5 trays)", and a refill reads "+60 to 145 (2 trays)". With no trays they read "0" and "–". "To order" is in pieces. So that they fit the page, a stand with any trays has three rounds to a table, and not four.
 
 ### Limits
 

@@ -24,6 +24,11 @@ fn open_sheet(design: Design) -> BrowserTab {
   tab
 }
 
+// The opening quantity and then each refill, on a sheet that has one crate.
+fn brought(tab: BrowserTab) -> List<Text> {
+  tab.texts(css(".opening tbody .quantity, .rounds tbody tr > :not(:first-child)"))
+}
+
 // The first crate's opening, refilled, sold, bruised, spoiled and remaining pieces.
 fn closing(tab: BrowserTab) -> Text {
   tab.texts(css("dialog .stock tbody :is(th, td)"))[1..7].join(" ")
@@ -36,6 +41,8 @@ test "peaches come in trays of 30, and solid heaps of them are still loose" {
   expect tab.count(css("[data-produce=peaches] .piece")) == 150 and missed(tab) == "0"
   expect tab.is_visible("solid heaps would waste 6.0 kg")
   tab.click("Setup sheet")
+  expect brought(tab)
+    == ["150 (5 trays)", "+60 to 145 (2 trays)", "+90 to 155 (3 trays)", "+60 to 149 (2 trays)"]
   expect closing(tab) == "150 210 280 11 0 69"
   expect open_with(bench_of([peaches], days: 2)).is_visible("solid heaps would waste 6.0 kg")
 }
@@ -51,6 +58,7 @@ test "loose peaches beside those in trays are stocked as before, and ordered wit
 
 test "a round brings nothing to a crate that has no room for a tray" {
   tab = open_sheet(Design { ..bench_of([in_trays(usual(:lemons), 48)]), rounds: [11, 14] })
+  expect brought(tab) == ["96 (2 trays)", "–", "–"]
   expect closing(tab) == "96 0 40 0 0 56"
 }
 
@@ -59,6 +67,7 @@ test "the sales that trays lose are missed, and the checks say so" {
   tab.click(css("[role=tab]:last-child"))
   expect missed(tab) == "13" and tab.texts(css(".findings h2")) == ["Sells out"]
   tab.click("Setup sheet")
+  expect brought(tab) == ["80 (2 trays)", "+40 to 61 (1 tray)"]
   expect closing(tab) == "80 40 117 3 0 0"
 }
 
@@ -69,6 +78,8 @@ test "all that fits comes in trays too, and spoils over a closed Sunday" {
     week: week_from(:saturday, saturday: Day { trade: 150 }, sunday: Day { hours: :closed }),
   })
 
+  expect brought(tab)
+    == ["150 (6 trays)", "+100 to 153 (4 trays)", "+150 to 150 (6 trays)", "+75 to 160 (3 trays)"]
   expect closing(tab) == "150 325 350 14 32 79"
 }
 
@@ -76,6 +87,7 @@ test "figs whose tray is too large are never put out" {
   tab = open_with(bench_of([in_trays(usual(:figs), 60)]))
   expect missed(tab) == "24" and tab.count(css(".piece")) == 0
   tab.click("Setup sheet")
+  expect brought(tab) == ["0", "–"]
   expect closing(tab) == "0 0 0 0 0 0"
 }
 

@@ -97,6 +97,12 @@ pub fn Display.brought_at(self, hour: Size) -> Int {
   @ledgers[hour].refills - @ledgers[hour - 1].refills
 }
 
+// The trays that those come in, or none if the crate is loose.
+pub fn Display.trays_at(self, hour: Size) -> Int? {
+  if @terms.pieces_per_tray == loose { return none }
+  @brought_at(hour) / @terms.pieces_per_tray
+}
+
 // The weekday on which this crate misses sales, if there's just one.
 pub fn Display.only_short_day(self) -> Weekday? {
   first = try @ledgers.find_where(it => it.missed > 0)

@@ -36,7 +36,7 @@ pub fn numbered(sections: [Section]) -> List<Section> {
 }
 
 // Generated values lean to the ends of their ranges, and mark so many crates dry that nozzles
-// seldom open. A seed spreads them evenly.
+// seldom open. A seed spreads them evenly. About half of the crates are in trays.
 pub fn random_design(seed: u32, crate_count: Size) -> Design {
   var dice = random.new(seed)
   var sections = List<Section>()
@@ -58,7 +58,7 @@ pub fn random_design(seed: u32, crate_count: Size) -> Design {
   }
 
   rounds = random_rounds(edit dice, 4)
-  Design {
+  var design = Design {
     stand: Stand.all[dice.below(4)],
     tilt: dice.below(31),
     sections,
@@ -68,6 +68,13 @@ pub fn random_design(seed: u32, crate_count: Size) -> Design {
     policy: Policy.all[dice.below(2)],
     week: if dice.below(4) == 0 { Week {} } else { random_week(seed) },
   }
+
+  for edit section in design.sections {
+    most = [1, 1, 1, 12, 50, 200][dice.below(6)]
+    section.pieces_per_tray = dice.below(most) + 1
+  }
+
+  design
 }
 
 fn random_rounds(edit dice: random.Rng, one_in: Int) -> List<RoundTime> {

@@ -47,7 +47,7 @@ fn number(text: Str) -> Int {
   text.to_int() else panic("the sheet has something else for a number")
 }
 
-// Reads "2 layers" or "36 h".
+// Reads the first number of "2 layers", "36 h" or "150 (5 trays)".
 fn amount(text: Str) -> Int { number(text.cut(' ').0) }
 
 fn read_table(tab: BrowserTab, selector: Str) -> List<Cells> {
@@ -129,7 +129,8 @@ fn follow(crate: Placed, design: Design, opening: Cells, rounds: Map<Int, Round>
 
   var arrivals = Deque<Int>()
   var refilled = 0, sold = 0, bruised = 0, spoiled = 0
-  for _ in 0..number(opening["Pieces"]) { arrivals.push_back(0) }
+  for _ in 0..amount(opening["Pieces"]) { arrivals.push_back(0) }
+  expect opening["Pieces"] == "{arrivals.size}{trays(arrivals.size, section)}"
   for hour in 0..=model.last_closing(design.week, design.days) {
     while arrivals.first() is some(arrival) and hour - arrival >= life {
       _ = arrivals.pop_front()
@@ -140,7 +141,8 @@ fn follow(crate: Placed, design: Design, opening: Cells, rounds: Map<Int, Round>
       cell = round.cells[crate.title]
       for _ in 0..brought(cell) { arrivals.push_back(hour) }
       refilled += brought(cell)
-      expect cell == if brought(cell) == 0 { "–" } else { "+{brought(cell)} to {arrivals.size}" }
+      refill = "+{brought(cell)} to {arrivals.size}{trays(brought(cell), section)}"
+      expect cell == if brought(cell) == 0 { "–" } else { refill }
     }
 
     expect arrivals.size <= limit
@@ -157,8 +159,16 @@ fn follow(crate: Placed, design: Design, opening: Cells, rounds: Map<Int, Round>
     heading => number(closing[heading])
   )
 
-  expect counts == [number(opening["Pieces"]), refilled, sold, bruised, spoiled, arrivals.size]
+  expect counts == [amount(opening["Pieces"]), refilled, sold, bruised, spoiled, arrivals.size]
   expect counts[..2].sum() == counts[2..].sum()
+}
+
+// What the sheet should say after this many pieces, which have to be whole trays.
+fn trays(pieces: Int, section: Section) -> Text {
+  tray = section.pieces_per_tray
+  expect pieces % tray == 0
+  if tray == 1 or pieces == 0 { return "" }
+  if pieces == tray { " (1 tray)" } else { " ({pieces / tray} trays)" }
 }
 
 fn brought(cell: Str) -> Int {
@@ -183,7 +193,7 @@ fn check_order(order: [Cells], design: Design, opening: [Cells], rounds: Map<Int
       var pieces = 0
       for crate in own {
         if day == 0 {
-          pieces += opening.filter(it => it["Crate"] == crate.title).sum(it => number(it["Pieces"]))
+          pieces += opening.filter(it => it["Crate"] == crate.title).sum(it => amount(it["Pieces"]))
         }
 
         for hour, round in rounds {
@@ -227,7 +237,7 @@ fn check_sheet(design: Design) {
     expect cells["Width × depth"] == "{box.width.cm} × {box.depth.cm} cm"
     expect cells["False bottom"]
       == if box.false_bottom_cm == 0 { "None" } else { "{box.false_bottom_cm} cm" }
-    expect cells["About"] == weight([crate], _ => number(cells["Pieces"]))
+    expect cells["About"] == weight([crate], _ => amount(cells["Pieces"]))
     expect amount(cells["At most"]) == layers_for(crate.section, design.tilt)
     expect cells["Mist"] == mist_for(crate, crates, design)
     expect amount(cells["Pull after"]) == plan.display(crate.section.id)?.terms.life

@@ -4,7 +4,7 @@ import extra/data_table { column }
 import ../rules/display { Display }
 import ../rules/plan { Plan }
 import ../views/stock_table { crate_title }
-import ../views/units { kilograms }
+import ../views/units { kilograms, tray_note }
 
 data Line is Fields {
   crate: Text,
@@ -13,7 +13,7 @@ data Line is Fields {
   water: Text,
   life: Text,
   limit: Text,
-  pieces: Int,
+  pieces: Text,
   weight: Text,
 }
 
@@ -26,7 +26,7 @@ fn line_for(display: Display) -> Line {
     water: water_note(display),
     life: "{display.terms.life} h",
     limit: display.pile.layers.with_noun("layer", "layers"),
-    pieces: display.brought_at(0),
+    pieces: "{display.brought_at(0)}{tray_note(display.trays_at(0))}",
     weight: kilograms(display.brought_at(0) * display.produce().piece().grams),
   }
 }
@@ -42,7 +42,7 @@ fn water_note(display: Display) -> Str {
 pub view OpeningTable(plan: Plan) {
   live columns = [
     column("crate", "Crate", sortable: false),
-    column("pieces", "Pieces", sortable: false, cell_class: "quantity"),
+    column("pieces", "Pieces", sortable: false, numeric: true, cell_class: "quantity"),
     column("weight", "About", sortable: false),
     column("size", "Width × depth", sortable: false),
     column("false_bottom", "False bottom", sortable: false),

@@ -4,15 +4,18 @@ import extra/data_table { column }
 import ../rules/clock { day_of, oclock_of, time_text }
 import ../rules/display { Display }
 import ../rules/plan { Plan }
+import ../rules/section { loose }
 import ../rules/week { Weekday }
 import ../views/stock_table { crate_title }
-import ../views/units { kilograms }
+import ../views/units { kilograms, tray_note }
 
-// More than this wouldn't fit across a sheet of paper.
-const rounds_per_table = 4
+// More than this wouldn't fit across a sheet of paper. Counts of trays make the columns wider.
+fn rounds_per_table(plan: Plan) -> Int {
+  if plan.displays.all(it => it.terms.pieces_per_tray == loose) { 4 } else { 3 }
+}
 
 // `level` is what the crate holds afterward.
-data Refill is Fields { pieces: Int, level: Int }
+data Refill is Fields { pieces: Int, level: Int, trays: Int? }
 data Line is Fields { crate: Text, refills: List<Refill> }
 
 fn line_for(display: Display, hours: [Size]) -> Line {
@@ -21,6 +24,7 @@ fn line_for(display: Display, hours: [Size]) -> Line {
     refills: hours.map(hour => Refill {
       pieces: display.brought_at(hour),
       level: display.ledgers[hour].remaining,
+      trays: display.trays_at(hour),
     }),
   }
 }
@@ -31,7 +35,7 @@ pub view Rounds(plan: Plan) {
   if @refill_hours.is_empty() { <p>"There are none."</p> }
   for day in 0..plan.design.days {
     hours_of_day = @refill_hours.filter(hour => day_of(hour) == day)
-    for part, hours in hours_of_day.chunks(rounds_per_table) key part {
+    for part, hours in hours_of_day.chunks(rounds_per_table(plan)) key part {
       <RoundsTable plan={plan} weekday={plan.design.week.weekday(day)} hours={hours}/>
     }
   }
@@ -52,7 +56,7 @@ view RoundsTable(plan: Plan, weekday: Weekday, hours: [Size]) {
       if field.to_int() is some(position) {
         if line.refills.get(position) is some(refill) and refill.pieces > 0 {
           <b>"+{refill.pieces}"</b>
-          <span class="muted">" to {refill.level}"</span>
+          <span class="muted">" to {refill.level}{tray_note(refill.trays)}"</span>
         } else {
           "–"
         }

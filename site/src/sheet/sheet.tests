@@ -123,6 +123,37 @@ test "seven days of the largest order fit across A4" {
   expect not tab.overflows_horizontally(css(".order"))
 }
 
+test "the longest counts of trays fit across A4" {
+  set_time_limit(120s)
+
+  // Carrots have the largest counts, cucumbers the longest name and melons the greatest weight.
+  crate = Crate { width: :double, depth: :deep }
+  sections = numbered(List.filled_by(6, i => Section {
+    id: 0,
+    row: i % 3,
+    produce: [Produce.carrots, :cucumbers, :melons, :carrots, :onions, :eggplants][i],
+    crate,
+    daily_sales: 5000,
+    pieces_per_tray: 2,
+  }))
+
+  week = Week { first: :wednesday, days: [Day { trade: 300 }; 7] }
+  tab = open_sheet(Design {
+    stand: :tiers,
+    tilt: 0,
+    days: 1,
+    rounds: round_times(),
+    sections,
+    week,
+  })
+
+  tab.resize(680, 1000)
+  tab.set_printing(true)
+  expect tab.texts(css(".rounds td")).has("+800 to 800 (400 trays)")
+  expect tab.bounding_boxes(css("dialog :is(th, td)")).all(box => box.x + box.width <= 680.0)
+  expect not tab.overflows_horizontally(css(".opening"))
+}
+
 test "the map has the back row at the top" {
   sections = numbered([crate_of(:figs), crate_of(:kiwis, row: 1), crate_of(:onions)])
   tab = open_sheet(Design { ..bench, stand: :island, sections })
