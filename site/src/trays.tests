@@ -71,6 +71,14 @@ test "the sales that trays lose are missed, and the checks say so" {
   expect closing(tab) == "80 40 117 3 0 0"
 }
 
+test "a fix makes up for the sales that trays lose, and leaves the trays alone" {
+  tab = open_with(bench_of([in_trays(usual(:tomatoes), 40)]))
+  tab.click(css("[role=tab]:last-child"))
+  tab.click(css(".fix"))
+  tab.click(css("[role=tab]", text: "Crate"))
+  expect missed(tab) == "0" and tab.value("Pieces per tray") == "40"
+}
+
 test "all that fits comes in trays too, and spoils over a closed Sunday" {
   tab = open_sheet(Design {
     ..bench_of([in_trays(peaches, 25)], days: 3),

@@ -1,5 +1,5 @@
 // Looks for one change that helps with a finding, by trying the likely ones. A fix is only another
-// design, so it can't break a rule, as long as it keeps the manager's dry marks.
+// design, so it can't break a rule, as long as it keeps the manager's dry marks and trays.
 import ./checks { Finding, findings, is_blocked }
 import ./clock { RoundTime, round_times, time_text }
 import ./design { Design }
@@ -27,7 +27,7 @@ data Scored { fix: Fix, score: Int }
 // The best fix that doesn't raise the whole stand's losses.
 pub fn fix_for(finding: Finding, plan: Plan) -> Fix? {
   claim if finding.is_about(plan.design) and result is some(fix) {
-    fix.design.keeps_dry_marks_of(plan.design)
+    fix.design.keeps_marks_and_trays_of(plan.design)
   }
 
   claim if result is some(fix) { fix.design.keeps_week_of(plan.design) }
@@ -39,7 +39,7 @@ pub fn fix_for(finding: Finding, plan: Plan) -> Fix? {
 // The changes that help with a finding, best first, whatever they cost the other crates.
 fn candidates(finding: Finding, design: Design) -> List<Fix> {
   claim if finding.is_about(design) {
-    every fix in result { fix.design.keeps_dry_marks_of(design) }
+    every fix in result { fix.design.keeps_marks_and_trays_of(design) }
   }
 
   claim every fix in result { fix.design.keeps_week_of(design) }
@@ -63,7 +63,7 @@ fn candidates(finding: Finding, design: Design) -> List<Fix> {
 
 pub fn first_fix(found: [Finding], plan: Plan) -> Fix? {
   claim if (every it in found { it.is_about(plan.design) }) and result is some(fix) {
-    fix.design.keeps_dry_marks_of(plan.design)
+    fix.design.keeps_marks_and_trays_of(plan.design)
   }
 
   claim if result is some(fix) { fix.design.keeps_week_of(plan.design) }
@@ -78,7 +78,7 @@ pub fn first_fix(found: [Finding], plan: Plan) -> Fix? {
 
 // One fix can call for another, so this also stops if they lead back to an earlier design.
 pub fn with_every_fix(design: Design) -> Design {
-  claim result.keeps_dry_marks_of(design) and result.keeps_week_of(design)
+  claim result.keeps_marks_and_trays_of(design) and result.keeps_week_of(design)
   claim Plan(result).losses() <= Plan(design).losses()
 
   var mended = design
@@ -141,7 +141,7 @@ fn best_first(scored: [Scored]) -> List<Fix> {
 // A swap has to cure this section, push no crate off the stand, and leave fewer clashes.
 fn swaps(section: Section, design: Design, is_troubled: fn(Spot, [Spot]) -> Bool) -> List<Fix> {
   claim if design.sections.has(section) {
-    every fix in result { fix.design.keeps_dry_marks_of(design) }
+    every fix in result { fix.design.keeps_marks_and_trays_of(design) }
   }
 
   claim every fix in result { fix.design.keeps_week_of(design) }
@@ -150,7 +150,7 @@ fn swaps(section: Section, design: Design, is_troubled: fn(Spot, [Spot]) -> Bool
   var found = List<Scored>()
   for other in design.spots() {
     invariant if design.sections.has(section) {
-      every it in found { it.fix.design.keeps_dry_marks_of(design) }
+      every it in found { it.fix.design.keeps_marks_and_trays_of(design) }
     }
 
     invariant every it in found { it.fix.design.keeps_week_of(design) }
@@ -188,7 +188,7 @@ fn restocks(
   round_day: Weekday? = none,
 ) -> List<Fix> {
   claim if design.sections.has(display.spot.section) {
-    every fix in result { fix.design.keeps_dry_marks_of(design) }
+    every fix in result { fix.design.keeps_marks_and_trays_of(design) }
   }
 
   claim every fix in result { fix.design.keeps_week_of(design) }
@@ -198,7 +198,7 @@ fn restocks(
   var found = List<Scored>()
   for fix in restocking_options(display.spot.section, design, round_day) {
     invariant if design.sections.has(display.spot.section) {
-      every it in found { it.fix.design.keeps_dry_marks_of(design) }
+      every it in found { it.fix.design.keeps_marks_and_trays_of(design) }
     }
 
     invariant every it in found { it.fix.design.keeps_week_of(design) }
@@ -219,7 +219,7 @@ fn restocks(
 
 fn restocking_options(section: Section, design: Design, round_day: Weekday?) -> List<Fix> {
   claim if design.sections.has(section) {
-    every fix in result { fix.design.keeps_dry_marks_of(design) }
+    every fix in result { fix.design.keeps_marks_and_trays_of(design) }
   }
 
   claim every fix in result { fix.design.keeps_week_of(design) }

@@ -28,11 +28,11 @@ fn has_unique_ids(sections: [Section]) -> Bool {
   sections.all(section => sections.count(other => other.id == section.id) == 1)
 }
 
-// Every crate is still there, on the stand or not, and has to stay dry just if it did before.
-pub spec fn Design.keeps_dry_marks_of(self, before: Design) -> Bool {
+// Every crate is still there, on the stand or not, with the same produce, dry mark and trays.
+pub spec fn Design.keeps_marks_and_trays_of(self, before: Design) -> Bool {
   every was in before.sections {
     any now in @sections {
-      now.id == was.id and now.produce == was.produce and now.is_marked_dry == was.is_marked_dry
+      now.id == was.id and now.produce == was.produce and now.is_marked_dry == was.is_marked_dry and now.pieces_per_tray == was.pieces_per_tray
     }
   }
 }
@@ -127,7 +127,7 @@ pub fn Design.without(self, ids: [Int]) -> Design {
 
 // Each of the two takes the other's row, and its turn in that row.
 pub fn Design.with_swap(self, first: Section, second: Section) -> Design {
-  claim if @sections.has(first) and @sections.has(second) { result.keeps_dry_marks_of(self) }
+  claim if @sections.has(first) and @sections.has(second) { result.keeps_marks_and_trays_of(self) }
 
   sections = @sections.map(section => {
     if section.id == first.id { return Section { ..second, row: first.row } }
@@ -140,7 +140,7 @@ pub fn Design.with_swap(self, first: Section, second: Section) -> Design {
 
 // Puts a dragged crate where it was dropped. Each of the move's lists is a row.
 pub fn Design.with_move(self, move: Move<Int>) -> Design {
-  claim result.keeps_dry_marks_of(self)
+  claim result.keeps_marks_and_trays_of(self)
 
   var design = copy self
   move.apply(edit design.sections, section => section.id)

@@ -103,6 +103,45 @@ pub proof fn a_round_holds_no_tray_back(plan: Plan, display: Display, hour: Size
   claim if plan.design.policy == :heaped { fits - tray < display.ledgers[hour].remaining }
 }
 
+// What a round would fill this crate to if it were loose.
+spec fn level_at(design: Design, display: Display, hour: Size) -> Int {
+  fits = display.pile.columns * display.pile.ranks * display.pile.layers
+  forecast = display.terms.forecast
+  sells = forecast.taken_by(hour + display.terms.life) - forecast.taken_by(hour)
+  if design.policy == :heaped { fits } else { min(fits, sells) }
+}
+
+// Only one number of trays ends at the level, or less than a tray short of it.
+pub proof fn a_round_stops_within_a_tray_of_its_level(plan: Plan, display: Display, hour: Size) {
+  require plan.displays.has(display) and hour < display.ledgers.size
+  require has_round(plan.design, hour)
+
+  spec level = level_at(plan.design, display, hour)
+  spec tray = display.spot.section.pieces_per_tray
+  claim level - tray < display.ledgers[hour].remaining <= level
+  claim if tray == 1 { display.ledgers[hour].remaining == level }
+
+  spec end = hour + display.terms.life
+  display.terms.forecast.never_falls_between(u16(hour), u16(end))
+}
+
+pub proof fn stock_arrives_in_whole_trays(plan: Plan, display: Display, hour: Size) {
+  require plan.displays.has(display) and hour < display.ledgers.size
+
+  spec tray = display.spot.section.pieces_per_tray
+  spec pieces = if hour == 0 {
+    display.ledgers[0].opening
+  } else {
+    display.ledgers[hour].refills - display.ledgers[hour - 1].refills
+  }
+
+  claim pieces % tray == 0
+
+  // The sheet is given these counts.
+  claim display.brought_at(hour) == pieces
+  claim if display.trays_at(hour) is some(trays) { tray > 1 and trays * tray == pieces } else { tray == 1 }
+}
+
 pub proof fn only_what_will_sell_spoils_nothing(plan: Plan, display: Display) {
   require plan.displays.has(display) and plan.design.policy == :what_sells
 
@@ -142,6 +181,8 @@ pub proof fn the_forecast_follows_the_week(plan: Plan, display: Display, day: u1
   claim if is_shut(plan.design, hour) {
     forecast.taken_by(Int(hour) + 1) == forecast.taken_by(hour)
   }
+
+  if is_shut(plan.design, hour) { forecast.rests_while_shut(hour) }
 }
 
 pub proof fn a_careful_crate_holds_only_what_will_sell(plan: Plan, display: Display, hour: Size) {
