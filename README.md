@@ -59,12 +59,13 @@ The manager may ask for anything. That `Design` is turned into a `Plan`, which t
 - **No pile is deeper than its fruit can bear,** counting a part layer as a whole one, and adding 1.5 mm for each degree of tilt. Nor is a crate that's filled to its "At most" layers.
 - **Mist never reaches produce that's marked to stay dry.** On a stand with water, a nozzle that's asked for opens exactly when it would wet no such crate, and a crate is wet exactly when an open nozzle reaches it. No nozzle opens over a dry crate, or within 15 cm to either side of one that's in its own row, the next row behind or the next row down, or from a tilt of 20° in any lower row. Spray never reaches two rows behind.
 - **Peaches and apricots lose a third of their life exactly when they touch apples, pears, bananas or avocados,** and only once.
-- **With "Only what will sell", nothing spoils in any week, even after the last closing,** and a crate never holds more than shoppers will take within its shelf life. That goes by the days that really come next, with their hours and trade. That isn't bought by cheating: no piece outstays its life, a round holds nothing back that would both fit and sell, and each day's sales, made and missed, are exactly those expected for its trade and its hours. Shoppers still bruise a few pieces, which count as waste, but no more than was forecast. With "All that fits", each round fills the crate.
-- **The plan is the one that was asked for.** Each crate has the produce, size, false bottom, sales and dry mark that were chosen for it, and the stand's tilt, climate, rounds and week. A crate is left out only if it doesn't fit beside the others. None is planned twice, overlaps another or hangs off the stand.
+- **With "Only what will sell", nothing spoils in any week, even after the last closing,** and a crate never holds more than shoppers will take within its shelf life. That goes by the days that really come next, with their hours and trade. That isn't bought by cheating: no piece outstays its life, a round holds back no tray, or loose piece, that would both fit and sell, and each day's sales, made and missed, are exactly those expected for its trade and its hours. Shoppers still bruise a few pieces, which count as waste, but no more than was forecast. With "All that fits", each round fills the crate until there's no room for another tray.
+- **A crate's opening stock and every refill are whole trays.** A round never goes over its level, and never leaves the crate a whole tray or more short of it. A loose crate is filled exactly to its level, as it was before there were trays. The level is all that fits, or with "Only what will sell", what will sell if that's less. The count of trays that the sheet is given makes exactly the pieces that are brought.
+- **The plan is the one that was asked for.** Each crate has the produce, size, false bottom, sales, pieces per tray and dry mark that were chosen for it, and the stand's tilt, climate, rounds and week. A crate is left out only if it doesn't fit beside the others. None is planned twice, overlaps another or hangs off the stand.
 
 **No fix raises the stand's losses,** and nor does "Apply every fix", which takes those fixes one at a time. The losses are the pieces that spoil, counting those after the last closing, plus the sales that are missed, over all the crates on the stand. A crate that has no room isn't stocked, and counts for nothing until a change lets it on. With "All that fits", counting what spoils after the last closing is only tested.
 
-**No fix changes the hours, the trade, the first day or the number of days,** and nor does "Apply every fix". The functions behind the Week tab refuse a new first day or new hours exactly when the plan would start on a closed day, and otherwise change just the day that was named.
+**No fix changes a crate's pieces per tray, the hours, the trade, the first day or the number of days,** and nor does "Apply every fix". The functions behind the Week tab refuse a new first day or new hours exactly when the plan would start on a closed day, and otherwise change just the day that was named.
 
 **A "Keep dry" mark stays on its crate.** That's proved of the functions behind a fix, "Apply every fix", a drag, a change of produce or of rounds, and adding, editing or removing another crate. A design is also proved to read back from its saved text unchanged.
 
@@ -73,9 +74,9 @@ The manager may ask for anything. That `Design` is turned into a `Plan`, which t
 These are only tested:
 
 - **That the controls call those functions, with the design as it now is.** dry_marks.tests follows a mark through each setting, the fixes, a drag, undo, a reload, a second tab and full storage. A tab that has missed another's save catches up before it opens the sheet, and refuses one edit rather than save over it.
-- **All that the page draws or prints,** apart from two claims: a line of the stock table balances, and the sheet's word for mist is "On" just for an open nozzle. Page tests read back figures that were worked out by hand. sheet/followed.tests does what the printed sheet says, piece by piece, for 34 designs of up to 24 crates and 83 refills. It checks the balance, the layers, the "to" levels, the Mist column and each day's order against a model of its own.
-- **The figures that the rules are given:** how a day's sales and bruises are spread over its hours, and so what will sell in a shelf life; how heat and mist change that life, and how neighbors do for other produce; that mist goes no further sideways or downhill than it should; which produce rots when wet; and how many layers fit in a crate. The trading is also compared with a model that follows single pieces through random weeks.
-- The order of crates in a row, where a dragged crate lands, how full a pile looks and its average, the order's alphabetical lines and its weights, that the checks find each trouble, how many pieces will spoil after the last closing, that a fix helps and is the best one allowed, which days a fix's round is for, and that "Remove them", for crates with no room, leaves the losses as they were.
+- **All that the page draws or prints,** apart from two claims: a line of the stock table balances, and the sheet's word for mist is "On" just for an open nozzle. Page tests read back figures that were worked out by hand. sheet/followed.tests does what the printed sheet says, piece by piece, for 34 designs of up to 24 crates and 83 refills. It checks the balance, the layers, the "to" levels, the trays, the Mist column and each day's order against a model of its own.
+- **The figures that the rules are given:** how a day's sales and bruises are spread over its hours, and so what will sell in a shelf life; how heat and mist change that life, and how neighbors do for other produce; that mist goes no further sideways or downhill than it should; which produce rots when wet; and how many layers fit in a crate. The trading is also compared with a model that follows single pieces through random weeks, loose and in trays.
+- The order of crates in a row, where a dragged crate lands, how full a pile looks and its average, the order's alphabetical lines and its weights, that the checks find each trouble, how many pieces will spoil after the last closing, that a fix helps and is the best one allowed, which days a fix's round is for, that solid heaps are loose, and that "Remove them", for crates with no room, leaves the losses as they were.
 - **That nothing panics.** Most claims are about calls that return. That ids are unique, numbers are in range, the first day is open and a false bottom fits its crate is checked at run time wherever it isn't proved, as when a design is loaded. If a saved design fails, the page says so, and shows another.
 
 To run the proofs and the tests:
