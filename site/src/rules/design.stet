@@ -32,7 +32,10 @@ fn has_unique_ids(sections: [Section]) -> Bool {
 pub spec fn Design.keeps_marks_and_trays_of(self, before: Design) -> Bool {
   every was in before.sections {
     any now in @sections {
-      now.id == was.id and now.produce == was.produce and now.is_marked_dry == was.is_marked_dry and now.pieces_per_tray == was.pieces_per_tray
+      now.id == was.id
+        and now.produce == was.produce
+        and now.is_marked_dry == was.is_marked_dry
+        and now.pieces_per_tray == was.pieces_per_tray
     }
   }
 }

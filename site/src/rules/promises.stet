@@ -139,7 +139,11 @@ pub proof fn stock_arrives_in_whole_trays(plan: Plan, display: Display, hour: Si
 
   // The sheet is given these counts.
   claim display.brought_at(hour) == pieces
-  claim if display.trays_at(hour) is some(trays) { tray > 1 and trays * tray == pieces } else { tray == 1 }
+  claim if display.trays_at(hour) is some(trays) {
+    tray > 1 and trays * tray == pieces
+  } else {
+    tray == 1
+  }
 }
 
 pub proof fn only_what_will_sell_spoils_nothing(plan: Plan, display: Display) {
