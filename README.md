@@ -51,33 +51,42 @@ For a quick tour, start from "Peach cart, the old way", play it, and then apply 
 
 ## The rules, and what's proved
 
-The manager may ask for anything. That `Design` is turned into a `Plan`, which the picture, the figures and the sheet all read. These are proved for every plan, at every hour of it. Most of the claims are in promises.stet, and on the types `Plan`, `Display` and `Ledger`.
+The manager's choices are turned into one plan, which the picture, the figures and the sheet all read. These rules are proved for every plan, at every hour of it. Most of the claims are in promises.stet, and on the types `Plan`, `Display` and `Ledger`.
 
-- **Opening stock plus refills equals sales, waste and what remains,** in whole pieces, for each crate and for the stand, each of whose counts is the sum of its crates'. Stock arrives only at an open day's opening, or on a round that was chosen for every day or for that weekday. The rounds that the sheet is given are just those, once each, and what they bring adds up to the closing count.
-- **Nothing is sold, bruised or refilled while the shop is shut,** and no sale is missed then. The plan ends at the last closing within its days.
-- **Each produce's daily orders add up to exactly its opening stock plus refills,** over all its crates. Each produce on the stand has one order, with as many figures as there are open days, and no other produce has any. That each piece is under the right day is only tested.
-- **No pile is deeper than its fruit can bear,** counting a part layer as a whole one, and adding 1.5 mm for each degree of tilt. Nor is a crate that's filled to its "At most" layers.
-- **Mist never reaches produce that's marked to stay dry.** On a stand with water, a nozzle that's asked for opens exactly when it would wet no such crate, and a crate is wet exactly when an open nozzle reaches it. No nozzle opens over a dry crate, or within 15 cm to either side of one that's in its own row, the next row behind or the next row down, or from a tilt of 20° in any lower row. Spray never reaches two rows behind.
+- **Opening stock plus refills equals sales, waste and what remains,** in whole pieces, for each crate and for the whole stand. Stock arrives only at opening time and on the rounds that were chosen. The sheet is given each of those rounds once, and they add up to all that's put out.
+- **Each day's sales, made and missed, are exactly those expected** for its trade and its hours. Nothing is sold, missed, bruised or refilled while the shop is shut. The plan ends at the last closing within its days.
+- **Each produce's daily orders add up to its opening stock plus refills,** over all its crates. Each produce on the stand has one order, with a figure for each open day, and no other produce has any.
+- **No pile is deeper than its fruit can bear,** even if it's filled to its "At most" layers. A part layer counts as a whole one, and each degree of tilt adds 1.5 mm.
+- **Mist never reaches produce that's marked to stay dry.** On a stand with water, a nozzle that's asked for opens exactly when it would wet no such crate. A crate is wet exactly when an open nozzle reaches it. Spray is taken to reach at least 15 cm to each side, in its own row, the next one behind and the next one down, and in every lower row from a tilt of 20°. It never reaches two rows behind.
 - **Peaches and apricots lose a third of their life exactly when they touch apples, pears, bananas or avocados,** and only once.
-- **With "Only what will sell", nothing spoils in any week, even after the last closing,** and a crate never holds more than shoppers will take within its shelf life. That goes by the days that really come next, with their hours and trade. That isn't bought by cheating: no piece outstays its life, a round holds back no tray, or loose piece, that would both fit and sell, and each day's sales, made and missed, are exactly those expected for its trade and its hours. Shoppers still bruise a few pieces, which count as waste, but no more than was forecast. With "All that fits", each round fills the crate until there's no room for another tray.
-- **A crate's opening stock and every refill are whole trays.** A round never goes over its level, and never leaves the crate a whole tray or more short of it. A loose crate is filled exactly to its level, as it was before there were trays. The level is all that fits, or with "Only what will sell", what will sell if that's less. The count of trays that the sheet is given makes exactly the pieces that are brought.
-- **The plan is the one that was asked for.** Each crate has the produce, size, false bottom, sales, pieces per tray and dry mark that were chosen for it, and the stand's tilt, climate, rounds and week. A crate is left out only if it doesn't fit beside the others. None is planned twice, overlaps another or hangs off the stand.
+- **No piece stays out past its shelf life.**
+- **With "Only what will sell", nothing spoils, even after the last closing.** A crate never holds more than shoppers will take within its shelf life, going by the hours and trade of the days that come next. The pieces that shoppers bruise still count as waste.
+- **A crate's opening stock and every refill are whole trays.** A crate's level is all that fits, or with "Only what will sell", what will sell if that's less. A round never goes over the level, and never stops a whole tray or more short of it. So a loose crate is filled exactly to its level, and an empty one whose tray is larger than its level stays empty. The sheet is given the right count of trays.
+- **The plan is the one that was asked for.** It has the chosen tilt, climate, rounds and week, and each crate has its chosen produce, size, false bottom, sales, pieces per tray and dry mark. A crate is left out only if it doesn't fit beside the others. None is planned twice, overlaps another or hangs off the stand.
 
-**No fix raises the stand's losses,** and nor does "Apply every fix", which takes those fixes one at a time. The losses are the pieces that spoil, counting those after the last closing, plus the sales that are missed, over all the crates on the stand. A crate that has no room isn't stocked, and counts for nothing until a change lets it on. With "All that fits", counting what spoils after the last closing is only tested.
+These are proved of changes to a stand. "A fix" includes "Apply every fix".
 
-**No fix changes a crate's pieces per tray, the hours, the trade, the first day or the number of days,** and nor does "Apply every fix". The functions behind the Week tab refuse a new first day or new hours exactly when the plan would start on a closed day, and otherwise change just the day that was named.
-
-**A "Keep dry" mark stays on its crate.** That's proved of the functions behind a fix, "Apply every fix", a drag, a change of produce or of rounds, and adding, editing or removing another crate. A design is also proved to read back from its saved text unchanged.
+- **No fix raises the stand's losses.** Those are the pieces that spoil, even after the last closing, plus the sales that are missed. Only their total is held down, so a fix may miss more sales in order to spoil less, and may even leave a crate in trays empty. A crate that has no room on the stand counts for nothing.
+- **No fix changes a crate's produce or pieces per tray,** or the hours, the trade, the first day or the number of days.
+- **A "Keep dry" mark stays on its crate** through a fix, a drag, a change of produce or of rounds, and adding, editing or removing another crate.
+- **A new first day or new hours are refused exactly when the plan would start on a closed day.** A change to one weekday leaves the others alone.
+- **A stand reads back from its saved text unchanged.**
 
 ### Where the proofs stop
 
 These are only tested:
 
-- **That the controls call those functions, with the design as it now is.** dry_marks.tests follows a mark through each setting, the fixes, a drag, undo, a reload, a second tab and full storage. A tab that has missed another's save catches up before it opens the sheet, and refuses one edit rather than save over it.
-- **All that the page draws or prints,** apart from two claims: a line of the stock table balances, and the sheet's word for mist is "On" just for an open nozzle. Page tests read back figures that were worked out by hand. sheet/followed.tests does what the printed sheet says, piece by piece, for 34 designs of up to 24 crates and 83 refills. It checks the balance, the layers, the "to" levels, the trays, the Mist column and each day's order against a model of its own.
-- **The figures that the rules are given:** how a day's sales and bruises are spread over its hours, and so what will sell in a shelf life; how heat and mist change that life, and how neighbors do for other produce; that mist goes no further sideways or downhill than it should; which produce rots when wet; and how many layers fit in a crate. The trading is also compared with a model that follows single pieces through random weeks, loose and in trays.
-- The order of crates in a row, where a dragged crate lands, how full a pile looks and its average, the order's alphabetical lines and its weights, that the checks find each trouble, how many pieces will spoil after the last closing, that a fix helps and is the best one allowed, which days a fix's round is for, that solid heaps are loose, and that "Remove them", for crates with no room, leaves the losses as they were.
-- **That nothing panics.** Most claims are about calls that return. That ids are unique, numbers are in range, the first day is open and a false bottom fits its crate is checked at run time wherever it isn't proved, as when a design is loaded. If a saved design fails, the page says so, and shows another.
+- **That the controls make those changes, and to the stand as it now is.** dry_marks.tests follows a mark through each setting, the fixes, a drag, undo, a reload, a second tab and full storage. A tab that has missed another's save catches up before it opens the sheet, and refuses one edit rather than save over it.
+- **All that the page draws, says or prints,** apart from two claims: a line of the stock table balances, and the sheet's word for mist is "On" just for an open nozzle. Page tests read back figures that were worked out by hand. sheet/followed.tests follows the printed sheet piece by piece, for 34 stands of up to 24 crates and 83 refills, and compares it with a model of its own.
+- **The figures that the rules start from.** The trading is also compared with a model that follows single pieces through random weeks, loose and in trays.
+  - What fits in a crate: the pieces in a layer, and the number of layers.
+  - What will sell in a shelf life: how a day's sales are spread over its hours, and how many pieces shoppers bruise.
+  - Shelf lives: how heat, mist and neighbors change them, other than for peaches and apricots.
+  - Which produce rots when wet, and that mist goes no further sideways or downhill than it should.
+- **The rest of the checks and fixes:** that the checks find each trouble, that a fix helps and is the best one allowed, and which days its round is for. Also how many pieces spoil after the last closing with "All that fits", and that "Remove them", for crates with no room, leaves the losses as they were.
+- **That a fix doesn't lower the losses by taking a crate off the stand.** No fix changes the expected sales or the climate either, but that has no claim or test of its own.
+- **The other figures and the layout:** which day each ordered piece falls under, the order's weights and its alphabetical lines, how full a pile looks, that solid heaps are loose, the order of crates in a row, and where a dragged crate lands.
+- **That nothing panics.** Most claims are about calls that return. A loaded stand is checked as the page runs: its ids are unique, its numbers are in range, its first day is open and its false bottoms fit. If it fails, the page says so, and shows another.
 
 To run the proofs and the tests:
 
