@@ -5,16 +5,6 @@ A web page for planning a fruit and vegetable stand that looks full while holdin
     stet run --watch    # serves the page, and prints its address
     stet release        # writes the site to site/dist
 
-## A question for the owner
-
-**Should a round ever go over its level to bring a nearer number of trays?** For now it never does. "Refill in whole trays" asks for the nearest number, but the level is always the most that the crate may hold, so one piece more breaks a rule that must always hold:
-
-- Where the fruit sets the level, it would crush. A 120 cm crate bears 160 peaches, so in trays of 90 it opens with 90, and not 180.
-- Where the crate sets it, the pile would be over the sheet's "At most" layers, and roll off. A crate that holds 96 lemons opens with 50 in trays of 50, and not 100.
-- Where "Only what will sell" sets it, the rest would spoil. If 25 figs will go within their life, a tray of 40 isn't put out, and their sales are missed.
-
-So the number is the nearest that keeps those rules, which is always the one at or below the level. All of the ticket's cases come out as written. The last two limits could be eased if you'd accept the overfill or the waste.
-
 ## Using it
 
 1. Press a crate in the picture to choose its produce, size, false bottom, expected sales, pieces per tray and mist. **Week** has the days to plan, with their hours, trade and extra rounds. **Stand** and **Refills** have the rest, and **Layout** moves crates by dragging.
@@ -38,13 +28,16 @@ For a quick tour, start from "Peach cart, the old way", play it, and then apply 
 ### Trays
 
 - Each crate has its "Pieces per tray", from 1 to 200. It starts at 1, which means loose, as in every example and every stand that was saved before there were trays. Choosing another produce puts it back to 1, and no fix changes it.
-- The opening stock and each refill are whole trays: as many as go in without passing the level that the round would fill the crate to if it were loose. That may be none, and the sales that this loses are missed. It's the same for "Only what will sell" and "All that fits".
+- The opening stock and each refill are whole trays: as many as go in without passing the level that the round would fill the crate to if it were loose, even where one more would come nearer to it. That may be none, and the sales that this loses are missed. It's the same for "Only what will sell" and "All that fits".
 - The picture, the figures, the checks and the fixes all follow the trays. "Solid heaps" are worked out loose.
 - On the sheet, a crate in trays opens with "150 (5 trays)", and a refill reads "+60 to 145 (2 trays)". With no trays they read "0" and "–". "To order" is in pieces. So that they fit the page, a stand with any trays has three rounds to a table, and not four.
 
 ### Limits
 
-- There's one saved stand. "Start from" replaces it, and Undo doesn't outlast a reload or another tab's edit.
+- "Thrown away" stops at the last closing. What's left then and will spoil is counted only in the checks.
+- A crate with no room counts in no figure, so its sales are neither expected nor missed.
+- "Start from" replaces the only saved stand, without asking. Undo brings it back, but doesn't outlast a reload or another tab's edit.
+- A fix may leave shelf bare, or add rounds without counting the work.
 - The browser has no lock on its storage, so if two tabs save within a few milliseconds, one change may be lost.
 - A sales, tray or trade figure is saved only at Enter, or on leaving its field, so one that's typed but not entered is lost at a reload. Anything but a whole number from 0 to 5000 for sales, 1 to 200 for a tray, or 10 to 300 for trade, even a blank, is refused in those words, and the field goes back to the plan's figure.
 - Where the chart has no room for "Wednesday", as with seven days on a phone, it shortens each name to three letters.
