@@ -36,6 +36,12 @@ fn closing(tab: BrowserTab) -> Text {
 
 fn missed(tab: BrowserTab) -> Text { tab.texts(css(".outcome .figure"))[2] }
 
+fn open_checks(design: Design) -> BrowserTab {
+  tab = open_with(design)
+  tab.click(css("[role=tab]:last-child"))
+  tab
+}
+
 test "peaches come in trays of 30, and solid heaps of them are still loose" {
   tab = open_with(bench_of([in_trays(peaches, 30)], days: 2))
   expect tab.count(css("[data-produce=peaches] .piece")) == 150 and missed(tab) == "0"
@@ -128,4 +134,53 @@ test "the example of a real week is loose, and so is a copy that was saved befor
   tab.reload()
   expect tab.texts(css(".outcome .figure")) == ["90%", "20.4 kg", "30"]
   expect tab.is_visible("of 5,355 expected")
+}
+
+const top_up = "Top up with only what will sell"
+
+// Shoppers take only 10 of these within their life.
+fn slow_figs(tray: Int) -> Section { Section { ..in_trays(usual(:figs), tray), daily_sales: 10 } }
+
+fn heaped(sections: [Section], days: Int = 1) -> Design {
+  Design { ..bench_of(sections, days), policy: :heaped }
+}
+
+// The fix that's offered under each check with this title.
+fn fixes_for(tab: BrowserTab, title: Str) -> List<Text> {
+  var labels = List<Text>()
+  for at, heading in tab.texts(css(".findings h2")) {
+    if heading == title {
+      labels += tab.texts(css(".findings li:nth-child({at + 1}) .fix"))
+    }
+  }
+
+  labels
+}
+
+test "figs that spoil get a smaller crate, and not a level that's too low for their tray" {
+  tab = open_checks(heaped([slow_figs(24)], days: 3))
+  expect fixes_for(tab, "Spoils unsold") == ["Use a 30 cm crate with a false bottom of 16 cm"]
+  expect not tab.is_visible(top_up)
+  tab.click("Apply every fix")
+  expect missed(tab) == "0"
+  tab.click("Setup sheet")
+  expect brought(tab) == ["24 (1 tray)", "–", "+24 to 24 (1 tray)", "–", "+24 to 24 (1 tray)", "–"]
+}
+
+test "only what will sell is still offered for figs whose tray is small enough" {
+  expect fixes_for(open_checks(heaped([slow_figs(8)], days: 3)), "Spoils unsold") == [top_up]
+}
+
+fn pears_and_figs() -> Design {
+  pears = Section { ..usual(:pears, width: :double), daily_sales: 5 }
+  heaped([pears, usual(:lemons), slow_figs(24)], days: 2)
+}
+
+test "a fix for the pears doesn't empty the figs" {
+  tab = open_checks(pears_and_figs())
+  expect tab.texts(css(".findings h2")).count(it => it == "Spoils unsold") == 2
+  expect not tab.is_visible(top_up)
+  tab.click("Apply every fix")
+  tab.click("Setup sheet")
+  expect tab.texts(css(".opening tbody .quantity")).map(it => it != "0") == [true, true, true]
 }
