@@ -32,6 +32,7 @@ pub fn fix_for(finding: Finding, plan: Plan) -> Fix? {
 
   claim if result is some(fix) { fix.design.keeps_week_of(plan.design) }
   claim if result is some(fix) { Plan(fix.design).losses() <= plan.losses() }
+  claim if result is some(fix) { Plan(fix.design).keeps_crates_stocked(plan) }
 
   candidates(finding, plan.design).first_where(fix => Plan(fix.design).losses() <= plan.losses())
 }
@@ -68,6 +69,7 @@ pub fn first_fix(found: [Finding], plan: Plan) -> Fix? {
 
   claim if result is some(fix) { fix.design.keeps_week_of(plan.design) }
   claim if result is some(fix) { Plan(fix.design).losses() <= plan.losses() }
+  claim if result is some(fix) { Plan(fix.design).keeps_crates_stocked(plan) }
 
   for finding in found {
     if fix_for(finding, plan) is some(fix) { return fix }
@@ -80,6 +82,7 @@ pub fn first_fix(found: [Finding], plan: Plan) -> Fix? {
 pub fn with_every_fix(design: Design) -> Design {
   claim result.keeps_marks_and_trays_of(design) and result.keeps_week_of(design)
   claim Plan(result).losses() <= Plan(design).losses()
+  claim Plan(result).keeps_crates_stocked(Plan(design))
 
   var mended = design
   var seen = List<Design>()

@@ -5,6 +5,7 @@ import ./helpers {
   week_from,
 }
 import ./model
+import ./section { max_tray }
 import ./stocking { Policy }
 import ./week { Day }
 
@@ -145,6 +146,46 @@ test "no fix of a random design loses more pieces, and nor does applying them al
 
   expect pieces_lost(with_every_fix(design)) <= before
   expect pieces_lost(design.without(design.left_out().map(it => it.id))) == before
+}
+
+// The crates for which the sheet has an opening quantity or a refill.
+fn stocked_ids(design: Design) -> List<Int> {
+  plan = Plan(design)
+  plan.displays
+    .filter(it => plan.round_hours().any(hour => it.brought_at(hour) > 0))
+    .map(it => it.id())
+}
+
+fn emptied(before: Design, after: Design) -> List<Int> {
+  still_stocked = stocked_ids(after)
+  stocked_ids(before).filter(id => not still_stocked.has(id))
+}
+
+// A lower level or a smaller crate is likeliest to leave no room for a tray that nearly fills it.
+fn in_large_trays(design: Design) -> Design {
+  var changed = copy design
+  for edit section in changed.sections {
+    fits = Pile(section.produce, section.crate, design.tilt).capacity()
+    section.pieces_per_tray = (fits / (section.id % 2 + 1)).clamp(1, max_tray)
+  }
+
+  changed
+}
+
+test "the best fix is offered that neither empties a crate nor raises the losses" (seed: u32) {
+  set_time_limit(120s)
+  design = in_large_trays(random_design(seed, 4))
+  plan = Plan(design)
+  for finding in findings(plan) {
+    allowed = candidates(finding, design).first_where(it => {
+      emptied(design, it.design).is_empty() and pieces_lost(it.design) <= pieces_lost(design)
+    })
+
+    expect fix_for(finding, plan)?.label == allowed?.label
+  }
+
+  expect emptied(design, with_every_fix(design)) == []
+  expect emptied(design, design.without(design.left_out().map(it => it.id))) == []
 }
 
 test "applying every fix mends a full stand that needs 48" {

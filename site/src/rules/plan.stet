@@ -70,6 +70,19 @@ pub fn Plan.ledger_at(self, hour: Size) -> Ledger {
 // The pieces that spoil, even after the last closing, and the sales that are missed.
 pub fn Plan.losses(self) -> Int { @displays.sum(it => it.overstock() + it.closing().missed) }
 
+// Each crate in which a piece was put out before is still on the stand, and still gets one.
+pub spec fn Plan.keeps_crates_stocked(self, before: Plan) -> Bool {
+  every was in before.displays {
+    if gets_a_piece(was) {
+      any now in @displays { now.spot.section.id == was.spot.section.id and gets_a_piece(now) }
+    }
+  }
+}
+
+spec fn gets_a_piece(display: Display) -> Bool {
+  any ledger in display.ledgers { ledger.opening > 0 or ledger.refills > 0 }
+}
+
 // A wide crate counts for more than a narrow one, and a bare shelf counts as empty.
 pub fn Plan.fullness_at(self, hour: Size) -> Int {
   covered = @displays.sum(it => it.fullness_at(hour) * it.pile.crate.width.cm)
