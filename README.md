@@ -9,7 +9,7 @@ A web page for planning a fruit and vegetable stand that looks full while holdin
 
 1. Press a crate in the picture to choose its produce, size, false bottom, expected sales, pieces per tray and mist. **Week** has the days to plan, with their hours, trade and extra rounds. **Stand** and **Refills** have the rest, and **Layout** moves crates by dragging.
 2. Press Play (or P), or drag along the chart, to watch sales hollow out the piles. Each piece in a crate is drawn, and gets spots in the last quarter of its life.
-3. Open **Checks** for crushing depth, ripening neighbors, blocked mist, and crates that sell out, spoil or look thin. A crate that's too deep for its fruit is left looking hollow, and the checks say why. Most come with a fix: the best one that doesn't raise the stand's losses, if there is one. You can still make any change by hand, and every change can be undone (Ctrl+Z).
+3. Open **Checks** for crushing depth, ripening neighbors, blocked mist, and crates that sell out, spoil or look thin. A crate that's too deep for its fruit is left looking hollow, and the checks say why. Most come with a fix: the best one that neither raises the stand's losses nor empties a crate, if there is one. You can still make any change by hand, and every change can be undone (Ctrl+Z).
 4. Print the **Setup sheet**, which has what to order each day, the opening quantities and each refill round.
 
 For a quick tour, start from "Peach cart, the old way", play it, and then apply every fix. "Summer wall, a real week" has a busy Saturday and a short Sunday.
@@ -59,7 +59,8 @@ The manager's choices are turned into one plan, which the picture, the figures a
 
 These are proved of changes to a stand. "A fix" includes "Apply every fix".
 
-- **No fix raises the stand's losses.** Those are the pieces that spoil, even after the last closing, plus the sales that are missed. Only their total is held down, so a fix may miss more sales in order to spoil less, and may even leave a crate in trays empty. A crate that has no room on the stand counts for nothing.
+- **No fix raises the stand's losses.** Those are the pieces that spoil, even after the last closing, plus the sales that are missed. Only their total is held down, so a fix may miss more sales in order to spoil less. A crate that has no room on the stand counts for nothing.
+- **No fix empties a crate.** If any piece is put out in a crate during the plan, that's still so after a fix, whichever crate the fix is for. It may still be empty for part of the plan.
 - **No fix changes a crate's produce or pieces per tray,** or the hours, the trade, the first day or the number of days.
 - **A "Keep dry" mark stays on its crate** through a fix, a drag, a change of produce or of rounds, and adding, editing or removing another crate.
 - **A new first day or new hours are refused exactly when the plan would start on a closed day.** A change to one weekday leaves the others alone.
@@ -76,8 +77,8 @@ These are only tested:
   - What will sell in a shelf life: how a day's sales are spread over its hours, and how many pieces shoppers bruise.
   - Shelf lives: how heat, mist and neighbors change them, other than for peaches and apricots.
   - Which produce rots when wet, and that mist goes no further sideways or downhill than it should.
-- **The rest of the checks and fixes:** that the checks find each trouble, that a fix helps and is the best one allowed, and which days its round is for. Also how many pieces spoil after the last closing with "All that fits", and that "Remove them", for crates with no room, leaves the losses as they were.
-- **That a fix doesn't lower the losses by taking a crate off the stand.** No fix changes the expected sales or the climate either, but that has no claim or test of its own.
+- **The rest of the checks and fixes:** that the checks find each trouble, that a fix helps and is the best one allowed, and which days its round is for. Also how many pieces spoil after the last closing with "All that fits", and that "Remove them", for crates with no room, leaves the losses as they were and empties no other crate.
+- **That a fix doesn't lower the losses by taking off the stand a crate that was never stocked.** No fix changes the expected sales or the climate either, but that has no claim or test of its own.
 - **The other figures and the layout:** which day each ordered piece falls under, the order's weights and its alphabetical lines, how full a pile looks, that solid heaps are loose, the order of crates in a row, and where a dragged crate lands.
 - **That nothing panics.** Most claims are about calls that return. A loaded stand is checked as the page runs: its ids are unique, its numbers are in range, its first day is open and its false bottoms fit. If it fails, the page says so, and shows another.
 

@@ -24,7 +24,7 @@ pub data Fix { label: Text, design: Design }
 // A lower score is better.
 data Scored { fix: Fix, score: Int }
 
-// The best fix that doesn't raise the whole stand's losses.
+// The best fix that doesn't raise the whole stand's losses, or empty any crate.
 pub fn fix_for(finding: Finding, plan: Plan) -> Fix? {
   claim if finding.is_about(plan.design) and result is some(fix) {
     fix.design.keeps_marks_and_trays_of(plan.design)
@@ -34,7 +34,18 @@ pub fn fix_for(finding: Finding, plan: Plan) -> Fix? {
   claim if result is some(fix) { Plan(fix.design).losses() <= plan.losses() }
   claim if result is some(fix) { Plan(fix.design).keeps_crates_stocked(plan) }
 
-  candidates(finding, plan.design).first_where(fix => Plan(fix.design).losses() <= plan.losses())
+  for fix in candidates(finding, plan.design) {
+    if is_harmless(Plan(fix.design), plan) { return fix }
+  }
+
+  none
+}
+
+// Losses alone won't tell, since an empty crate may miss fewer sales than a full one spoils.
+fn is_harmless(fixed: Plan, before: Plan) -> Bool {
+  fixed.losses() <= before.losses() and before.displays.all(was => {
+    not was.is_stocked() or fixed.displays.any(now => now.id() == was.id() and now.is_stocked())
+  })
 }
 
 // The changes that help with a finding, best first, whatever they cost the other crates.

@@ -84,6 +84,9 @@ pub fn Display.id(self) -> Int { @spot.section.id }
 pub fn Display.produce(self) -> Produce { @spot.section.produce }
 pub fn Display.closing(self) -> Ledger { @ledgers[@ledgers.size - 1] }
 
+// Whether any piece is put out during the plan.
+pub fn Display.is_stocked(self) -> Bool { @ledgers.any(it => it.received() > 0) }
+
 pub fn Display.fullness_at(self, hour: Size) -> Percent { @pile.fullness(@ledgers[hour].remaining) }
 
 pub fn Display.average_fullness(self, design: Design) -> Int {

@@ -74,7 +74,9 @@ pub fn Plan.losses(self) -> Int { @displays.sum(it => it.overstock() + it.closin
 pub spec fn Plan.keeps_crates_stocked(self, before: Plan) -> Bool {
   every was in before.displays {
     if gets_a_piece(was) {
-      any now in @displays { now.spot.section.id == was.spot.section.id and gets_a_piece(now) }
+      any now in @displays {
+        now.spot.section.id == was.spot.section.id and gets_a_piece(now)
+      }
     }
   }
 }
