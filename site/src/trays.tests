@@ -184,3 +184,60 @@ test "a fix for the pears doesn't empty the figs" {
   tab.click("Setup sheet")
   expect tab.texts(css(".opening tbody .quantity")).map(it => it != "0") == [true, true, true]
 }
+
+// What Checks says about trays and missed sales, once it's seen that the sheet says the same.
+fn shortages(tab: BrowserTab) -> List<Text> {
+  sentences = tab.texts(css(".findings p"))
+  tab.click("Setup sheet")
+  expect tab.texts(css("dialog li")) == sentences
+  sentences.filter(it => it.contains("trays") or it.contains("miss"))
+}
+
+test "a tray that's too large is reported just before the sales that it loses, with no fix" {
+  tab = open_checks(bench_of([in_trays(usual(:figs), 30)]))
+  expect tab.texts(css(".findings h2")) == ["Crushing depth", "Tray too large", "Sells out"]
+  expect fixes_for(tab, "Tray too large") == []
+  expect shortages(tab) == [
+    "The figs (A1) come in trays of 30, but only 25 can go out at 08:00 on Monday, so the crate is left empty.",
+    "The figs (A1) open with none, and miss 24 sales in all.",
+  ]
+}
+
+test "a tray isn't too large if it just fits, or if nothing would be put out anyway" {
+  figs = each(in_trays(usual(:figs), 25), Section { ..in_trays(usual(:figs), 30), daily_sales: 0 })
+  expect shortages(open_checks(bench_of([figs]))) == []
+}
+
+test "a tray can be too large for all that fits" {
+  expect shortages(open_checks(heaped([in_trays(usual(:lemons), 100)]))) == [
+    "The lemons (A1) come in trays of 100, but only 96 can go out at 08:00 on Monday, so the crate is left empty.",
+    "The lemons (A1) open with none, and miss 40 sales in all.",
+  ]
+}
+
+test "a crate that runs out between rounds doesn't blame its tray" {
+  expect shortages(open_checks(bench_of([in_trays(usual(:tomatoes), 40)])))
+    == ["The tomatoes (A1) first run out by 19:00 on Monday, and miss 13 sales in all."]
+}
+
+test "a tray can be too large for a quiet day alone" {
+  var design = bench_of([in_trays(usual(:figs), 20)], days: 2)
+  design.week.days[1].trade = 50
+  tab = open_checks(design)
+  expect shortages(tab) == [
+    "The figs (A1) come in trays of 20, but only 12 can go out at 08:00 on Tuesday, so the crate is left empty.",
+    "The figs (A1) first run out by 19:00 on Monday, and miss 16 sales in all.",
+  ]
+
+  expect brought(tab)[0] == "20 (1 tray)"
+}
+
+test "only what will sell can still be chosen by hand, and the checks say that it empties the figs" {
+  tab = open_with(pears_and_figs())
+  for control in ["Refills", "Only what will sell"] { tab.click(control) }
+  tab.click(css("[role=tab]:last-child"))
+  expect shortages(tab) == [
+    "The figs (A3) come in trays of 24, but only 10 can go out at 08:00 on Monday, so the crate is left empty.",
+    "The figs (A3) open with none, and miss 20 sales in all.",
+  ]
+}
