@@ -1,0 +1,81 @@
+// Holds what Checks and the sheet say about random stands against what happens on them, which is
+// worked out afresh here.
+import ../rules/checks { findings }
+import ../rules/helpers { random_design }
+import ../rules/model
+import ../rules/plan { Plan }
+
+const weekdays: List<Text> = [
+  "Monday", "Tuesday", "Wednesday", "Thursday", "Friday", "Saturday", "Sunday",
+]
+
+fn said_of(display: Display, plan: Plan) -> List<Text> {
+  own = findings(plan).filter(it => it.display.id() == display.id())
+  own.map(it => describe(it, plan.design))
+}
+
+fn clock_and_day(hour: Int, design: Design) -> Text {
+  weekday = weekdays[(Int(design.week.first) + hour / 24) % 7]
+  "{(hour % 24 + 8).zero_pad(2)}:00 on {weekday}"
+}
+
+// Follows a crate piece by piece, and says when its tray left it empty and what sales it missed.
+fn shortages(display: Display, design: Design) -> List<Text> {
+  (section, life) = (display.spot.section, display.terms.life)
+  (name, tray) = (display.spot.name(), section.pieces_per_tray)
+  wanted = model.wanted(design.week, section.daily_sales, design.days * 24 + life)
+  bruises = model.bruised(wanted, section.produce.habits().bruising)
+
+  var arrivals = Deque<Int>()
+  var sentences = List<Text>()
+  var first_miss = "", missed = 0, put_out = 0
+  for hour in 0..model.last_closing(design.week, design.days) {
+    while arrivals.first() is some(arrival) and hour - arrival >= life { _ = arrivals.pop_front() }
+
+    if model.has_round(design.week, design.rounds, hour) {
+      fits = display.pile.capacity()
+      sells = wanted[hour..hour + life].sum() + bruises[hour..hour + life].sum()
+      level = if design.policy == :heaped { fits } else { min(fits, sells) }
+      while arrivals.size + tray <= level {
+        for _ in 0..tray { arrivals.push_back(hour) }
+        put_out += tray
+      }
+
+      if arrivals.size == 0 and level > 0 and sentences.is_empty() {
+        sentences.push(
+          "The {name} come in trays of {tray}, but only {level} can go out at "
+            + "{clock_and_day(hour, design)}, so the crate is left empty."
+        )
+      }
+    }
+
+    for _ in 0..wanted[hour] {
+      if arrivals.pop_front() is not none { continue }
+      missed += 1
+      if missed > 1 { continue }
+      first_miss = if put_out == 0 {
+        "open with none"
+      } else {
+        "first run out by {clock_and_day(hour + 1, design)}"
+      }
+    }
+
+    for _ in 0..bruises[hour] { _ = arrivals.pop_front() }
+  }
+
+  if missed > 0 {
+    sales = if missed == 1 { "1 sale" } else { "{missed.with_commas()} sales" }
+    sentences.push("The {name} {first_miss}, and miss {sales} in all.")
+  }
+
+  sentences
+}
+
+test "what's said about trays and missed sales is what happens to the pieces" (seed: u32) {
+  set_time_limit(120s)
+  plan = Plan(random_design(seed, 6))
+  for display in plan.displays {
+    said = said_of(display, plan).filter(it => it.contains("trays") or it.contains("miss"))
+    expect said == shortages(display, plan.design)
+  }
+}
