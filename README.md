@@ -9,7 +9,7 @@ A web page for planning a fruit and vegetable stand that looks full while holdin
 
 1. Press a crate in the picture to choose its produce, size, false bottom, expected sales, pieces per tray and mist. **Week** has the days to plan, with their hours, trade and extra rounds. **Stand** and **Refills** have the rest, and **Layout** moves crates by dragging.
 2. Press Play (or P), or drag along the chart, to watch sales hollow out the piles. Each piece in a crate is drawn, and gets spots in the last quarter of its life.
-3. Open **Checks** for crushing depth, ripening neighbors, blocked mist, and crates that sell out, spoil or look thin. A crate that's too deep for its fruit is left looking hollow, and the checks say why. Most come with a fix: the best one that neither raises the stand's losses nor empties a crate, if there is one. You can still make any change by hand, and every change can be undone (Ctrl+Z).
+3. Open **Checks** for crushing depth, ripening neighbors, blocked mist, trays that are too large, and crates that sell out, spoil or look thin. A crate that's too deep for its fruit is left looking hollow, and the checks say why. Most come with a fix: the best one that neither raises the stand's losses nor empties a crate, if there is one. You can still make any change by hand, and every change can be undone (Ctrl+Z).
 4. Print the **Setup sheet**, which has what to order each day, the opening quantities and each refill round.
 
 For a quick tour, start from "Peach cart, the old way", play it, and then apply every fix. "Summer wall, a real week" has a busy Saturday and a short Sunday.
@@ -30,6 +30,8 @@ For a quick tour, start from "Peach cart, the old way", play it, and then apply 
 - Each crate has its "Pieces per tray", from 1 to 200. It starts at 1, which means loose, as in every example and every stand that was saved before there were trays. Choosing another produce puts it back to 1, and no fix changes it.
 - The opening stock and each refill are whole trays: as many as go in without passing the level that the round would fill the crate to if it were loose, even where one more would come nearer to it. That may be none, and the sales that this loses are missed. It's the same for "Only what will sell" and "All that fits".
 - The picture, the figures, the checks and the fixes all follow the trays. "Solid heaps" are worked out loose.
+- A crate has "Tray too large" exactly when the opening or a round leaves it empty though its level is above 0. The check gives the first such time and the level then, and has no fix.
+- If a crate misses a sale before any piece has been put out in it, "Sells out" says that they "open with none", in place of when they first run out.
 - On the sheet, a crate in trays opens with "150 (5 trays)", and a refill reads "+60 to 145 (2 trays)". With no trays they read "0" and "–". "To order" is in pieces. So that they fit the page, a stand with any trays has three rounds to a table, and not four.
 
 ### Limits

@@ -241,3 +241,12 @@ test "only what will sell can still be chosen by hand, and the checks say that i
     "The figs (A3) open with none, and miss 20 sales in all.",
   ]
 }
+
+test "a crate opens with none even if its first tray comes just after its first missed sale" {
+  // The first fig is wanted between 09:00 and 10:00. By then, a busy Tuesday is in sight.
+  var design = Design { ..bench_of([in_trays(usual(:figs), 28)]), rounds: [10] }
+  design.week.days[1].trade = 200
+  tab = open_checks(design)
+  expect shortages(tab)[1] == "The figs (A1) open with none, and miss 2 sales in all."
+  expect brought(tab) == ["0", "+28 to 28 (1 tray)"]
+}

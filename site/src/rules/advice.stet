@@ -66,6 +66,7 @@ fn candidates(finding: Finding, design: Design) -> List<Fix> {
       swaps(section, design, (spot, spots) => is_blocked(spot, spots, design))
         + [Fix { label: "Turn its mist off", design: unmisted }]
     }
+    :tray_too_large => []
     :sells_out =>
       restocks(display, design, it => it.closing().missed, round_day: display.only_short_day())
     :spoils => restocks(display, design, it => it.overstock())

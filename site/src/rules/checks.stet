@@ -18,6 +18,7 @@ pub table Trouble | title: Str {
   crushing        | "Crushing depth"
   ripening        | "Ripening neighbors"
   blocked_mist    | "Mist held back"
+  tray_too_large  | "Tray too large"
   sells_out       | "Sells out"
   spoils          | "Spoils unsold"
   looks_thin      | "Looks thin"
@@ -52,6 +53,7 @@ fn has_trouble(trouble: Trouble, display: Display, spots: [Spot], design: Design
     :crushing => stops_short(display.pile)
     :ripening => is_ripened(display.spot, spots)
     :blocked_mist => is_blocked(display.spot, spots, design)
+    :tray_too_large => display.first_left_empty() is not none
     :sells_out => display.closing().missed > 0
     :spoils => display.overstock() > 0
 

@@ -106,6 +106,16 @@ pub fn Display.trays_at(self, hour: Size) -> Int? {
   @brought_at(hour) / @terms.pieces_per_tray
 }
 
+// The first hour at which the opening or a round leaves the crate empty, though its level is above
+// 0. Only a tray that's larger than the level can do that.
+pub fn Display.first_left_empty(self) -> Size? {
+  for hour, ledger in @ledgers {
+    if ledger.remaining == 0 and @terms.is_round(hour) and @terms.level(hour) > 0 { return hour }
+  }
+
+  none
+}
+
 // The weekday on which this crate misses sales, if there's just one.
 pub fn Display.only_short_day(self) -> Weekday? {
   first = try @ledgers.find_where(it => it.missed > 0)

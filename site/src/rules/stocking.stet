@@ -23,14 +23,15 @@ pub data Terms {
   pieces_per_tray: PiecesPerTray,
 }
 
-fn Terms.is_round(self, hour: Size) -> Bool { @forecast.week.is_round(hour, @rounds) }
+pub fn Terms.is_round(self, hour: Size) -> Bool { @forecast.week.is_round(hour, @rounds) }
 
 // The pieces that shoppers will take before anything that's put out at this hour spoils.
 fn Terms.sellable(self, hour: Size) -> Int {
   @forecast.taken_by(hour + @life) - @forecast.taken_by(hour)
 }
 
-fn Terms.level(self, hour: Size) -> Size {
+// The most that a round at this hour may fill the crate to.
+pub fn Terms.level(self, hour: Size) -> Size {
   match @policy {
     :what_sells => min(@capacity, @sellable(hour))
     :heaped => @capacity

@@ -28,6 +28,7 @@ pub fn describe(finding: Finding, design: Design) -> Text {
     :crushing => crushing(display)
     :ripening => ripened(display, design)
     :blocked_mist => unmisted(display.spot, design)
+    :tray_too_large => left_empty(display, design)
     :sells_out => sold_out(display, design)
     :spoils => overstocked(display)
     :looks_thin => "look only {display.average_fullness(design)}% full on average"
@@ -54,10 +55,27 @@ fn unmisted(spot: Spot, design: Design) -> Text {
   "get no mist, since it would wet the {names(dry_in_reach(spot, design.spots(), design.tilt))}"
 }
 
+fn time_and_day(hour: Size, design: Design) -> Text {
+  "{time_text(oclock_of(hour))} on {design.week.weekday(day_of(hour)).label}"
+}
+
+fn left_empty(display: Display, design: Design) -> Text {
+  hour = display.first_left_empty() else panic("no round left the crate empty")
+  "come in trays of {display.terms.pieces_per_tray}, but only {display.terms.level(hour)} can go out "
+    + "at {time_and_day(hour, design)}, so the crate is left empty"
+}
+
 fn sold_out(display: Display, design: Design) -> Text {
   hour = display.ledgers.find_where(it => it.missed > 0) else panic("no sale was missed")
-  "first run out by {time_text(oclock_of(hour))} on {design.week.weekday(day_of(hour)).label}, "
-    + "and miss {display.closing().missed.with_noun("sale", "sales")} in all"
+
+  // The sale was missed in the hour before this one, so this hour's round came too late for it.
+  shortage = if display.ledgers[hour - 1].received() == 0 {
+    "open with none"
+  } else {
+    "first run out by {time_and_day(hour, design)}"
+  }
+
+  "{shortage}, and miss {display.closing().missed.with_noun("sale", "sales")} in all"
 }
 
 // The page's figures stop at the last closing, so this says how many they leave out.
