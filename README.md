@@ -57,6 +57,7 @@ The manager's choices are turned into one plan, which the picture, the figures a
 - **No piece stays out past its shelf life.**
 - **With "Only what will sell", nothing spoils, even after the last closing.** A crate never holds more than shoppers will take within its shelf life, going by the hours and trade of the days that come next. The pieces that shoppers bruise still count as waste.
 - **A crate's opening stock and every refill are whole trays.** A crate's level is all that fits, or with "Only what will sell", what will sell if that's less. A round never goes over the level, and never stops a whole tray or more short of it. So a loose crate is filled exactly to its level, and an empty one whose tray is larger than its level stays empty. The sheet is given the right count of trays.
+- **"Tray too large" is listed exactly when the opening or a round leaves a crate empty though its level is above 0.** Its sentence is given the first such time and the level then, which is always less than a tray.
 - **The plan is the one that was asked for.** It has the chosen tilt, climate, rounds and week, and each crate has its chosen produce, size, false bottom, sales, pieces per tray and dry mark. A crate is left out only if it doesn't fit beside the others. None is planned twice, overlaps another or hangs off the stand.
 
 These are proved of changes to a stand. "A fix" includes "Apply every fix".
@@ -79,7 +80,7 @@ These are only tested:
   - What will sell in a shelf life: how a day's sales are spread over its hours, and how many pieces shoppers bruise.
   - Shelf lives: how heat, mist and neighbors change them, other than for peaches and apricots.
   - Which produce rots when wet, and that mist goes no further sideways or downhill than it should.
-- **The rest of the checks and fixes:** that the checks find each trouble, that a fix helps and is the best one allowed, and which days its round is for. Also how many pieces spoil after the last closing with "All that fits", and that "Remove them", for crates with no room, leaves the losses as they were and empties no other crate.
+- **The rest of the checks and fixes:** that the checks find each of the other troubles, that a fix helps and is the best one allowed, and which days its round is for. Also how many pieces spoil after the last closing with "All that fits", and that "Remove them", for crates with no room, leaves the losses as they were and empties no other crate.
 - **That a fix doesn't lower the losses by taking off the stand a crate that was never stocked.** No fix changes the expected sales or the climate either, but that has no claim or test of its own.
 - **The other figures and the layout:** which day each ordered piece falls under, the order's weights and its alphabetical lines, how full a pile looks, that solid heaps are loose, the order of crates in a row, and where a dragged crate lands.
 - **That nothing panics.** Most claims are about calls that return. A loaded stand is checked as the page runs: its ids are unique, its numbers are in range, its first day is open and its false bottoms fit. If it fails, the page says so, and shows another.

@@ -31,14 +31,34 @@ pub spec fn Finding.is_about(self, design: Design) -> Bool {
   design.sections.has(@display.spot.section)
 }
 
+spec fn lists_large_trays(found: [Finding], displays: [Display]) -> Bool {
+  every display in displays {
+    display.first_left_empty() is none or found.has(Finding { trouble: :tray_too_large, display })
+  }
+}
+
+spec fn blames_only_large_trays(found: [Finding]) -> Bool {
+  every it in found {
+    it.trouble != :tray_too_large or it.display.first_left_empty() is not none
+  }
+}
+
 pub fn findings(plan: Plan) -> List<Finding> {
   claim every finding in result { finding.is_about(plan.design) }
+  claim lists_large_trays(result, plan.displays) and blames_only_large_trays(result)
 
   spots = plan.design.spots()
   displays = plan.in_order()
   var found = List<Finding>()
-  for trouble in Trouble.all {
-    for display in displays {
+  for done, trouble in Trouble.all {
+    invariant blames_only_large_trays(found)
+    invariant if done > Int(Trouble.tray_too_large) { lists_large_trays(found, displays) }
+
+    for at, display in displays {
+      invariant blames_only_large_trays(found)
+      invariant if done > Int(Trouble.tray_too_large) { lists_large_trays(found, displays) }
+      invariant if trouble == :tray_too_large { lists_large_trays(found, displays[..at]) }
+
       if has_trouble(trouble, display, spots, plan.design) {
         found.push(Finding { trouble, display })
       }

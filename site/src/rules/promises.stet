@@ -125,6 +125,33 @@ pub proof fn a_round_stops_within_a_tray_of_its_level(plan: Plan, display: Displ
   display.terms.forecast.never_falls_between(u16(hour), u16(end))
 }
 
+spec fn is_left_empty(design: Design, display: Display, hour: Size) -> Bool {
+  has_round(design, hour)
+    and display.ledgers[hour].remaining == 0
+    and level_at(design, display, hour) > 0
+}
+
+// checks.stet claims that "Tray too large" is listed just when there's such an hour.
+pub proof fn a_tray_is_blamed_exactly_when_a_round_leaves_none(plan: Plan, display: Display) {
+  require plan.displays.has(display)
+
+  spec first = display.first_left_empty()
+  claim every hour in 0..(first else display.ledgers.size) {
+    not is_left_empty(plan.design, display, hour)
+  }
+
+  claim if first is some(hour) {
+    hour < display.ledgers.size and is_left_empty(plan.design, display, hour)
+  }
+
+  // The manager is given the right level, and is never sent to change a tray that would have
+  // fitted.
+  claim if first is some(hour) {
+    display.terms.level(hour) == level_at(plan.design, display, hour)
+      and level_at(plan.design, display, hour) < display.spot.section.pieces_per_tray
+  }
+}
+
 pub proof fn stock_arrives_in_whole_trays(plan: Plan, display: Display, hour: Size) {
   require plan.displays.has(display) and hour < display.ledgers.size
 
