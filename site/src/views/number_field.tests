@@ -1,6 +1,7 @@
 import json
+import random
 import test_tabs { BrowserTab, css }
-import ../fixtures { open_with }
+import ../fixtures { bench, open_with }
 import ../rules/design { Design }
 import ../rules/examples { Example }
 
@@ -57,4 +58,65 @@ test "the keys undo and redo a figure without leaving its field" {
 fn figures(tab: BrowserTab, field: Field) -> (Text, Int, Text) {
   sales = tab.texts(css(".outcome > :last-child > :last-child"))[0]
   (tab.value(field.label), saved_figure(tab, field), sales)
+}
+
+type Step = write | enter | leave | undo | redo
+
+// The figures that have been entered, of which the plan has the one `at`.
+data Entries { figures: List<Int>, at: Int = 0, typed: Int? = none }
+
+// It's out of every field's range.
+const refused = 9999
+
+fn Entries.planned(self) -> Int { @figures[@at] }
+
+fn Entries.enter(edit self) {
+  figure = @typed.take() else return
+  if figure == refused or figure == @planned() { return }
+  @at += 1
+  @figures.truncate(@at)
+  @figures.push(figure)
+}
+
+fn Entries.step(edit self, by: Int) {
+  if @typed.take() is none and 0 <= @at + by < @figures.size { @at += by }
+}
+
+test "whatever keys are pressed, a field shows the plan's figure unless another is being typed" {
+  set_time_limit(120s)
+  field = each(Field.all)
+  var dice = random.new(u32(each(0..2) * 3 + Int(field)))
+  tab = open_at(field, Design { ..bench, days: 1 })
+  var entries = Entries { figures: [saved_figure(tab, field)] }
+  tab.focus(field.label)
+  for _ in 0..60 {
+    match [Step.write, :write, :write, :enter, :enter, :leave, :undo, :undo, :redo][dice.below(9)] {
+      :write => {
+        // There are so few that one is often typed again, or is the plan's own.
+        figure = [55, 70, 100, refused][dice.below(4)]
+        tab.type(field.label, "{figure}")
+        entries.typed = figure
+      }
+      :enter => {
+        tab.press("enter")
+        entries.enter()
+      }
+      :leave => {
+        tab.press("tab")
+        tab.focus(field.label)
+        entries.enter()
+      }
+      :undo => {
+        tab.press("ctrl+z")
+        entries.step(-1)
+      }
+      :redo => {
+        tab.press("ctrl+shift+z")
+        entries.step(1)
+      }
+    }
+
+    expect (tab.value(field.label), saved_figure(tab, field))
+      == ("{entries.typed else entries.planned()}", entries.planned())
+  }
 }
