@@ -9,7 +9,7 @@ A web page for planning a fruit and vegetable stand that looks full while holdin
 
 1. Press a crate in the picture to choose its produce, size, false bottom, expected sales, pieces per tray and mist. **Week** has the days to plan, with their hours, trade and extra rounds. **Stand** and **Refills** have the rest, and **Layout** moves crates by dragging.
 2. Press Play (or P), or drag along the chart, to watch sales hollow out the piles. Each piece in a crate is drawn, and gets spots in the last quarter of its life.
-3. Open **Checks** for crushing depth, ripening neighbors, blocked mist, trays that are too large, and crates that sell out, spoil or look thin. A crate that's too deep for its fruit is left looking hollow, and the checks say why. Most come with a fix: the best one that neither raises the stand's losses nor empties a crate, if there is one. You can still make any change by hand, and every change can be undone (Ctrl+Z).
+3. Open **Checks** for crushing depth, ripening neighbors, blocked mist, trays that are too large, and crates that sell out, spoil or look thin. A crate that's too deep for its fruit is left looking hollow, and the checks say why. Most come with a fix: the best one that neither raises the stand's losses nor empties a crate, if there is one. You can still make any change by hand, and every change can be undone (Ctrl+Z) and redone (Ctrl+Shift+Z). Those keys work in the sales, tray and trade fields too, but if a figure is typed and not yet entered, either one only puts the field back to the plan's figure.
 4. Print the **Setup sheet**, which has what to order each day, the opening quantities and each refill round.
 
 For a quick tour, start from "Peach cart, the old way", play it, and then apply every fix. "Summer wall, a real week" has a busy Saturday and a short Sunday.

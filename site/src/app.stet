@@ -1,8 +1,8 @@
 import site
-import widgets/shortcuts { Command }
 import widgets/toasts
 import widgets/tooltips
 import ./editor
+import ./keys
 import ./playback
 import ./scene/scene { Scene }
 import ./selection
@@ -16,15 +16,6 @@ import ./views/toolbar { Toolbar }
 
 const config = site.Config { base: "./" }
 
-type Shortcut = undo | redo | play
-
-const commands = [
-  Command { id: Shortcut.undo, label: "Undo", keys: "mod+z" },
-  Command { id: Shortcut.redo, label: "Redo", keys: "mod+shift+z" },
-  Command { id: Shortcut.play, label: "Play or pause", keys: "p" },
-]
-
-var listener = shortcuts.Listener()
 var is_sheet_open = false
 
 fn open_sheet() {
@@ -33,17 +24,8 @@ fn open_sheet() {
   @is_sheet_open = true
 }
 
-fn press(key: KeyEvent) {
-  shortcut = @listener.press(key, commands) else return
-  match shortcut {
-    :undo => editor.step_back()
-    :redo => editor.step_forward()
-    :play => playback.toggle()
-  }
-}
-
 view Page() {
-  <div class="app" on.keydown={press(event)}>
+  <div class="app" on.keydown={keys.press(event)}>
     <Toolbar on.open_sheet={open_sheet()}/>
     if editor.is_unreadable {
       <p class="alert warning unread" role="alert">
