@@ -1,6 +1,7 @@
 import test_tabs { BrowserTab, css, open_tab }
 import ../fixtures { bench, open_with }
 import ../rules/design { Design }
+import ../rules/examples { Example }
 import ../rules/helpers { crate_of, misted, stand_of, usual }
 import ../rules/section { Section }
 
@@ -112,6 +113,33 @@ test "a smaller stand keeps the crates that don't fit, until they're removed" {
   tab.click("Stand")
   tab.click("Three tiers 3 × 240 cm")
   expect tab.count(css(".crate")) == 7
+}
+
+test "a crate with no room is told apart from another of its produce that's stocked" {
+  sections = [usual(:peaches, width: :double), usual(:lemons, width: :double), usual(:peaches)]
+  tab = open_with(Design { ..stand_of(:bench, sections), days: 1 })
+  no_room = "A 60 cm crate of peaches has no room in row A, so it isn't stocked."
+  expect sentences(tab)[0] == "{no_room} You can move it under Layout."
+  tab.click("Setup sheet")
+  expect tab.texts(css("dialog li"))[0] == no_room
+  expect tab.texts(css(".order tbody tr:last-child > *"))[..3] == ["Peaches", "225", "225"]
+  tab.click("Close")
+  tab.click("Remove it")
+  expect not tab.texts(css(".findings h2")).has("No room") and tab.count(css(".crate")) == 2
+}
+
+test "each of several crates with no room has its own sentence" {
+  summer = Example.summer.design()
+  design = summer.with_section(summer.sections[10].with_produce(:peaches))
+  tab = open_with(Design { ..design, stand: :island })
+  no_room = "A 60 cm crate of apples has no room in row C, so it isn't stocked. "
+    + "A 60 cm crate of peppers has no room in row C, so it isn't stocked. "
+    + "A 60 cm crate of radishes has no room in row C, so it isn't stocked. "
+    + "A 60 cm crate of peaches has no room in row C, so it isn't stocked."
+  expect sentences(tab)[0] == "{no_room} You can move them under Layout."
+  expect tab.texts(css(".findings .fix"))[0] == "Remove them"
+  tab.click("Setup sheet")
+  expect tab.texts(css("dialog li"))[0] == no_room
 }
 
 test "the tour ends well when every fix is applied at once, and that's undone at once" {
