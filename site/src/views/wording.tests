@@ -79,3 +79,19 @@ test "what's said about trays and missed sales is what happens to the pieces" (s
     expect said == shortages(display, plan.design)
   }
 }
+
+test "just the crates that the plan lacks are said to have no room, each by its width and row" (
+  seed: u32,
+) {
+  design = Design { ..random_design(seed, 12), days: 1 }
+  plan = Plan(design)
+  unplanned = design.sections.filter(it => plan.display(it.id) is none)
+  if unplanned.is_empty() { return }
+
+  expected = unplanned.map(it => {
+    "A {it.crate.width.cm} cm crate of {it.produce.name} has no room in row "
+      + "{["A", "B", "C"][it.row]}, so it isn't stocked."
+  })
+
+  expect describe_left_out(design.left_out()) == expected.join(" ")
+}
