@@ -37,7 +37,7 @@ For a quick tour, start from "Peach cart, the old way", play it, and then apply 
 ### Limits
 
 - "Thrown away" stops at the last closing. What's left then and will spoil is counted only in the checks.
-- A crate with no room counts in no figure, so its sales are neither expected nor missed.
+- A crate with no room counts in no figure, so its sales are neither expected nor missed. Checks and the sheet name each such crate by its width, produce and row.
 - "Start from" replaces the only saved stand, without asking. Undo brings it back, but doesn't outlast a reload or another tab's edit.
 - A fix may leave shelf bare, or add rounds without counting the work.
 - The browser has no lock on its storage, so if two tabs save within a few milliseconds, one change may be lost.
@@ -80,7 +80,7 @@ These are only tested:
   - What will sell in a shelf life: how a day's sales are spread over its hours, and how many pieces shoppers bruise.
   - Shelf lives: how heat, mist and neighbors change them, other than for peaches and apricots.
   - Which produce rots when wet, and that mist goes no further sideways or downhill than it should.
-- **The rest of the checks and fixes:** that the checks find each of the other troubles, that a fix helps and is the best one allowed, and which days its round is for. Also how many pieces spoil after the last closing with "All that fits", and that "Remove them", for crates with no room, leaves the losses as they were and empties no other crate.
+- **The rest of the checks and fixes:** that the checks find each of the other troubles, that a fix helps and is the best one allowed, and which days its round is for. Also how many pieces spoil after the last closing with "All that fits", and that "Remove it" or "Remove them", for crates with no room, leaves the losses as they were and empties no other crate.
 - **That a fix doesn't lower the losses by taking off the stand a crate that was never stocked.** No fix changes the expected sales or the climate either, but that has no claim or test of its own.
 - **The other figures and the layout:** which day each ordered piece falls under, the order's weights and its alphabetical lines, how full a pile looks, that solid heaps are loose, the order of crates in a row, and where a dragged crate lands.
 - **That nothing panics.** Most claims are about calls that return. A loaded stand is checked as the page runs: its ids are unique, its numbers are in range, its first day is open and its false bottoms fit. If it fails, the page says so, and shows another.

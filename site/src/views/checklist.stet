@@ -35,15 +35,17 @@ pub view Checklist() {
 }
 
 view LeftOut(sections: [Section]) {
+  live pronoun = if sections.size == 1 { "it" } else { "them" }
+
   <li>
     <h2>"No room"</h2>
-    <p>"{describe_left_out(sections)} You can move them under Layout."</p>
+    <p>"{describe_left_out(sections)} You can move {@pronoun} under Layout."</p>
     <div class="row">
       <button
         class="small fix"
         on.click={editor.set(editor.design.without(sections.map(it => it.id)))}
       >
-        "Remove them"
+        "Remove {@pronoun}"
       </button>
     </div>
   </li>

@@ -108,7 +108,11 @@ test "a smaller stand keeps the crates that don't fit, until they're removed" {
   tab.click("Three tiers 3 × 240 cm")
   expect tab.count(css(".crate")) == 11
   tab.click("Island 2 × 240 cm")
-  expect sentences(tab)[0].starts_with("The apples, peppers, radishes and lettuces don't fit")
+  expect sentences(tab)[0].starts_with(
+    ["apples", "peppers", "radishes", "lettuces"]
+      .map(it => "A 60 cm crate of {it} has no room in row C, so it isn't stocked.")
+      .join(" ")
+  )
   tab.click("Remove them")
   tab.click("Stand")
   tab.click("Three tiers 3 × 240 cm")

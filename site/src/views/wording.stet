@@ -3,7 +3,7 @@ import ../rules/checks { Finding }
 import ../rules/clock { day_of, oclock_of, time_text }
 import ../rules/design { Design }
 import ../rules/display { Display }
-import ../rules/layout { Spot }
+import ../rules/layout { Spot, row_letter }
 import ../rules/misting { dry_in_reach }
 import ../rules/ripening { ripening_neighbors, shelf_life }
 import ../rules/section { Section }
@@ -18,8 +18,14 @@ expect listed(["figs"]) == "figs" and listed(["figs", "pears", "kiwis"]) == "fig
 
 fn names(spots: [Spot]) -> Text { listed(spots.map(spot => spot.name())) }
 
+// These have no code, and their produce may be stocked in another crate.
 pub fn describe_left_out(sections: [Section]) -> Text {
-  "The {listed(sections.map(it => Text(it.produce.name)))} don't fit, so they aren't stocked."
+  sentences = sections.map(it => {
+    "A {it.crate.width.cm} cm crate of {it.produce.name} has no room in row {row_letter(it.row)}, "
+      + "so it isn't stocked."
+  })
+
+  sentences.join(" ")
 }
 
 pub fn describe(finding: Finding, design: Design) -> Text {
