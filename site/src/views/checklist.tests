@@ -75,6 +75,37 @@ test "a shut nozzle names a dry crate in the row behind too" {
   expect sentences(tab).has("The lettuces (A1) get no mist, since it would wet the peaches (B1).")
 }
 
+test "a crate whose nozzle is shut, but which a neighbor's wets, isn't said to get no mist" {
+  set_time_limit(120s)
+  tab = open_tab("/")
+  for (crate, control) in [("Peppers in C2", "Keep dry"), ("Radishes in C3", "Mist")] {
+    tab.click(css(`[aria-label^="` + crate + `"]`))
+    tab.click(control)
+  }
+
+  still_wet = "The radishes (C3) have their nozzle shut, since it would wet the peppers (C2). "
+    + "They still get mist from the lettuces (C4)."
+  expect sentences(tab).filter(it => it.contains("mist")) == [still_wet]
+  tab.click("Setup sheet")
+  expect tab.texts(css("dialog li")).filter(it => it.contains("mist")) == [still_wet]
+  radishes = tab.texts(css(".opening tbody tr:nth-child(10) > *"))
+  expect radishes[0] == "C3 Radishes" and radishes[6..] == ["Off", "30 h"]
+}
+
+test "a crate that no mist reaches is still said to get none" {
+  tab = open_with(stand_of(:bench, [misted(usual(:lettuces)), usual(:onions)]))
+  expect sentences(tab).filter(it => it.contains("mist"))
+    == ["The lettuces (A1) get no mist, since it would wet the onions (A2)."]
+}
+
+test "every open nozzle that wets such a crate is named" {
+  (front, behind) = (misted(usual(:lettuces)), misted(usual(:carrots, row: 1)))
+  tab = open_with(stand_of(:island, [front, misted(usual(:radishes)), usual(:onions), behind]))
+  expect sentences(tab).filter(it => it.contains("mist")) == [
+    "The radishes (A2) have their nozzle shut, since it would wet the onions (A3). They still get mist from the lettuces (A1) and carrots (B1).",
+  ]
+}
+
 // The swap that parts the first two puts the radishes' nozzle beside the bananas, which shuts it.
 const crowded = stand_of(:bench, [usual(:bananas), usual(:avocados), misted(usual(:radishes))])
 
