@@ -1,7 +1,7 @@
 // Holds what Checks and the sheet say about random stands against what happens on them, which is
 // worked out afresh here.
 import ../rules/checks { findings }
-import ../rules/helpers { random_design }
+import ../rules/helpers { full_stand, random_design }
 import ../rules/model
 import ../rules/plan { Plan }
 
@@ -94,4 +94,39 @@ test "just the crates that the plan lacks are said to have no room, each by its 
   })
 
   expect describe_left_out(design.left_out()) == expected.join(" ")
+}
+
+fn sprays(nozzle: Spot, target: Spot, tilt: Int) -> Bool {
+  lowest_row = if tilt >= 20 { 0 } else { nozzle.row() - 1 }
+  gap = max(target.left - nozzle.right(), nozzle.left - target.right())
+  gap < 15 and lowest_row <= target.row() <= nozzle.row() + 1
+}
+
+// The crates that some words name, as the plan has them.
+fn named_in(words: Str, plan: Plan) -> List<Display> {
+  plan.displays.filter(it => words.contains(it.spot.name()))
+}
+
+test "a shut nozzle's crate is said to get mist just if it does, and from just those that wet it" (
+  seed: u32,
+) {
+  set_time_limit(120s)
+  design = Design { ..each(random_design(seed, 12), full_stand(seed)), days: 1 }
+  plan = Plan(design)
+  for finding in findings(plan).filter(it => it.trouble == :blocked_mist) {
+    crate = finding.display
+    said = describe(finding, design)
+    expect said.contains("get no mist") == not crate.is_wet
+    expect said.contains("have their nozzle shut") == crate.is_wet and not crate.is_spraying
+
+    (reason, sources) = said.cut_text("They still get mist from")
+    expect named_in(sources else "", plan)
+      == plan.displays.filter(it => it.is_spraying and sprays(it.spot, crate.spot, design.tilt))
+
+    if reason.cut_text("it would wet").1 is some(spared) {
+      expect named_in(spared, plan) == plan.displays.filter(it => {
+        it.spot.section.stays_dry() and sprays(crate.spot, it.spot, design.tilt)
+      })
+    }
+  }
 }
