@@ -12,6 +12,8 @@ A web page for planning a fruit and vegetable stand that looks full while holdin
 3. Open **Checks** for crushing depth, ripening neighbors, blocked mist, trays that are too large, and crates that sell out, spoil or look thin. A crate that's too deep for its fruit is left looking hollow, and the checks say why. Most come with a fix: the best one that neither raises the stand's losses nor empties a crate, if there is one. You can still make any change by hand, and every change can be undone (Ctrl+Z) and redone (Ctrl+Shift+Z). Those keys work in the sales, tray and trade fields too, but if a figure is typed and not yet entered, either one only puts the field back to the plan's figure.
 4. Print the **Setup sheet**, which has what to order each day, the opening quantities and each refill round.
 
+A crate whose own nozzle is shut may still be wetted by another's, and its shelf life counts on that. Checks and the sheet then name each crate that its mist comes from.
+
 For a quick tour, start from "Peach cart, the old way", play it, and then apply every fix. "Summer wall, a real week" has a busy Saturday and a short Sunday.
 
 ### The week

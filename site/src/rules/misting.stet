@@ -50,3 +50,10 @@ pub fn is_wet(target: Spot, spots: [Spot], stand: Stand, tilt: Tilt) -> Bool {
 
   spots.any(nozzle => reaches(nozzle, target, tilt) and is_open(nozzle, spots, stand, tilt))
 }
+
+// The crates whose open nozzles wet this one.
+pub fn wetted_by(target: Spot, spots: [Spot], stand: Stand, tilt: Tilt) -> List<Spot> {
+  claim result.is_empty() == not is_wet(target, spots, stand, tilt)
+
+  spots.filter(nozzle => reaches(nozzle, target, tilt) and is_open(nozzle, spots, stand, tilt))
+}

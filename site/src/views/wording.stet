@@ -4,7 +4,7 @@ import ../rules/clock { day_of, oclock_of, time_text }
 import ../rules/design { Design }
 import ../rules/display { Display }
 import ../rules/layout { Spot, row_letter }
-import ../rules/misting { dry_in_reach }
+import ../rules/misting { dry_in_reach, wetted_by }
 import ../rules/ripening { ripening_neighbors, shelf_life }
 import ../rules/section { Section }
 import ./units { centimeters }
@@ -33,7 +33,7 @@ pub fn describe(finding: Finding, design: Design) -> Text {
   predicate = match finding.trouble {
     :crushing => crushing(display)
     :ripening => ripened(display, design)
-    :blocked_mist => unmisted(display.spot, design)
+    :blocked_mist => held_back(display.spot, design)
     :tray_too_large => left_empty(display, design)
     :sells_out => sold_out(display, design)
     :spoils => overstocked(display)
@@ -55,10 +55,15 @@ fn ripened(display: Display, design: Design) -> Text {
     + "because of gas from the {names(ripening_neighbors(display.spot, design.spots()))}"
 }
 
-fn unmisted(spot: Spot, design: Design) -> Text {
+fn held_back(spot: Spot, design: Design) -> Text {
   if not design.stand.has_water { return "get no mist, since this stand has no water" }
   if spot.section.stays_dry() { return "get no mist, since they're kept dry" }
-  "get no mist, since it would wet the {names(dry_in_reach(spot, design.spots(), design.tilt))}"
+
+  spots = design.spots()
+  reason = "since it would wet the {names(dry_in_reach(spot, spots, design.tilt))}"
+  sources = wetted_by(spot, spots, design.stand, design.tilt)
+  if sources.is_empty() { return "get no mist, {reason}" }
+  "have their nozzle shut, {reason}. They still get mist from the {names(sources)}"
 }
 
 fn time_and_day(hour: Size, design: Design) -> Text {
