@@ -60,6 +60,17 @@ fn figures(tab: BrowserTab, field: Field) -> (Text, Int, Text) {
   (tab.value(field.label), saved_figure(tab, field), sales)
 }
 
+test "a figure that's typed again and entered doesn't use up the next undo" {
+  tab = open_at(:sales, bench)
+  for way_in in ["enter", each("enter", "tab")] {
+    tab.type(Field.sales.label, "55")
+    tab.press(way_in)
+  }
+
+  tab.press_in(Field.sales.label, "ctrl+z")
+  expect figures(tab, :sales) == ("100", 100, "of 300 expected")
+}
+
 type Step = write | enter | leave | undo | redo
 
 // The figures that have been entered, of which the plan has the one `at`.
