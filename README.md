@@ -59,7 +59,7 @@ The manager's choices are turned into one plan, which the picture, the figures a
 - **No piece stays out past its shelf life.**
 - **With "Only what will sell", nothing spoils, even after the last closing.** A crate never holds more than shoppers will take within its shelf life, going by the hours and trade of the days that come next. The pieces that shoppers bruise still count as waste.
 - **A crate's opening stock and every refill are whole trays.** A crate's level is all that fits, or with "Only what will sell", what will sell if that's less. A round never goes over the level, and never stops a whole tray or more short of it. So a loose crate is filled exactly to its level, and an empty one whose tray is larger than its level stays empty. The sheet is given the right count of trays.
-- **"Tray too large" is listed exactly when the opening or a round leaves a crate empty though its level is above 0.** Its sentence is given the first such time and the level then, which is always less than a tray.
+- **"Tray too large" is listed exactly when the opening or a round leaves a crate empty though its level is above 0.** The time that it finds is the first such, and the level then is less than a tray. Putting them into words is only tested.
 - **The plan is the one that was asked for.** It has the chosen tilt, climate, rounds and week, and each crate has its chosen produce, size, false bottom, sales, pieces per tray and dry mark. A crate is left out only if it doesn't fit beside the others. None is planned twice, overlaps another or hangs off the stand.
 
 These are proved of changes to a stand. "A fix" includes "Apply every fix".
@@ -75,8 +75,8 @@ These are proved of changes to a stand. "A fix" includes "Apply every fix".
 
 These are only tested:
 
-- **That the controls make those changes, and to the stand as it now is.** dry_marks.tests follows a mark through each setting, the fixes, a drag, undo, a reload, a second tab and full storage. A tab that has missed another's save catches up before it opens the sheet, and refuses one edit rather than save over it.
-- **All that the page draws, says or prints,** apart from two claims: a line of the stock table balances, and the sheet's word for mist is "On" just for an open nozzle. Page tests read back figures that were worked out by hand. sheet/followed.tests follows the printed sheet piece by piece, for 34 stands of up to 24 crates and 83 refills, and compares it with a model of its own.
+- **That the controls make those changes, and to the stand as it now is.** dry_marks.tests follows a mark through each setting, the fixes, a drag, undo, a reload, a second tab and full storage. A tab that has missed another's save catches up before it opens the sheet, and refuses one edit rather than save over it. views/number_field.tests compares random runs of typing, entering, undoing and redoing in each kind of field with a model.
+- **All that the page draws, says or prints,** apart from two claims: a line of the stock table balances, and the sheet's word for mist is "On" just for an open nozzle. Page tests read back figures that were worked out by hand. sheet/followed.tests follows the printed sheet piece by piece, for 34 stands of up to 24 crates and 83 refills, and compares it with a model of its own. views/wording.tests holds what the checks say about trays, missed sales, mist and room against what happens on random stands.
 - **The figures that the rules start from.** The trading is also compared with a model that follows single pieces through random weeks, loose and in trays.
   - What fits in a crate: the pieces in a layer, and the number of layers.
   - What will sell in a shelf life: how a day's sales are spread over its hours, and how many pieces shoppers bruise.
@@ -104,7 +104,7 @@ The proofs are about this model, and its numbers are estimates that weren't meas
 
 ## The code
 
-In site/src, rules/ has the model and its claims, and no vars or views. editor.stet, selection.stet and playback.stet have the state. scene/ draws the shopper's view, sheet/ is the setup sheet, and views/ has the rest.
+In site/src, rules/ has the model and its claims, and no vars or views. editor.stet, selection.stet and playback.stet have the state, and keys.stet the shortcuts. scene/ draws the shopper's view, sheet/ is the setup sheet, and views/ has the rest.
 
 It uses Stet's look, data_table, sortable, undo, icons, dialog, tabs, menus, toasts, tooltips and shortcuts. Three parts that might have fitted were left out:
 
