@@ -55,8 +55,6 @@ pub fn findings(plan: Plan) -> List<Finding> {
     invariant if done > Int(Trouble.tray_too_large) { lists_large_trays(found, displays) }
 
     for at, display in displays {
-      invariant blames_only_large_trays(found)
-      invariant if done > Int(Trouble.tray_too_large) { lists_large_trays(found, displays) }
       invariant if trouble == :tray_too_large { lists_large_trays(found, displays[..at]) }
 
       if has_trouble(trouble, display, spots, plan.design) {
