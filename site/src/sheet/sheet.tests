@@ -45,8 +45,9 @@ test "a nozzle that was asked for but held back is printed as off, with the reas
   sections = [crate_of(:onions), misted(crate_of(:peppers)), misted(crate_of(:lemons))]
   tab = open_sheet(Design { ..bench, sections: numbered(sections) })
   expect tab.texts(css(".opening tbody tr > :nth-child(7)")) == ["Keep dry", "Off", "On"]
-  expect tab.texts(css("dialog li"))
-    == ["The peppers (A2) get no mist, since it would wet the onions (A1)."]
+  expect tab.texts(css("dialog li")) == [
+    "The peppers (A2) have their nozzle shut, since it would wet the onions (A1). They still get mist from the lemons (A3).",
+  ]
 }
 
 test "lettuces just in front of peaches get no mist, however deep their crates are" {
