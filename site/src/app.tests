@@ -1,5 +1,6 @@
 import test_tabs { css, open_tab }
-import ./fixtures { bench, open_with }
+import ./fixtures { bench }
+import ./page_helpers { open_with }
 import ./rules/design { Design }
 
 with test_tabs

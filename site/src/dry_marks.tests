@@ -2,7 +2,11 @@
 // controls and its storage, where it could be lost with every proof intact.
 import json
 import test_tabs { BrowserTab, css, open_tab }
-import ./fixtures { bench, open_with }
+import ./fixtures { bench }
+import ./page_helpers {
+  check_titles, enter_figure, open_with, pick_produce, sales_field, saved, says, show_panel,
+  store_design,
+}
 import ./rules/design { Design }
 import ./rules/helpers { crate_of, misted, numbered }
 import ./rules/section { Section }
@@ -22,9 +26,7 @@ fn open_marked(design: Design) -> BrowserTab {
 }
 
 fn marked_ids(tab: BrowserTab) -> List<Int> {
-  text = tab.stored(:unsent, "design") else panic("nothing is saved")
-  design = json.try_decode<Design>(text) else panic("the saved design can't be read")
-  design.sections.filter(it => it.is_marked_dry).map(it => it.id)
+  saved(tab).sections.filter(it => it.is_marked_dry).map(it => it.id)
 }
 
 fn mist_column(tab: BrowserTab) -> List<Text> {
@@ -34,20 +36,12 @@ fn mist_column(tab: BrowserTab) -> List<Text> {
   cells.chunks(2).map(it => it.join(": "))
 }
 
-fn pick(tab: BrowserTab, produce: Str) {
-  tab.click("Produce")
-  tab.click(css("[role=option][aria-label={produce}]"))
-}
-
-fn open_checks(tab: BrowserTab) { tab.click(css("[role=tab]:last-child")) }
-
 test "a mark outlasts each of its crate's settings, even a spell as peaches" {
   tab = open_marked(neighbors)
-  for produce in ["Peppers", "Peaches", "Lemons"] { pick(tab, produce) }
+  for produce in ["Peppers", "Peaches", "Lemons"] { pick_produce(tab, produce) }
   for control in ["90 cm", "28 cm", "Mist", "Mist", "Mist"] { tab.click(control) }
   tab.type("False bottom", "3")
-  tab.type("Expected sales, in pieces a day", "70")
-  tab.press("enter")
+  enter_figure(tab, sales_field, "70")
   expect tab.is_checked("Keep dry") and tab.count(css(".spray, .droplets")) == 0
   expect mist_column(tab) == ["A1 Lemons: Keep dry", "A2 Lettuces: Off"]
 }
@@ -94,8 +88,8 @@ const fixable = neighbors.with_section(Section { ..crate_of(:peppers), id: 3 })
 
 test "a mark outlasts each fix that's offered" {
   tab = open_marked(fixable)
-  open_checks(tab)
-  expect tab.texts(css(".findings h2")) == ["Mist held back", "Sells out", "Looks thin"]
+  show_panel(tab, "Checks")
+  expect check_titles(tab) == ["Mist held back", "Sells out", "Looks thin"]
   for finding in 1..=3 {
     tab.click(css(".findings li:nth-child({finding}) .fix"))
     expect marked_ids(tab) == [1]
@@ -105,7 +99,7 @@ test "a mark outlasts each fix that's offered" {
 
 test "applying every fix frees a nozzle by moving it, and not by taking the mark off" {
   tab = open_marked(fixable)
-  open_checks(tab)
+  show_panel(tab, "Checks")
   tab.click("Apply every fix")
   expect mist_column(tab) == ["A1 Lemons: Keep dry", "A2 Peppers: Off", "A3 Lettuces: On"]
 }
@@ -124,10 +118,10 @@ test "a mark goes with its crate when that's dragged, and shuts the nozzle that 
 test "a mark from another tab outlasts an edit that this tab was in the middle of" {
   first = open_with(neighbors)
   second = open_tab("/")
-  first.type("Expected sales, in pieces a day", "70")
+  first.type(sales_field, "70")
   second.click("Keep dry")
   first.press("enter")
-  expect second.value("Expected sales, in pieces a day") == "70" and marked_ids(second) == [1]
+  expect second.value(sales_field) == "70" and marked_ids(second) == [1]
 }
 
 test "a tab that was hidden when a mark was given doesn't save over it" {
@@ -142,10 +136,10 @@ test "a tab that was hidden when a mark was given doesn't save over it" {
   expect marked_ids(second) == [1]
 }
 
-// A browser doesn't always tell a tab of another's save, as when that tab is frozen.
+// Another tab marks the first crate, and this one isn't told.
 fn mark_unheard(tab: BrowserTab, design: Design) {
   marked = design.with_section(Section { ..design.sections[0], is_marked_dry: true })
-  tab.store(:unsent, "design", json.encode(marked), is_heard: false)
+  store_design(tab, marked, is_heard: false)
 }
 
 test "a tab that never heard of a mark doesn't save over it, and says so" {
@@ -177,7 +171,7 @@ test "no control saves over an unheard mark, or prints a sheet without it" {
   )
 
   for control in steps.split('/') { tab.click(control) }
-  expect marked_ids(tab) == [1] and not tab.has_text(css("body"), "Undo brings your stand back.")
+  expect marked_ids(tab) == [1] and not says(tab, "Undo brings your stand back.")
   expect mist_column(tab) == ["A1 Lemons: Keep dry", "A2 Lettuces: Off", "A3 Peppers: Off"]
   expect tab.is_disabled("Undo") and tab.is_disabled("Redo")
 }

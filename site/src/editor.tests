@@ -1,6 +1,7 @@
 import json
 import test_tabs { TabStorageArea, css, open_blank_tab, open_tab }
-import ./fixtures { bench, open_with }
+import ./fixtures { bench }
+import ./page_helpers { open_with, sales_field, says, slates }
 
 with test_tabs
 
@@ -56,7 +57,7 @@ test "starting from an example can be undone" {
   tab = open_with(bench)
   tab.click("Start from")
   tab.click("Empty stand")
-  expect tab.count(css(".piece")) == 0 and tab.has_text(css("body"), "Undo brings your stand back.")
+  expect tab.count(css(".piece")) == 0 and says(tab, "Undo brings your stand back.")
   tab.click("Undo")
   expect tab.count(css(".piece")) == 176
 }
@@ -77,7 +78,7 @@ test "a saved design that can't be read gives way to the first example, and the 
   tab.store(:unsent, "design", `{"stand":"bench","tilt":80}`)
   tab.reload()
   expect tab.count(css(".crate")) == 11
-  expect tab.has_text(css("body"), "Your saved stand couldn't be read")
+  expect says(tab, "Your saved stand couldn't be read")
 }
 
 test "the page warns exactly when it isn't showing what was saved, until the next edit" {
@@ -114,20 +115,20 @@ test "a stand that an earlier release saved is still there, and can be edited" {
   tab = open_blank_tab()
   tab.store(:local, "design", json.encode(bench))
   tab.visit("/")
-  expect tab.texts(css(".slate")) == ["Pêches 80", "Citrons 96"]
+  expect slates(tab) == ["Pêches 80", "Citrons 96"]
   tab.click("30 cm")
   tab.reload()
-  expect tab.texts(css(".slate")) == ["Pêches 40", "Citrons 96"]
+  expect slates(tab) == ["Pêches 40", "Citrons 96"]
 }
 
 test "slow peaches are stocked by the heat of the shop, or else by what fits" {
   tab = open_with(bench)
-  tab.type("Expected sales, in pieces a day", "10")
+  tab.type(sales_field, "10")
   tab.click("Stand")
-  expect tab.texts(css(".slate"))[0] == "Pêches 20"
+  expect slates(tab)[0] == "Pêches 20"
   tab.click("Heat wave")
-  expect tab.texts(css(".slate"))[0] == "Pêches 10"
+  expect slates(tab)[0] == "Pêches 10"
   tab.click("Refills")
   tab.click("All that fits")
-  expect tab.texts(css(".slate"))[0] == "Pêches 80"
+  expect slates(tab)[0] == "Pêches 80"
 }

@@ -1,6 +1,4 @@
 // A small design whose figures can be worked out by hand.
-import json
-import test_tabs { BrowserTab, open_tab }
 import ./rules/design { Design }
 import ./rules/furniture { Crate }
 import ./rules/section { Section }
@@ -20,11 +18,4 @@ pub const bench = Design {
     Section { id: 1, row: 0, produce: :peaches, crate, daily_sales: 100 },
     Section { id: 2, row: 0, produce: :lemons, crate, daily_sales: 50 },
   ],
-}
-
-pub fn open_with(design: Design) -> BrowserTab {
-  tab = open_tab("/")
-  tab.store(:unsent, "design", json.encode(design))
-  tab.reload()
-  tab
 }

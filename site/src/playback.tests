@@ -1,5 +1,6 @@
 import test_tabs { BrowserTab, css, wait }
-import ./fixtures { bench, open_with }
+import ./fixtures { bench }
+import ./page_helpers { Headline, headline, open_with }
 import ./rules/design { Design }
 import ./rules/section { Section }
 
@@ -62,15 +63,18 @@ test "heaped peaches that don't sell get spots, and then are thrown away" {
   expect tab.count(css(".spots")) == 68 and tab.count(css(".scrap")) == 0
   tab.type("Hour", "25")
   expect tab.texts(css(".tally")) == ["60"] and tab.count(css(".scrap")) == 15
-  expect tab.texts(css(".outcome dd")) == [
-    "49%", "on average over 2 days",
-    "9.0 kg", "solid heaps would waste 21.0 kg",
-    "0", "of 120 expected",
-  ]
+  expect headline(tab) == Headline {
+    looks_full: "49%",
+    period: "on average over 2 days",
+    thrown_away: "9.0 kg",
+    solid_heaps: "solid heaps would waste 21.0 kg",
+    missed: "0",
+    expected: "of 120 expected",
+  }
 }
 
 test "with no rounds in the day, the peaches sell out" {
   // Of 80 a day, 2 are bruised and 78 are sold, by 18:00.
   tab = open_with(Design { ..bench, rounds: [] })
-  expect tab.texts(css(".outcome dd"))[4..] == ["44", "of 300 expected"]
+  expect headline(tab) is Headline { missed: "44", expected: "of 300 expected", .. }
 }

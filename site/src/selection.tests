@@ -1,11 +1,10 @@
 import test_tabs { BrowserTab, css }
-import ./fixtures { bench, open_with }
+import ./fixtures { bench }
+import ./page_helpers { enter_figure, open_with, pick_produce, sales_field, slates }
 import ./rules/design { Design }
 import ./rules/helpers { crate_of, numbered }
 
 with test_tabs
-
-fn slates(tab: BrowserTab) -> List<Text> { tab.texts(css(".slate")) }
 
 test "a crate is chosen in the picture, and only that one is changed" {
   tab = open_with(bench)
@@ -23,9 +22,8 @@ test "a crate is chosen in the picture, and only that one is changed" {
 test "a new produce brings its usual sales, but picking the same one again keeps the manager's" {
   tab = open_with(bench)
   for (produce, sales) in [("Peaches", "100"), ("Melons", "30")] {
-    tab.click("Produce")
-    tab.click(css("[role=option][aria-label={produce}]"))
-    expect tab.value("Expected sales, in pieces a day") == sales
+    pick_produce(tab, produce)
+    expect tab.value(sales_field) == sales
   }
 }
 
@@ -48,15 +46,14 @@ test "the produce list says what ripens others, and what ages easily" {
 test "only whole sales in range are taken, and they go to the crate that they were typed for" {
   tab = open_with(bench)
   for typed in ["", "-3", "2.5", "lots", "5001"] {
-    tab.type("Expected sales, in pieces a day", typed)
-    tab.press("enter")
+    enter_figure(tab, sales_field, typed)
     expect tab.is_disabled("Undo")
   }
 
-  tab.type("Expected sales, in pieces a day", "10")
+  tab.type(sales_field, "10")
   tab.click("Lemons in A2, 96 pieces")
   expect slates(tab) == ["Pêches 20", "Citrons 96"]
-  expect tab.value("Expected sales, in pieces a day") == "50"
+  expect tab.value(sales_field) == "50"
 }
 
 test "crates are added until the shelf is full, and widening one then pushes the last off" {

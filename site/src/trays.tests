@@ -1,7 +1,10 @@
 // The owner's cases of refills in whole trays, as the page shows them.
 import json
 import test_tabs { BrowserTab, css, open_tab }
-import ./fixtures { open_with }
+import ./page_helpers {
+  Headline, brought, check_sentences, check_titles, closing_counts, fixes_for, headline, open_panel,
+  open_sheet, open_with, sheet_checks, show_panel, tray_field,
+}
 import ./rules/design { Design }
 import ./rules/examples { Example }
 import ./rules/helpers { in_trays, stand_of, usual, week_from }
@@ -18,38 +21,14 @@ fn bench_of(sections: [Section], days: Int = 1) -> Design {
   Design { ..stand_of(:bench, sections), days }
 }
 
-fn open_sheet(design: Design) -> BrowserTab {
-  tab = open_with(design)
-  tab.click("Setup sheet")
-  tab
-}
-
-// The opening quantity and then each refill, on a sheet that has one crate.
-fn brought(tab: BrowserTab) -> List<Text> {
-  tab.texts(css(".opening tbody .quantity, .rounds tbody tr > :not(:first-child)"))
-}
-
-// The first crate's opening, refilled, sold, bruised, spoiled and remaining pieces.
-fn closing(tab: BrowserTab) -> Text {
-  tab.texts(css("dialog .stock tbody :is(th, td)"))[1..7].join(" ")
-}
-
-fn missed(tab: BrowserTab) -> Text { tab.texts(css(".outcome .figure"))[2] }
-
-fn open_checks(design: Design) -> BrowserTab {
-  tab = open_with(design)
-  tab.click(css("[role=tab]:last-child"))
-  tab
-}
-
 test "peaches come in trays of 30, and solid heaps of them are still loose" {
   tab = open_with(bench_of([in_trays(peaches, 30)], days: 2))
-  expect tab.count(css("[data-produce=peaches] .piece")) == 150 and missed(tab) == "0"
+  expect tab.count(css("[data-produce=peaches] .piece")) == 150 and headline(tab).missed == "0"
   expect tab.is_visible("solid heaps would waste 6.0 kg")
   tab.click("Setup sheet")
   expect brought(tab)
     == ["150 (5 trays)", "+60 to 145 (2 trays)", "+90 to 155 (3 trays)", "+60 to 149 (2 trays)"]
-  expect closing(tab) == "150 210 280 11 0 69"
+  expect closing_counts(tab) == "150 210 280 11 0 69"
   expect open_with(bench_of([peaches], days: 2)).is_visible("solid heaps would waste 6.0 kg")
 }
 
@@ -65,24 +44,22 @@ test "loose peaches beside those in trays are stocked as before, and ordered wit
 test "a round brings nothing to a crate that has no room for a tray" {
   tab = open_sheet(Design { ..bench_of([in_trays(usual(:lemons), 48)]), rounds: [11, 14] })
   expect brought(tab) == ["96 (2 trays)", "–", "–"]
-  expect closing(tab) == "96 0 40 0 0 56"
+  expect closing_counts(tab) == "96 0 40 0 0 56"
 }
 
 test "the sales that trays lose are missed, and the checks say so" {
-  tab = open_with(bench_of([in_trays(usual(:tomatoes), 40)]))
-  tab.click(css("[role=tab]:last-child"))
-  expect missed(tab) == "13" and tab.texts(css(".findings h2")) == ["Sells out"]
+  tab = open_panel("Checks", bench_of([in_trays(usual(:tomatoes), 40)]))
+  expect headline(tab).missed == "13" and check_titles(tab) == ["Sells out"]
   tab.click("Setup sheet")
   expect brought(tab) == ["80 (2 trays)", "+40 to 61 (1 tray)"]
-  expect closing(tab) == "80 40 117 3 0 0"
+  expect closing_counts(tab) == "80 40 117 3 0 0"
 }
 
 test "a fix makes up for the sales that trays lose, and leaves the trays alone" {
-  tab = open_with(bench_of([in_trays(usual(:tomatoes), 40)]))
-  tab.click(css("[role=tab]:last-child"))
+  tab = open_panel("Checks", bench_of([in_trays(usual(:tomatoes), 40)]))
   tab.click(css(".fix"))
-  tab.click(css("[role=tab]", text: "Crate"))
-  expect missed(tab) == "0" and tab.value("Pieces per tray") == "40"
+  show_panel(tab, "Crate")
+  expect headline(tab).missed == "0" and tab.value(tray_field) == "40"
 }
 
 test "all that fits comes in trays too, and spoils over a closed Sunday" {
@@ -94,15 +71,15 @@ test "all that fits comes in trays too, and spoils over a closed Sunday" {
 
   expect brought(tab)
     == ["150 (6 trays)", "+100 to 153 (4 trays)", "+150 to 150 (6 trays)", "+75 to 160 (3 trays)"]
-  expect closing(tab) == "150 325 350 14 32 79"
+  expect closing_counts(tab) == "150 325 350 14 32 79"
 }
 
 test "figs whose tray is too large are never put out" {
   tab = open_with(bench_of([in_trays(usual(:figs), 60)]))
-  expect missed(tab) == "24" and tab.count(css(".piece")) == 0
+  expect headline(tab).missed == "24" and tab.count(css(".piece")) == 0
   tab.click("Setup sheet")
   expect brought(tab) == ["0", "–"]
-  expect closing(tab) == "0 0 0 0 0 0"
+  expect closing_counts(tab) == "0 0 0 0 0 0"
 }
 
 test "a nearer tray isn't brought if it would crush the fruit or overfill the crate" {
@@ -114,14 +91,15 @@ test "a nearer tray isn't brought if it would crush the fruit or overfill the cr
     (in_trays(usual(:lemons), 50), "50 50 40 0 0 60"),
   )
 
-  expect closing(open_sheet(Design { ..bench_of([section]), policy: each(Policy.all) })) == counts
+  expect closing_counts(open_sheet(Design { ..bench_of([section]), policy: each(Policy.all) }))
+    == counts
 }
 
 test "a nearer tray isn't brought if some of it would spoil, unless all that fits is asked for" {
   // The crate holds 60 figs, and shoppers take 25 within their life.
   figs = bench_of([in_trays(usual(:figs), 40)])
-  expect closing(open_sheet(figs)) == "0 0 0 0 0 0"
-  expect closing(open_sheet(Design { ..figs, policy: :heaped })) == "40 0 24 1 0 15"
+  expect closing_counts(open_sheet(figs)) == "0 0 0 0 0 0"
+  expect closing_counts(open_sheet(Design { ..figs, policy: :heaped })) == "40 0 24 1 0 15"
 }
 
 test "the example of a real week is loose, and so is a copy that was saved before trays" {
@@ -132,8 +110,8 @@ test "the example of a real week is loose, and so is a copy that was saved befor
   tab = open_tab("/")
   tab.store(:unsent, "design", old_week)
   tab.reload()
-  expect tab.texts(css(".outcome .figure")) == ["90%", "20.4 kg", "30"]
-  expect tab.is_visible("of 5,355 expected")
+  expect headline(tab) is Headline { looks_full: "90%", thrown_away: "20.4 kg", missed: "30", .. }
+  expect headline(tab).expected == "of 5,355 expected"
 }
 
 const top_up = "Top up with only what will sell"
@@ -145,30 +123,19 @@ fn heaped(sections: [Section], days: Int = 1) -> Design {
   Design { ..bench_of(sections, days), policy: :heaped }
 }
 
-// The fix that's offered under each check with this title.
-fn fixes_for(tab: BrowserTab, title: Str) -> List<Text> {
-  var labels = List<Text>()
-  for at, heading in tab.texts(css(".findings h2")) {
-    if heading == title {
-      labels += tab.texts(css(".findings li:nth-child({at + 1}) .fix"))
-    }
-  }
-
-  labels
-}
-
 test "figs that spoil get a smaller crate, and not a level that's too low for their tray" {
-  tab = open_checks(heaped([slow_figs(24)], days: 3))
+  tab = open_panel("Checks", heaped([slow_figs(24)], days: 3))
   expect fixes_for(tab, "Spoils unsold") == ["Use a 30 cm crate with a false bottom of 16 cm"]
   expect not tab.is_visible(top_up)
   tab.click("Apply every fix")
-  expect missed(tab) == "0"
+  expect headline(tab).missed == "0"
   tab.click("Setup sheet")
   expect brought(tab) == ["24 (1 tray)", "–", "+24 to 24 (1 tray)", "–", "+24 to 24 (1 tray)", "–"]
 }
 
 test "only what will sell is still offered for figs whose tray is small enough" {
-  expect fixes_for(open_checks(heaped([slow_figs(8)], days: 3)), "Spoils unsold") == [top_up]
+  expect fixes_for(open_panel("Checks", heaped([slow_figs(8)], days: 3)), "Spoils unsold")
+    == [top_up]
 }
 
 fn pears_and_figs() -> Design {
@@ -177,8 +144,8 @@ fn pears_and_figs() -> Design {
 }
 
 test "a fix for the pears doesn't empty the figs" {
-  tab = open_checks(pears_and_figs())
-  expect tab.texts(css(".findings h2")).count(it => it == "Spoils unsold") == 2
+  tab = open_panel("Checks", pears_and_figs())
+  expect check_titles(tab).count(it => it == "Spoils unsold") == 2
   expect not tab.is_visible(top_up)
   tab.click("Apply every fix")
   tab.click("Setup sheet")
@@ -187,15 +154,15 @@ test "a fix for the pears doesn't empty the figs" {
 
 // What Checks says about trays and missed sales, once it's seen that the sheet says the same.
 fn shortages(tab: BrowserTab) -> List<Text> {
-  sentences = tab.texts(css(".findings p"))
+  sentences = check_sentences(tab)
   tab.click("Setup sheet")
-  expect tab.texts(css("dialog li")) == sentences
+  expect sheet_checks(tab) == sentences
   sentences.filter(it => it.contains("trays") or it.contains("miss"))
 }
 
 test "a tray that's too large is reported just before the sales that it loses, with no fix" {
-  tab = open_checks(bench_of([in_trays(usual(:figs), 30)]))
-  expect tab.texts(css(".findings h2")) == ["Crushing depth", "Tray too large", "Sells out"]
+  tab = open_panel("Checks", bench_of([in_trays(usual(:figs), 30)]))
+  expect check_titles(tab) == ["Crushing depth", "Tray too large", "Sells out"]
   expect fixes_for(tab, "Tray too large") == []
   expect shortages(tab) == [
     "The figs (A1) come in trays of 30, but only 25 can go out at 08:00 on Monday, so the crate is left empty.",
@@ -205,25 +172,25 @@ test "a tray that's too large is reported just before the sales that it loses, w
 
 test "a tray isn't too large if it just fits, or if nothing would be put out anyway" {
   figs = each(in_trays(usual(:figs), 25), Section { ..in_trays(usual(:figs), 30), daily_sales: 0 })
-  expect shortages(open_checks(bench_of([figs]))) == []
+  expect shortages(open_panel("Checks", bench_of([figs]))) == []
 }
 
 test "a tray can be too large for all that fits" {
-  expect shortages(open_checks(heaped([in_trays(usual(:lemons), 100)]))) == [
+  expect shortages(open_panel("Checks", heaped([in_trays(usual(:lemons), 100)]))) == [
     "The lemons (A1) come in trays of 100, but only 96 can go out at 08:00 on Monday, so the crate is left empty.",
     "The lemons (A1) open with none, and miss 40 sales in all.",
   ]
 }
 
 test "a crate that runs out between rounds doesn't blame its tray" {
-  expect shortages(open_checks(bench_of([in_trays(usual(:tomatoes), 40)])))
+  expect shortages(open_panel("Checks", bench_of([in_trays(usual(:tomatoes), 40)])))
     == ["The tomatoes (A1) first run out by 19:00 on Monday, and miss 13 sales in all."]
 }
 
 test "a tray can be too large for a quiet day alone" {
   var design = bench_of([in_trays(usual(:figs), 20)], days: 2)
   design.week.days[1].trade = 50
-  tab = open_checks(design)
+  tab = open_panel("Checks", design)
   expect shortages(tab) == [
     "The figs (A1) come in trays of 20, but only 12 can go out at 08:00 on Tuesday, so the crate is left empty.",
     "The figs (A1) first run out by 19:00 on Monday, and miss 16 sales in all.",
@@ -235,7 +202,7 @@ test "a tray can be too large for a quiet day alone" {
 test "only what will sell can still be chosen by hand, and the checks say that it empties the figs" {
   tab = open_with(pears_and_figs())
   for control in ["Refills", "Only what will sell"] { tab.click(control) }
-  tab.click(css("[role=tab]:last-child"))
+  show_panel(tab, "Checks")
   expect shortages(tab) == [
     "The figs (A3) come in trays of 24, but only 10 can go out at 08:00 on Monday, so the crate is left empty.",
     "The figs (A3) open with none, and miss 20 sales in all.",
@@ -246,7 +213,7 @@ test "a crate opens with none even if its first tray comes just after its first 
   // The first fig is wanted between 09:00 and 10:00. By then, a busy Tuesday is in sight.
   var design = Design { ..bench_of([in_trays(usual(:figs), 28)]), rounds: [10] }
   design.week.days[1].trade = 200
-  tab = open_checks(design)
+  tab = open_panel("Checks", design)
   expect shortages(tab)[1] == "The figs (A1) open with none, and miss 2 sales in all."
   expect brought(tab) == ["0", "+28 to 28 (1 tray)"]
 }

@@ -1,7 +1,10 @@
 // The owner's cases of a real week, as the page shows them.
 import json
 import test_tabs { BrowserTab, TabStorageArea, css, open_tab, wait }
-import ./fixtures { open_with }
+import ./page_helpers {
+  Headline, check_sentences, closing_counts, counts_now, headline, now, open_panel, open_with,
+  round_headings, sheet_checks, show_panel,
+}
 import ./rules/design { Design }
 import ./rules/examples { Example }
 import ./rules/helpers { long_weekend, stand_of, usual, week_from }
@@ -13,28 +16,11 @@ with test_tabs
 const old_summer: Str = embed "saved_before_weeks.json"
 const heaped_weekend = Design { ..long_weekend, policy: :heaped }
 
-// Each day's name, and then its times without their weights.
-fn round_headings(tab: BrowserTab) -> Text {
-  tab.texts(css(".rounds thead th")).map(it => Text(it.cut(' ').0)).join(" ")
-}
-
 fn refills(tab: BrowserTab) -> List<Text> {
   tab.texts(css(".rounds tbody tr > :not(:first-child)"))
 }
 
-// The first crate's opening, refilled, sold, bruised, spoiled and remaining pieces.
-fn counts(tab: BrowserTab, part: Str = "main") -> Text {
-  tab.texts(css("{part} .stock tbody :is(th, td)"))[1..7].join(" ")
-}
-
 fn order(tab: BrowserTab) -> Text { tab.texts(css(".order :is(th, td)")).join("|") }
-
-// How full it looks, what's thrown away, the sales that are missed and those that are expected.
-fn outcome(tab: BrowserTab) -> List<Text> {
-  tab.texts(css(".outcome .figure, .outcome div:last-child dd:last-child"))
-}
-
-fn now(tab: BrowserTab) -> Text { tab.texts(css(".now strong")).join("") }
 
 fn play_an_hour(tab: BrowserTab) {
   tab.click("Play")
@@ -44,25 +30,25 @@ fn play_an_hour(tab: BrowserTab) {
 
 test "peaches are run down before a closed Sunday, and Play skips it" {
   tab = open_with(long_weekend)
-  expect tab.texts(css(".outcome dd"))[4..] == ["0", "of 490 expected"]
+  expect headline(tab) is Headline { missed: "0", expected: "of 490 expected", .. }
   tab.type("Hour", "25")
-  expect (now(tab), counts(tab)) == ("Saturday, 20:00", "160 204 350 14 0 0")
+  expect (now(tab), counts_now(tab)) == ("Saturday, 20:00", "160 204 350 14 0 0")
   play_an_hour(tab)
   expect now(tab) == "Monday, 08:00"
 
   tab.click("Setup sheet")
   expect round_headings(tab) == "Friday 14:00 Saturday 08:00 14:00 Monday 08:00 14:00"
   expect refills(tab) == ["+65 to 160", "+80 to 160", "+59 to 121", "+160 to 160", "+65 to 160"]
-  expect counts(tab, part: "dialog") == "160 429 490 19 0 80"
+  expect closing_counts(tab) == "160 429 490 19 0 80"
   expect order(tab) == "Produce|Friday|Saturday|Monday|In all|About|Peaches|225|139|225|589|88.4 kg"
 }
 
 test "heaped peaches spoil while the shop is shut" {
   tab = open_with(heaped_weekend)
   tab.type("Hour", "25")
-  expect (now(tab), counts(tab)) == ("Saturday, 20:00", "160 243 350 14 0 39")
+  expect (now(tab), counts_now(tab)) == ("Saturday, 20:00", "160 243 350 14 0 39")
   tab.type("Hour", "26")
-  expect (now(tab), counts(tab)) == ("Monday, 08:00", "160 403 350 14 39 160")
+  expect (now(tab), counts_now(tab)) == ("Monday, 08:00", "160 403 350 14 39 160")
   tab.click("Setup sheet")
   expect refills(tab)[2] == "+98 to 160"
 }
@@ -75,12 +61,11 @@ test "a plan ends at its last closing, and looks ahead to the closure after it" 
   expect now(tab) == "Saturday, 20:00"
   tab.click("Setup sheet")
   expect refills(tab) == ["+65 to 160", "+80 to 160", "+59 to 121"]
-  expect counts(tab, part: "dialog") == "160 204 350 14 0 0"
+  expect closing_counts(tab) == "160 204 350 14 0 0"
   expect order(tab) == "Produce|Friday|Saturday|In all|About|Peaches|225|139|364|54.6 kg"
 
-  heaped = open_with(Design { ..heaped_weekend, days })
-  heaped.click(css("[role=tab]:last-child"))
-  expect heaped.texts(css(".findings p")) == [
+  heaped = open_panel("Checks", Design { ..heaped_weekend, days })
+  expect check_sentences(heaped) == [
     "The peaches (A1) are overstocked, and 39 will spoil before they can sell, counting 39 after the last closing.",
   ]
 }
@@ -99,9 +84,9 @@ test "a morning sells what it would have by 13:00, and has no round from then on
     week: week_from(:sunday, sunday: Day { hours: :morning, trade: 125 }),
   })
 
-  expect tab.texts(css(".outcome dd"))[4..] == ["0", "of 195 expected"]
+  expect headline(tab) is Headline { missed: "0", expected: "of 195 expected", .. }
   tab.type("Hour", "5")
-  expect (now(tab), counts(tab)) == ("Sunday, 13:00", "80 53 65 1 0 67")
+  expect (now(tab), counts_now(tab)) == ("Sunday, 13:00", "80 53 65 1 0 67")
   play_an_hour(tab)
   expect now(tab) == "Monday, 08:00"
 
@@ -117,11 +102,11 @@ test "sales that are missed on Saturday alone get a round on Saturday alone" {
     week: week_from(:friday, saturday: Day { trade: 120 }),
   })
 
-  tab.click(css("[role=tab]:last-child"))
-  expect tab.texts(css(".findings p"))[0]
+  show_panel(tab, "Checks")
+  expect check_sentences(tab)[0]
     == "The peaches (A1) first run out by 19:00 on Saturday, and miss 15 sales in all."
   tab.click("Add a round at 18:00 on Saturday")
-  expect tab.texts(css(".outcome .figure"))[2] == "0"
+  expect headline(tab).missed == "0"
   tab.click("Setup sheet")
   expect round_headings(tab) == "Friday 14:00 Saturday 08:00 14:00 18:00"
   expect tab.texts(css(".rounds tbody tr:first-child > :last-child"))[1] == "+58 to 80"
@@ -144,18 +129,19 @@ test "the example of a real week misses sales only on Saturday, until that has a
   set_time_limit(120s)
   tab = open_with(long_weekend)
   for control in ["Start from", "Summer wall, a real week"] { tab.click(control) }
-  expect outcome(tab) == ["90%", "20.4 kg", "30", "of 5,355 expected"]
+  expect headline(tab) is Headline { looks_full: "90%", thrown_away: "20.4 kg", missed: "30", .. }
+  expect headline(tab).expected == "of 5,355 expected"
 
   tab.click("Setup sheet")
   expect order(tab).contains("|Peaches|224|116|134|137|163|223|135|1132|")
-  shortages = tab.texts(css("dialog li")).filter(it => it.contains("run out"))
+  shortages = sheet_checks(tab).filter(it => it.contains("run out"))
   expect shortages.size > 0 and shortages.all(it => it.contains("on Saturday"))
 
   for control in ["Close", "Week", "Extra rounds on Saturday", "17:00 on Saturday"] {
     tab.click(control)
   }
 
-  expect outcome(tab)[2] == "0"
+  expect headline(tab).missed == "0"
 }
 
 test "a summer wall that was saved before there were weeks opens on Monday, with its figures" {
@@ -173,6 +159,7 @@ test "a summer wall that was saved before there were weeks opens on Monday, with
   expect now(tab) == "Monday, 08:00" and tab.count(css(".unread")) == 0
   expect tab.count(css(".bar")) == days * 13
   if days == 3 {
-    expect outcome(tab) == ["91%", "7.8 kg", "0", "of 2,304 expected"]
+    expect headline(tab) is Headline { looks_full: "91%", thrown_away: "7.8 kg", missed: "0", .. }
+    expect headline(tab).expected == "of 2,304 expected"
   }
 }

@@ -1,6 +1,6 @@
-import json
 import test_tabs { BrowserTab, css }
-import ../fixtures { bench, open_with }
+import ../fixtures { bench }
+import ../page_helpers { open_with, slates, store_design }
 import ../rules/design { Design }
 import ../rules/furniture { Crate, Depth, Tilt }
 import ../rules/section { Section }
@@ -31,7 +31,7 @@ test "the fruit is drawn higher on a false bottom, and on a tilt" {
 test "the slates count what's left at the hour that's showing" {
   tab = open_with(bench)
   tab.type("Hour", "12")
-  expect tab.texts(css(".slate")) == ["Pêches 22", "Citrons 68"]
+  expect slates(tab) == ["Pêches 22", "Citrons 68"]
 }
 
 fn lemons_before_onions(front: Depth, behind: Depth, tilt: Tilt) -> Design {
@@ -67,7 +67,7 @@ test "whatever the depths and the tilt, a press chooses the crate that's under i
   for tilt in [0, 15, 30] {
     for front in Depth.all {
       for behind in Depth.all {
-        tab.store(:unsent, "design", json.encode(lemons_before_onions(front, behind, tilt)))
+        store_design(tab, lemons_before_onions(front, behind, tilt))
 
         // The middle of row B's bare end, which has a +, is behind the last of these.
         for (across, back, code) in [(30.0, 4.0, "A1"), (30.0, 34.0, "A1"), (150.0, 34.0, "A2")] {

@@ -1,7 +1,7 @@
 // Reads the printed sheet as staff would, and holds it against the design that was asked for. The
 // layout, the spray and the piles are worked out afresh here, so they share no slip with the rules.
 import test_tabs { BrowserTab, css }
-import ../fixtures { open_with }
+import ../page_helpers { open_with }
 import ../rules/clock { round_times }
 import ../rules/design { Design }
 import ../rules/examples { Example }

@@ -1,5 +1,6 @@
 import test_tabs { BrowserTab, css }
-import ../fixtures { bench, open_with }
+import ../fixtures { bench }
+import ../page_helpers { mist_and_lives, open_sheet, open_with, sheet_checks }
 import ../rules/clock { round_times }
 import ../rules/design { Design }
 import ../rules/furniture { Crate, Depth }
@@ -10,19 +11,8 @@ import ../rules/week { Day, Week }
 
 with test_tabs
 
-fn open_sheet(design: Design) -> BrowserTab {
-  tab = open_with(design)
-  tab.click("Setup sheet")
-  tab
-}
-
 fn cells(tab: BrowserTab, part: Str) -> Text {
   tab.texts(css("dialog {part} :is(th, td)")).join("|")
-}
-
-fn mist_and_lives(tab: BrowserTab) -> List<Text> {
-  cells = tab.texts(css(".opening tbody tr > :is(:nth-child(7), :nth-child(8))"))
-  cells.chunks(2).map(it => it.join(", "))
 }
 
 test "the sheet has the opening quantities, each round and the closing count" {
@@ -45,7 +35,7 @@ test "a nozzle that was asked for but held back is printed as off, with the reas
   sections = [crate_of(:onions), misted(crate_of(:peppers)), misted(crate_of(:lemons))]
   tab = open_sheet(Design { ..bench, sections: numbered(sections) })
   expect tab.texts(css(".opening tbody tr > :nth-child(7)")) == ["Keep dry", "Off", "On"]
-  expect tab.texts(css("dialog li")) == [
+  expect sheet_checks(tab) == [
     "The peppers (A2) have their nozzle shut, since it would wet the onions (A1). They still get mist from the lemons (A3).",
   ]
 }
@@ -57,7 +47,7 @@ test "lettuces just in front of peaches get no mist, however deep their crates a
   peaches.crate = peaches.crate.with_depth(each(Depth.all))
   tab = open_sheet(stand_of(:island, [lettuces, peaches]))
   expect mist_and_lives(tab) == ["Off, 13 h", "Keep dry, 36 h"]
-  expect tab.texts(css("dialog li")).filter(it => it.contains("mist"))
+  expect sheet_checks(tab).filter(it => it.contains("mist"))
     == ["The lettuces (A1) get no mist, since it would wet the peaches (B1)."]
 }
 

@@ -1,5 +1,6 @@
 import test_tabs { css }
-import ../fixtures { bench, open_with }
+import ../fixtures { bench }
+import ../page_helpers { open_with }
 
 test "the cutaway shows the pile, its limits and what's left of it" with test_tabs {
   tab = open_with(bench)

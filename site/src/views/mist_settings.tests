@@ -1,5 +1,6 @@
 import test_tabs { BrowserTab, css }
-import ../fixtures { bench, open_with }
+import ../fixtures { bench }
+import ../page_helpers { open_with }
 
 with test_tabs
 

@@ -1,28 +1,21 @@
-import json
 import random
 import test_tabs { BrowserTab, css }
-import ../fixtures { bench, open_with }
+import ../fixtures { bench }
+import ../page_helpers { headline, open_panel, open_with, sales_field, saved, tray_field }
 import ../rules/design { Design }
 import ../rules/examples { Example }
 
 with test_tabs
 
 // Each kind of field that takes a figure.
-table Field | label: Str                        | panel: Str {
-  sales     | "Expected sales, in pieces a day" | "Crate"
-  tray      | "Pieces per tray"                 | "Crate"
-  trade     | "Trade on Monday"                 | "Week"
-}
-
-fn open_at(field: Field, design: Design) -> BrowserTab {
-  tab = open_with(design)
-  tab.click(css("[role=tab]", text: field.panel))
-  tab
+table Field | label: Str        | panel: Str {
+  sales     | sales_field       | "Crate"
+  tray      | tray_field        | "Crate"
+  trade     | "Trade on Monday" | "Week"
 }
 
 fn saved_figure(tab: BrowserTab, field: Field) -> Int {
-  text = tab.stored(:unsent, "design") else panic("nothing is saved")
-  design = json.try_decode<Design>(text) else panic("the saved design can't be read")
+  design = saved(tab)
   peaches = design.sections.first_where(it => it.produce == :peaches) else panic("no peaches")
   match field {
     :sales => peaches.daily_sales
@@ -37,7 +30,7 @@ test "the keys undo and redo a figure without leaving its field" {
   // The stand sells 768 a day. At 55%, each crate's figure is rounded, and they come to 424.
   (field, first, expected) =
     each((Field.sales, 140, "2,049"), (:tray, 1, "2,304"), (:trade, 100, "1,960"))
-  tab = open_at(field, Example.summer.design())
+  tab = open_panel(field.panel, Example.summer.design())
   before = ("{first}", first, "of 2,304 expected")
   after = ("55", 55, "of {expected} expected")
 
@@ -56,12 +49,11 @@ test "the keys undo and redo a figure without leaving its field" {
 
 // What the field reads, what's saved, and the sales that the page expects.
 fn figures(tab: BrowserTab, field: Field) -> (Text, Int, Text) {
-  sales = tab.texts(css(".outcome > :last-child > :last-child"))[0]
-  (tab.value(field.label), saved_figure(tab, field), sales)
+  (tab.value(field.label), saved_figure(tab, field), headline(tab).expected)
 }
 
 test "a figure that's typed again and entered doesn't use up the next undo" {
-  tab = open_at(:sales, bench)
+  tab = open_with(bench)
   for way_in in ["enter", each("enter", "tab")] {
     tab.type(Field.sales.label, "55")
     tab.press(way_in)
@@ -97,7 +89,7 @@ test "whatever keys are pressed, a field shows the plan's figure unless another 
   set_time_limit(120s)
   field = each(Field.all)
   var dice = random.new(u32(each(0..2) * 3 + Int(field)))
-  tab = open_at(field, Design { ..bench, days: 1 })
+  tab = open_panel(field.panel, Design { ..bench, days: 1 })
   var entries = Entries { figures: [saved_figure(tab, field)] }
   tab.focus(field.label)
   for _ in 0..60 {

@@ -1,5 +1,6 @@
 import test_tabs { css }
-import ../fixtures { bench, open_with }
+import ../fixtures { bench }
+import ../page_helpers { open_with }
 
 test "the table has each crate's count at the hour that's showing" with test_tabs {
   tab = open_with(bench)

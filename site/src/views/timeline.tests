@@ -1,5 +1,5 @@
 import test_tabs { BrowserTab, css }
-import ../fixtures { open_with }
+import ../page_helpers { now, open_with }
 import ../rules/design { Design }
 import ../rules/helpers { long_weekend, week_from }
 import ../rules/week { Day }
@@ -10,8 +10,6 @@ const short_weekend = Design {
   ..long_weekend,
   week: week_from(:friday, saturday: Day { hours: :morning }, sunday: Day { hours: :closed }),
 }
-
-fn now(tab: BrowserTab) -> Text { tab.texts(css(".now strong")).join("") }
 
 // Both count from 1.
 fn point_at_bar(tab: BrowserTab, day: Int, bar: Int) {

@@ -1,6 +1,7 @@
 import json
 import test_tabs { BrowserTab, css, open_blank_tab, wait }
-import ../fixtures { bench, open_with }
+import ../fixtures { bench }
+import ../page_helpers { enter_figure, open_panel, saved, says, store_design }
 import ../rules/helpers { week_from }
 
 with test_tabs
@@ -8,29 +9,11 @@ with test_tabs
 const must_open = "The plan must start on a day when the shop opens."
 const trade_range = "Enter a whole number from 10 to 300."
 
-fn open_week(design: Design) -> BrowserTab {
-  tab = open_with(design)
-  tab.click("Week")
-  tab
-}
-
-fn says(tab: BrowserTab, text: Str) -> Bool { tab.has_text(css("body"), text) }
-
-fn saved(tab: BrowserTab) -> Design {
-  text = tab.stored(:unsent, "design") else panic("nothing is saved")
-  json.try_decode<Design>(text) else panic("the saved design can't be read")
-}
-
-fn set_trade(tab: BrowserTab, weekday: Str, typed: Str) {
-  tab.type("Trade on {weekday}", typed)
-  tab.press("enter")
-}
-
 fn show_rounds(tab: BrowserTab, weekday: Str) { tab.click(css("summary", showing: weekday)) }
 
 test "seven days from a Friday are named on the chart and on the sheet, even after a reload" {
   set_time_limit(120s)
-  tab = open_week(bench)
+  tab = open_panel("Week", bench)
   tab.type("First day", "Friday")
   tab.type("Days to plan", "7")
   tab.reload()
@@ -54,8 +37,8 @@ test "a trade is either saved, or else refused with the range" {
     ("lots", none),
   )
 
-  tab = open_week(bench)
-  set_trade(tab, "Saturday", typed)
+  tab = open_panel("Week", bench)
+  enter_figure(tab, "Trade on Saturday", typed)
   expect saved(tab)
     == Design { ..bench, week: week_from(:monday, saturday: Day { trade: taken else 100 }) }
   expect tab.value("Trade on Saturday") == "{taken else 100}"
@@ -63,14 +46,14 @@ test "a trade is either saved, or else refused with the range" {
 }
 
 test "the first day can't be closed" {
-  tab = open_week(bench)
+  tab = open_panel("Week", bench)
   tab.type("Hours on Monday", "Closed")
   expect says(tab, must_open) and tab.value("Hours on Monday") == "all_day"
   expect saved(tab) == bench and tab.is_disabled("Undo")
 }
 
 test "another day can be closed, and then can't be the first" {
-  tab = open_week(bench)
+  tab = open_panel("Week", bench)
   tab.type("Hours on Sunday", "Closed")
   expect not says(tab, must_open)
   tab.type("First day", "Sunday")
@@ -87,8 +70,8 @@ test "a saved week that starts on a closed day, or has too large a trade, can't 
 
 test "a day keeps its trade and its rounds while it's shut, and a time that's both is one round" {
   set_time_limit(120s)
-  tab = open_week(bench)
-  set_trade(tab, "Tuesday", "200")
+  tab = open_panel("Week", bench)
+  enter_figure(tab, "Trade on Tuesday", "200")
   show_rounds(tab, "Tuesday")
   for time in ["17:00", "14:00", "12:00"] { tab.click("{time} on Tuesday") }
 
@@ -108,7 +91,7 @@ test "a day keeps its trade and its rounds while it's shut, and a time that's bo
 
 test "each change to the week is one step to undo" {
   set_time_limit(120s)
-  tab = open_week(bench)
+  tab = open_panel("Week", bench)
   var designs: List<Design> = [bench]
   for (control, typed) in [
     ("First day", "Friday"), ("Days to plan", "7"), ("Hours on Sunday", "Morning"),
@@ -117,7 +100,7 @@ test "each change to the week is one step to undo" {
     designs.push(saved(tab))
   }
 
-  set_trade(tab, "Saturday", "150")
+  enter_figure(tab, "Trade on Saturday", "150")
   show_rounds(tab, "Saturday")
   for time in ["17:00", "11:00", "17:00"] {
     designs.push(saved(tab))
@@ -139,9 +122,9 @@ test "each change to the week is one step to undo" {
 }
 
 test "a tab that missed another's change to the week doesn't save over it" {
-  tab = open_week(bench)
+  tab = open_panel("Week", bench)
   other = Design { ..bench, week: week_from(:sunday) }
-  tab.store(:unsent, "design", json.encode(other), is_heard: false)
+  store_design(tab, other, is_heard: false)
   tab.type("Hours on Sunday", "Closed")
   expect saved(tab) == other and tab.value("Hours on Sunday") == "all_day"
 }
