@@ -17,24 +17,21 @@ with test_tabs
 const old_week: Str = embed "saved_before_trays.json"
 const peaches = usual(:peaches, width: :double)
 
-fn bench_of(sections: [Section], days: Int = 1) -> Design {
-  Design { ..stand_of(:bench, sections), days }
-}
-
 test "peaches come in trays of 30, and solid heaps of them are still loose" {
-  tab = open_with(bench_of([in_trays(peaches, 30)], days: 2))
+  tab = open_with(stand_of(:bench, [in_trays(peaches, 30)], days: 2))
   expect tab.count(css("[data-produce=peaches] .piece")) == 150 and headline(tab).missed == "0"
   expect tab.is_visible("solid heaps would waste 6.0 kg")
   tab.click("Setup sheet")
   expect brought(tab)
     == ["150 (5 trays)", "+60 to 145 (2 trays)", "+90 to 155 (3 trays)", "+60 to 149 (2 trays)"]
   expect closing_counts(tab) == "150 210 280 11 0 69"
-  expect open_with(bench_of([peaches], days: 2)).is_visible("solid heaps would waste 6.0 kg")
+  expect open_with(stand_of(:bench, [peaches], days: 2))
+    .is_visible("solid heaps would waste 6.0 kg")
 }
 
 test "loose peaches beside those in trays are stocked as before, and ordered with them" {
   slow_peaches = Section { ..usual(:peaches), daily_sales: 30 }
-  tab = open_sheet(bench_of([in_trays(peaches, 30), usual(:lemons), slow_peaches], days: 2))
+  tab = open_sheet(stand_of(:bench, [in_trays(peaches, 30), usual(:lemons), slow_peaches], days: 2))
   expect tab.texts(css(".opening tbody .quantity"))[2] == "62"
   expect tab.texts(css(".rounds tbody tr:last-child > :not(:first-child)"))
     == ["–", "+31 to 62", "–"]
@@ -42,13 +39,13 @@ test "loose peaches beside those in trays are stocked as before, and ordered wit
 }
 
 test "a round brings nothing to a crate that has no room for a tray" {
-  tab = open_sheet(Design { ..bench_of([in_trays(usual(:lemons), 48)]), rounds: [11, 14] })
+  tab = open_sheet(stand_of(:bench, [in_trays(usual(:lemons), 48)], days: 1, rounds: [11, 14]))
   expect brought(tab) == ["96 (2 trays)", "–", "–"]
   expect closing_counts(tab) == "96 0 40 0 0 56"
 }
 
 test "the sales that trays lose are missed, and the checks say so" {
-  tab = open_panel("Checks", bench_of([in_trays(usual(:tomatoes), 40)]))
+  tab = open_panel("Checks", stand_of(:bench, [in_trays(usual(:tomatoes), 40)], days: 1))
   expect headline(tab).missed == "13" and check_titles(tab) == ["Sells out"]
   tab.click("Setup sheet")
   expect brought(tab) == ["80 (2 trays)", "+40 to 61 (1 tray)"]
@@ -56,7 +53,7 @@ test "the sales that trays lose are missed, and the checks say so" {
 }
 
 test "a fix makes up for the sales that trays lose, and leaves the trays alone" {
-  tab = open_panel("Checks", bench_of([in_trays(usual(:tomatoes), 40)]))
+  tab = open_panel("Checks", stand_of(:bench, [in_trays(usual(:tomatoes), 40)], days: 1))
   tab.click(css(".fix"))
   show_panel(tab, "Crate")
   expect headline(tab).missed == "0" and tab.value(tray_field) == "40"
@@ -64,8 +61,7 @@ test "a fix makes up for the sales that trays lose, and leaves the trays alone" 
 
 test "all that fits comes in trays too, and spoils over a closed Sunday" {
   tab = open_sheet(Design {
-    ..bench_of([in_trays(peaches, 25)], days: 3),
-    policy: :heaped,
+    ..stand_of(:bench, [in_trays(peaches, 25)], days: 3, policy: :heaped),
     week: week_from(:saturday, saturday: Day { trade: 150 }, sunday: Day { hours: :closed }),
   })
 
@@ -75,7 +71,7 @@ test "all that fits comes in trays too, and spoils over a closed Sunday" {
 }
 
 test "figs whose tray is too large are never put out" {
-  tab = open_with(bench_of([in_trays(usual(:figs), 60)]))
+  tab = open_with(stand_of(:bench, [in_trays(usual(:figs), 60)], days: 1))
   expect headline(tab).missed == "24" and tab.count(css(".piece")) == 0
   tab.click("Setup sheet")
   expect brought(tab) == ["0", "–"]
@@ -91,13 +87,13 @@ test "a nearer tray isn't brought if it would crush the fruit or overfill the cr
     (in_trays(usual(:lemons), 50), "50 50 40 0 0 60"),
   )
 
-  expect closing_counts(open_sheet(Design { ..bench_of([section]), policy: each(Policy.all) }))
-    == counts
+  tab = open_sheet(stand_of(:bench, [section], days: 1, policy: each(Policy.all)))
+  expect closing_counts(tab) == counts
 }
 
 test "a nearer tray isn't brought if some of it would spoil, unless all that fits is asked for" {
   // The crate holds 60 figs, and shoppers take 25 within their life.
-  figs = bench_of([in_trays(usual(:figs), 40)])
+  figs = stand_of(:bench, [in_trays(usual(:figs), 40)], days: 1)
   expect closing_counts(open_sheet(figs)) == "0 0 0 0 0 0"
   expect closing_counts(open_sheet(Design { ..figs, policy: :heaped })) == "40 0 24 1 0 15"
 }
@@ -119,12 +115,8 @@ const top_up = "Top up with only what will sell"
 // Shoppers take only 10 of these within their life.
 fn slow_figs(tray: Int) -> Section { Section { ..in_trays(usual(:figs), tray), daily_sales: 10 } }
 
-fn heaped(sections: [Section], days: Int = 1) -> Design {
-  Design { ..bench_of(sections, days), policy: :heaped }
-}
-
 test "figs that spoil get a smaller crate, and not a level that's too low for their tray" {
-  tab = open_panel("Checks", heaped([slow_figs(24)], days: 3))
+  tab = open_panel("Checks", stand_of(:bench, [slow_figs(24)], days: 3, policy: :heaped))
   expect fixes_for(tab, "Spoils unsold") == ["Use a 30 cm crate with a false bottom of 16 cm"]
   expect not tab.is_visible(top_up)
   tab.click("Apply every fix")
@@ -134,13 +126,13 @@ test "figs that spoil get a smaller crate, and not a level that's too low for th
 }
 
 test "only what will sell is still offered for figs whose tray is small enough" {
-  expect fixes_for(open_panel("Checks", heaped([slow_figs(8)], days: 3)), "Spoils unsold")
-    == [top_up]
+  tab = open_panel("Checks", stand_of(:bench, [slow_figs(8)], days: 3, policy: :heaped))
+  expect fixes_for(tab, "Spoils unsold") == [top_up]
 }
 
 fn pears_and_figs() -> Design {
   pears = Section { ..usual(:pears, width: :double), daily_sales: 5 }
-  heaped([pears, usual(:lemons), slow_figs(24)], days: 2)
+  stand_of(:bench, [pears, usual(:lemons), slow_figs(24)], days: 2, policy: :heaped)
 }
 
 test "a fix for the pears doesn't empty the figs" {
@@ -161,7 +153,7 @@ fn shortages(tab: BrowserTab) -> List<Text> {
 }
 
 test "a tray that's too large is reported just before the sales that it loses, with no fix" {
-  tab = open_panel("Checks", bench_of([in_trays(usual(:figs), 30)]))
+  tab = open_panel("Checks", stand_of(:bench, [in_trays(usual(:figs), 30)], days: 1))
   expect check_titles(tab) == ["Crushing depth", "Tray too large", "Sells out"]
   expect fixes_for(tab, "Tray too large") == []
   expect shortages(tab) == [
@@ -172,23 +164,25 @@ test "a tray that's too large is reported just before the sales that it loses, w
 
 test "a tray isn't too large if it just fits, or if nothing would be put out anyway" {
   figs = each(in_trays(usual(:figs), 25), Section { ..in_trays(usual(:figs), 30), daily_sales: 0 })
-  expect shortages(open_panel("Checks", bench_of([figs]))) == []
+  expect shortages(open_panel("Checks", stand_of(:bench, [figs], days: 1))) == []
 }
 
 test "a tray can be too large for all that fits" {
-  expect shortages(open_panel("Checks", heaped([in_trays(usual(:lemons), 100)]))) == [
+  design = stand_of(:bench, [in_trays(usual(:lemons), 100)], days: 1, policy: :heaped)
+  expect shortages(open_panel("Checks", design)) == [
     "The lemons (A1) come in trays of 100, but only 96 can go out at 08:00 on Monday, so the crate is left empty.",
     "The lemons (A1) open with none, and miss 40 sales in all.",
   ]
 }
 
 test "a crate that runs out between rounds doesn't blame its tray" {
-  expect shortages(open_panel("Checks", bench_of([in_trays(usual(:tomatoes), 40)])))
+  tab = open_panel("Checks", stand_of(:bench, [in_trays(usual(:tomatoes), 40)], days: 1))
+  expect shortages(tab)
     == ["The tomatoes (A1) first run out by 19:00 on Monday, and miss 13 sales in all."]
 }
 
 test "a tray can be too large for a quiet day alone" {
-  var design = bench_of([in_trays(usual(:figs), 20)], days: 2)
+  var design = stand_of(:bench, [in_trays(usual(:figs), 20)], days: 2)
   design.week.days[1].trade = 50
   tab = open_panel("Checks", design)
   expect shortages(tab) == [
@@ -211,7 +205,7 @@ test "only what will sell can still be chosen by hand, and the checks say that i
 
 test "a crate opens with none even if its first tray comes just after its first missed sale" {
   // The first fig is wanted between 09:00 and 10:00. By then, a busy Tuesday is in sight.
-  var design = Design { ..bench_of([in_trays(usual(:figs), 28)]), rounds: [10] }
+  var design = stand_of(:bench, [in_trays(usual(:figs), 28)], days: 1, rounds: [10])
   design.week.days[1].trade = 200
   tab = open_panel("Checks", design)
   expect shortages(tab)[1] == "The figs (A1) open with none, and miss 2 sales in all."

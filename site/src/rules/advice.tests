@@ -9,10 +9,6 @@ import ./section { max_tray }
 import ./stocking { Policy }
 import ./week { Day }
 
-fn bench_of(sections: [Section]) -> Design {
-  Design { stand: :bench, tilt: 10, sections: numbered(sections) }
-}
-
 fn advice(trouble: Trouble, design: Design) -> Text? {
   found = findings(Plan(design))
   finding = found.first_where(it => it.trouble == trouble) else panic("the trouble wasn't found")
@@ -20,15 +16,15 @@ fn advice(trouble: Trouble, design: Design) -> Text? {
 }
 
 test "a swap puts something between two crates that clash" {
-  expect advice(:ripening, bench_of([crate_of(:peaches), crate_of(:kiwis), crate_of(:lemons)]))
-    == "Swap with the lemons (A3)"
-  expect advice(:blocked_mist, bench_of([
-    crate_of(:onions), misted(crate_of(:radishes)), crate_of(:lemons),
-  ])) == "Swap with the lemons (A3)"
+  ripened = [crate_of(:peaches), crate_of(:kiwis), crate_of(:lemons)]
+  expect advice(:ripening, stand_of(:bench, ripened, rounds: [])) == "Swap with the lemons (A3)"
+
+  blocked = [crate_of(:onions), misted(crate_of(:radishes)), crate_of(:lemons)]
+  expect advice(:blocked_mist, stand_of(:bench, blocked, rounds: [])) == "Swap with the lemons (A3)"
 }
 
 test "with nowhere to move, there's no swap" {
-  design = bench_of([crate_of(:peaches), misted(crate_of(:lettuces))])
+  design = stand_of(:bench, [crate_of(:peaches), misted(crate_of(:lettuces))], rounds: [])
   expect advice(:ripening, design) is none
   expect advice(:blocked_mist, design) == "Turn its mist off"
 }
@@ -57,8 +53,11 @@ test "a crate isn't narrowed so far that it lets on another which would sell out
 test "a slow seller gets a narrower crate, and a fast one a wider" {
   var figs = crate_of(:figs)
   figs.crate = figs.crate.with_false_bottom(8)
-  expect advice(:looks_thin, bench_of([figs])) == "Use a 30 cm crate with a false bottom of 8 cm"
-  expect advice(:sells_out, bench_of([Section { ..crate_of(:peaches), daily_sales: 90 }]))
+  expect advice(:looks_thin, stand_of(:bench, [figs], rounds: []))
+    == "Use a 30 cm crate with a false bottom of 8 cm"
+
+  peaches = Section { ..crate_of(:peaches), daily_sales: 90 }
+  expect advice(:sells_out, stand_of(:bench, [peaches], rounds: []))
     == "Use a 120 cm crate with a false bottom of 8 cm"
 }
 

@@ -1,5 +1,5 @@
 import random
-import ./clock { RoundTime, round_times }
+import ./clock { Days, RoundTime, round_times }
 import ./design { Design }
 import ./display { Display }
 import ./furniture { Crate, Depth, Stand, Width }
@@ -19,9 +19,15 @@ pub fn usual(produce: Produce, row: Int = 0, width: Width = :standard) -> Sectio
   Section(0, row, produce, Crate { width, depth: :medium, false_bottom_cm: 12 })
 }
 
-// Three warm days at 10 degrees, with one round, and only what will sell.
-pub fn stand_of(stand: Stand, sections: [Section]) -> Design {
-  Design { stand, tilt: 10, rounds: [14], sections: numbered(sections) }
+// A stand at 10 degrees in a warm shop, with a usual week from Monday.
+pub fn stand_of(
+  stand: Stand,
+  sections: [Section],
+  days: Days = 3,
+  rounds: [RoundTime] = [14],
+  policy: Policy = :what_sells,
+) -> Design {
+  Design { stand, tilt: 10, sections: numbered(sections), days, rounds, policy }
 }
 
 pub fn misted(section: Section) -> Section { Section { ..section, wants_mist: true } }
@@ -110,8 +116,7 @@ pub fn week_from(first: Weekday, saturday: Day = Day {}, sunday: Day = Day {}) -
 
 // The ticket's 120 cm of peaches, from Friday, with a busy Saturday and a closed Sunday.
 pub const long_weekend = Design {
-  ..stand_of(:bench, [usual(:peaches, width: :double)]),
-  days: 4,
+  ..stand_of(:bench, [usual(:peaches, width: :double)], days: 4),
   week: week_from(:friday, saturday: Day { trade: 150 }, sunday: Day { hours: :closed }),
 }
 

@@ -6,14 +6,9 @@ import ./section { Section }
 import ./stocking { Policy }
 import ./week { Week }
 
-fn bench_of(sections: [Section]) -> Plan {
-  Plan(Design { stand: :bench, tilt: 10, sections: numbered(sections) })
-}
-
 test "a crate's life comes from its own mist and its own neighbors" {
-  plan = bench_of([
-    misted(crate_of(:radishes)), crate_of(:lettuces), crate_of(:melons), crate_of(:carrots),
-  ])
+  others = [crate_of(:lettuces), crate_of(:melons), crate_of(:carrots)]
+  plan = Plan(stand_of(:bench, [misted(crate_of(:radishes))] + others, rounds: []))
   expect plan.displays.map(it => it.is_spraying) == [true, false, false, false]
   expect plan.displays.map(it => it.terms.life) == [30, 20, 72, 48]
 }
@@ -28,12 +23,13 @@ test "bananas ripen the peaches that touch them, but not those at a corner or fu
 }
 
 test "the stand's fullness goes by width, and counts bare shelf" {
-  expect bench_of([crate_of(:onions, width: :double), crate_of(:lemons)]).fullness_at(0) == 75
-  expect bench_of([]).average_fullness() == 0
+  sections = [crate_of(:onions, width: :double), crate_of(:lemons)]
+  expect Plan(stand_of(:bench, sections, rounds: [])).fullness_at(0) == 75
+  expect Plan(stand_of(:bench, [], rounds: [])).average_fullness() == 0
 }
 
 test "slow peaches tire after 27 hours, and a solid heap of them is mostly wasted" {
-  plan = bench_of([Section { ..crate_of(:peaches), daily_sales: 10 }])
+  plan = Plan(stand_of(:bench, [Section { ..crate_of(:peaches), daily_sales: 10 }], rounds: []))
   peaches = plan.displays[0]
 
   // It opens with 20, and 12 have sold by 11:00 on the second day.

@@ -161,7 +161,7 @@ test "a smaller stand keeps the crates that don't fit, until they're removed" {
 
 test "a crate with no room is told apart from another of its produce that's stocked" {
   sections = [usual(:peaches, width: :double), usual(:lemons, width: :double), usual(:peaches)]
-  tab = open_panel("Checks", Design { ..stand_of(:bench, sections), days: 1 })
+  tab = open_panel("Checks", stand_of(:bench, sections, days: 1))
   no_room = "A 60 cm crate of peaches has no room in row A, so it isn't stocked."
   expect check_sentences(tab)[0] == "{no_room} You can move it under Layout."
   tab.click("Setup sheet")

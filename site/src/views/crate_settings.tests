@@ -58,7 +58,7 @@ test "the field goes back to the plan's figure after a refusal, an undo or a mis
 }
 
 fn peaches_in_trays(pieces: Int) -> Design {
-  Design { ..stand_of(:bench, [in_trays(usual(:peaches, width: :double), pieces)]), days: 2 }
+  stand_of(:bench, [in_trays(usual(:peaches, width: :double), pieces)], days: 2)
 }
 
 test "a tray is saved if it's from 1 to 200, and anything else is refused with the range" {
