@@ -116,3 +116,12 @@ pub fn mist_and_lives(tab: BrowserTab) -> List<Text> {
   cells = tab.texts(css(".opening tbody tr > :is(:nth-child(7), :nth-child(8))"))
   cells.chunks(2).map(it => it.join(", "))
 }
+
+// What Checks says about trays and missed sales. This then opens the sheet, which must say the
+// same.
+pub fn shortages(tab: BrowserTab) -> List<Text> {
+  sentences = check_sentences(tab)
+  tab.click("Setup sheet")
+  expect sheet_checks(tab) == sentences
+  sentences.filter(it => it.contains("trays") or it.contains("miss"))
+}

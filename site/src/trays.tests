@@ -2,8 +2,7 @@
 import json
 import test_tabs { BrowserTab, css, open_tab }
 import ./page_helpers {
-  Headline, brought, check_sentences, check_titles, closing_counts, fixes_for, headline, open_panel,
-  open_sheet, open_with, sheet_checks, show_panel, tray_field,
+  Headline, brought, check_titles, closing_counts, headline, open_panel, open_sheet, open_with,
 }
 import ./rules/design { Design }
 import ./rules/examples { Example }
@@ -50,13 +49,6 @@ test "the sales that trays lose are missed, and the checks say so" {
   tab.click("Setup sheet")
   expect brought(tab) == ["80 (2 trays)", "+40 to 61 (1 tray)"]
   expect closing_counts(tab) == "80 40 117 3 0 0"
-}
-
-test "a fix makes up for the sales that trays lose, and leaves the trays alone" {
-  tab = open_panel("Checks", stand_of(:bench, [in_trays(usual(:tomatoes), 40)], days: 1))
-  tab.click(css(".fix"))
-  show_panel(tab, "Crate")
-  expect headline(tab).missed == "0" and tab.value(tray_field) == "40"
 }
 
 test "all that fits comes in trays too, and spoils over a closed Sunday" {
@@ -108,106 +100,4 @@ test "the example of a real week is loose, and so is a copy that was saved befor
   tab.reload()
   expect headline(tab) is Headline { looks_full: "90%", thrown_away: "20.4 kg", missed: "30", .. }
   expect headline(tab).expected == "of 5,355 expected"
-}
-
-const top_up = "Top up with only what will sell"
-
-// Shoppers take only 10 of these within their life.
-fn slow_figs(tray: Int) -> Section { Section { ..in_trays(usual(:figs), tray), daily_sales: 10 } }
-
-test "figs that spoil get a smaller crate, and not a level that's too low for their tray" {
-  tab = open_panel("Checks", stand_of(:bench, [slow_figs(24)], days: 3, policy: :heaped))
-  expect fixes_for(tab, "Spoils unsold") == ["Use a 30 cm crate with a false bottom of 16 cm"]
-  expect not tab.is_visible(top_up)
-  tab.click("Apply every fix")
-  expect headline(tab).missed == "0"
-  tab.click("Setup sheet")
-  expect brought(tab) == ["24 (1 tray)", "–", "+24 to 24 (1 tray)", "–", "+24 to 24 (1 tray)", "–"]
-}
-
-test "only what will sell is still offered for figs whose tray is small enough" {
-  tab = open_panel("Checks", stand_of(:bench, [slow_figs(8)], days: 3, policy: :heaped))
-  expect fixes_for(tab, "Spoils unsold") == [top_up]
-}
-
-fn pears_and_figs() -> Design {
-  pears = Section { ..usual(:pears, width: :double), daily_sales: 5 }
-  stand_of(:bench, [pears, usual(:lemons), slow_figs(24)], days: 2, policy: :heaped)
-}
-
-test "a fix for the pears doesn't empty the figs" {
-  tab = open_panel("Checks", pears_and_figs())
-  expect check_titles(tab).count(it => it == "Spoils unsold") == 2
-  expect not tab.is_visible(top_up)
-  tab.click("Apply every fix")
-  tab.click("Setup sheet")
-  expect tab.texts(css(".opening tbody .quantity")).map(it => it != "0") == [true, true, true]
-}
-
-// What Checks says about trays and missed sales, once it's seen that the sheet says the same.
-fn shortages(tab: BrowserTab) -> List<Text> {
-  sentences = check_sentences(tab)
-  tab.click("Setup sheet")
-  expect sheet_checks(tab) == sentences
-  sentences.filter(it => it.contains("trays") or it.contains("miss"))
-}
-
-test "a tray that's too large is reported just before the sales that it loses, with no fix" {
-  tab = open_panel("Checks", stand_of(:bench, [in_trays(usual(:figs), 30)], days: 1))
-  expect check_titles(tab) == ["Crushing depth", "Tray too large", "Sells out"]
-  expect fixes_for(tab, "Tray too large") == []
-  expect shortages(tab) == [
-    "The figs (A1) come in trays of 30, but only 25 can go out at 08:00 on Monday, so the crate is left empty.",
-    "The figs (A1) open with none, and miss 24 sales in all.",
-  ]
-}
-
-test "a tray isn't too large if it just fits, or if nothing would be put out anyway" {
-  figs = each(in_trays(usual(:figs), 25), Section { ..in_trays(usual(:figs), 30), daily_sales: 0 })
-  expect shortages(open_panel("Checks", stand_of(:bench, [figs], days: 1))) == []
-}
-
-test "a tray can be too large for all that fits" {
-  design = stand_of(:bench, [in_trays(usual(:lemons), 100)], days: 1, policy: :heaped)
-  expect shortages(open_panel("Checks", design)) == [
-    "The lemons (A1) come in trays of 100, but only 96 can go out at 08:00 on Monday, so the crate is left empty.",
-    "The lemons (A1) open with none, and miss 40 sales in all.",
-  ]
-}
-
-test "a crate that runs out between rounds doesn't blame its tray" {
-  tab = open_panel("Checks", stand_of(:bench, [in_trays(usual(:tomatoes), 40)], days: 1))
-  expect shortages(tab)
-    == ["The tomatoes (A1) first run out by 19:00 on Monday, and miss 13 sales in all."]
-}
-
-test "a tray can be too large for a quiet day alone" {
-  var design = stand_of(:bench, [in_trays(usual(:figs), 20)], days: 2)
-  design.week.days[1].trade = 50
-  tab = open_panel("Checks", design)
-  expect shortages(tab) == [
-    "The figs (A1) come in trays of 20, but only 12 can go out at 08:00 on Tuesday, so the crate is left empty.",
-    "The figs (A1) first run out by 19:00 on Monday, and miss 16 sales in all.",
-  ]
-
-  expect brought(tab)[0] == "20 (1 tray)"
-}
-
-test "only what will sell can still be chosen by hand, and the checks say that it empties the figs" {
-  tab = open_with(pears_and_figs())
-  for control in ["Refills", "Only what will sell"] { tab.click(control) }
-  show_panel(tab, "Checks")
-  expect shortages(tab) == [
-    "The figs (A3) come in trays of 24, but only 10 can go out at 08:00 on Monday, so the crate is left empty.",
-    "The figs (A3) open with none, and miss 20 sales in all.",
-  ]
-}
-
-test "a crate opens with none even if its first tray comes just after its first missed sale" {
-  // The first fig is wanted between 09:00 and 10:00. By then, a busy Tuesday is in sight.
-  var design = stand_of(:bench, [in_trays(usual(:figs), 28)], days: 1, rounds: [10])
-  design.week.days[1].trade = 200
-  tab = open_panel("Checks", design)
-  expect shortages(tab)[1] == "The figs (A1) open with none, and miss 2 sales in all."
-  expect brought(tab) == ["0", "+28 to 28 (1 tray)"]
 }

@@ -3,7 +3,7 @@ import json
 import test_tabs { BrowserTab, TabStorageArea, css, open_tab, wait }
 import ./page_helpers {
   Headline, check_sentences, closing_counts, counts_now, headline, now, open_panel, open_with,
-  round_headings, sheet_checks, show_panel,
+  round_headings, sheet_checks,
 }
 import ./rules/design { Design }
 import ./rules/examples { Example }
@@ -93,23 +93,6 @@ test "a morning sells what it would have by 13:00, and has no round from then on
   tab.click("Setup sheet")
   expect round_headings(tab) == "Sunday 12:00 Monday 08:00 12:00 13:00"
   expect refills(tab) == ["+53 to 80", "+13 to 80", "+43 to 80", "+11 to 80"]
-}
-
-test "sales that are missed on Saturday alone get a round on Saturday alone" {
-  tab = open_with(Design {
-    ..stand_of(:bench, [usual(:peaches), usual(:lemons, width: :double), usual(:onions)]),
-    days: 2,
-    week: week_from(:friday, saturday: Day { trade: 120 }),
-  })
-
-  show_panel(tab, "Checks")
-  expect check_sentences(tab)[0]
-    == "The peaches (A1) first run out by 19:00 on Saturday, and miss 15 sales in all."
-  tab.click("Add a round at 18:00 on Saturday")
-  expect headline(tab).missed == "0"
-  tab.click("Setup sheet")
-  expect round_headings(tab) == "Friday 14:00 Saturday 08:00 14:00 18:00"
-  expect tab.texts(css(".rounds tbody tr:first-child > :last-child"))[1] == "+58 to 80"
 }
 
 test "the order adds a produce's crates together, and leaves out a crate that has no room" {

@@ -1,35 +1,71 @@
+// What Checks says about each trouble. ../fixes.tests has the fixes that it offers.
 import test_tabs { BrowserTab, css, open_tab }
 import ../fixtures { bench }
 import ../page_helpers {
-  Headline, check_sentences, check_titles, headline, open_panel, open_with, sheet_checks,
+  brought, check_sentences, check_titles, fixes_for, open_panel, sheet_checks, shortages,
   show_panel,
 }
 import ../rules/design { Design }
 import ../rules/examples { Example }
-import ../rules/helpers { crate_of, misted, stand_of, usual }
+import ../rules/helpers { crate_of, in_trays, misted, stand_of, usual }
 import ../rules/section { Section }
 
 with test_tabs
-
-test "following the fixes clears the first example" {
-  tab = open_tab("/")
-  expect tab.count(css(".pin")) == 2 and tab.texts(css(".count")) == ["2"]
-  tab.click("See the checks for A3")
-  expect check_sentences(tab) == [
-    "The figs (A3) bear only 9.5 cm, so at this tilt the pile stops at 1 layer and looks 54% full at best.",
-    "The eggplants (B4) last 40 hours instead of 60, because of gas from the figs (A3).",
-  ]
-
-  tab.click("Use a false bottom of 16 cm")
-  for _ in 0..2 { tab.click(css(".findings li:first-child .fix")) }
-  expect tab.is_visible("Nothing to mend") and tab.count(css(".pin, .count")) == 0
-  expect tab.is_visible("30 cm of shelf is bare. Press a + in the picture to fill it.")
-}
 
 test "selling out is reported with its time" {
   tab = open_panel("Checks", Design { ..bench, rounds: [] })
   expect check_sentences(tab)[0]
     == "The peaches (A1) first run out by 19:00 on Monday, and miss 44 sales in all."
+}
+
+test "a tray that's too large is reported just before the sales that it loses, with no fix" {
+  tab = open_panel("Checks", stand_of(:bench, [in_trays(usual(:figs), 30)], days: 1))
+  expect check_titles(tab) == ["Crushing depth", "Tray too large", "Sells out"]
+  expect fixes_for(tab, "Tray too large") == []
+  expect shortages(tab) == [
+    "The figs (A1) come in trays of 30, but only 25 can go out at 08:00 on Monday, so the crate is left empty.",
+    "The figs (A1) open with none, and miss 24 sales in all.",
+  ]
+}
+
+test "a tray isn't too large if it just fits, or if nothing would be put out anyway" {
+  figs = each(in_trays(usual(:figs), 25), Section { ..in_trays(usual(:figs), 30), daily_sales: 0 })
+  expect shortages(open_panel("Checks", stand_of(:bench, [figs], days: 1))) == []
+}
+
+test "a tray can be too large for all that fits" {
+  design = stand_of(:bench, [in_trays(usual(:lemons), 100)], days: 1, policy: :heaped)
+  expect shortages(open_panel("Checks", design)) == [
+    "The lemons (A1) come in trays of 100, but only 96 can go out at 08:00 on Monday, so the crate is left empty.",
+    "The lemons (A1) open with none, and miss 40 sales in all.",
+  ]
+}
+
+test "a crate that runs out between rounds doesn't blame its tray" {
+  tab = open_panel("Checks", stand_of(:bench, [in_trays(usual(:tomatoes), 40)], days: 1))
+  expect shortages(tab)
+    == ["The tomatoes (A1) first run out by 19:00 on Monday, and miss 13 sales in all."]
+}
+
+test "a tray can be too large for a quiet day alone" {
+  var design = stand_of(:bench, [in_trays(usual(:figs), 20)], days: 2)
+  design.week.days[1].trade = 50
+  tab = open_panel("Checks", design)
+  expect shortages(tab) == [
+    "The figs (A1) come in trays of 20, but only 12 can go out at 08:00 on Tuesday, so the crate is left empty.",
+    "The figs (A1) first run out by 19:00 on Monday, and miss 16 sales in all.",
+  ]
+
+  expect brought(tab)[0] == "20 (1 tray)"
+}
+
+test "a crate opens with none even if its first tray comes just after its first missed sale" {
+  // The first fig is wanted between 09:00 and 10:00. By then, a busy Tuesday is in sight.
+  var design = stand_of(:bench, [in_trays(usual(:figs), 28)], days: 1, rounds: [10])
+  design.week.days[1].trade = 200
+  tab = open_panel("Checks", design)
+  expect shortages(tab)[1] == "The figs (A1) open with none, and miss 2 sales in all."
+  expect brought(tab) == ["0", "+28 to 28 (1 tray)"]
 }
 
 test "spoiling is reported with its count" {
@@ -113,33 +149,6 @@ test "every open nozzle that wets such a crate is named" {
   ]
 }
 
-// The swap that parts the first two puts the radishes' nozzle beside the bananas, which shuts it.
-const crowded = stand_of(:bench, [usual(:bananas), usual(:avocados), misted(usual(:radishes))])
-
-fn ripening_buttons(tab: BrowserTab) -> List<Text> {
-  expect check_sentences(tab).size >= 2
-  expect check_titles(tab).map(it => it == "Ripening neighbors")[..2] == [true, true]
-  tab.texts(css(".findings li:nth-child(-n+2) button"))
-}
-
-test "a swap that would spoil more isn't offered, but can still be made by hand" {
-  set_time_limit(120s)
-  tab = open_panel("Checks", Design { ..crowded, policy: :heaped })
-  expect ripening_buttons(tab) == ["Edit A1", "Edit A2"]
-  expect check_sentences(tab)[2].starts_with("The radishes (A3) are overstocked, and 19 will spoil")
-  expect headline(tab) is Headline { thrown_away: "7.8 kg", missed: "0", .. }
-
-  tab.press_in("Move Radishes", "space")
-  for name in ["left", "space"] { tab.press(name) }
-  expect check_sentences(tab)
-    .any(it => it.starts_with("The radishes (A2) are overstocked, and 74 will"))
-}
-
-test "a swap that leaves the losses as they were is offered" {
-  expect ripening_buttons(open_panel("Checks", crowded))
-    == ["Edit A1", "Swap with the radishes (A3)", "Edit A2"]
-}
-
 test "a smaller stand keeps the crates that don't fit, until they're removed" {
   tab = open_tab("/")
   tab.click("Stand")
@@ -184,19 +193,4 @@ test "each of several crates with no room has its own sentence" {
   expect tab.texts(css(".findings .fix"))[0] == "Remove them"
   tab.click("Setup sheet")
   expect sheet_checks(tab)[0] == no_room
-}
-
-test "the tour ends well when every fix is applied at once, and that's undone at once" {
-  set_time_limit(120s)
-  tab = open_with(bench)
-  tab.click("Start from")
-  tab.click("Peach cart, the old way")
-  show_panel(tab, "Checks")
-  expect check_sentences(tab).size == 7
-  expect check_sentences(tab)[6].starts_with("The peaches (A1) are overstocked")
-  tab.click("Apply every fix")
-  expect tab.is_visible("Nothing to mend")
-  expect tab.count(css(".add")) == 0 and headline(tab).looks_full == "96%"
-  tab.click("Undo")
-  expect check_sentences(tab).size == 7
 }
