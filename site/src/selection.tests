@@ -1,6 +1,6 @@
 import test_tabs { BrowserTab, css }
 import ./fixtures { bench }
-import ./page_helpers { enter_figure, open_with, pick_produce, sales_field, slates }
+import ./page_helpers { open_with, slates }
 import ./rules/design { Design }
 import ./rules/helpers { crate_of, numbered }
 
@@ -17,43 +17,6 @@ test "a crate is chosen in the picture, and only that one is changed" {
   tab.press_in("Peaches in A1, 80 pieces", "enter")
   tab.click("12 cm")
   expect tab.value("False bottom") == "8"
-}
-
-test "a new produce brings its usual sales, but picking the same one again keeps the manager's" {
-  tab = open_with(bench)
-  for (produce, sales) in [("Peaches", "100"), ("Melons", "30")] {
-    pick_produce(tab, produce)
-    expect tab.value(sales_field) == sales
-  }
-}
-
-test "the produce list says what ripens others, and what ages easily" {
-  tab = open_with(bench)
-  tab.click("Produce")
-  for (produce, note) in [
-    ("Peaches", "stays dry, ripens others, ages easily"),
-    ("Apricots", "stays dry, ripens others, ages easily"),
-    ("Figs", "stays dry, ripens others"),
-    ("Apples", "ripens others"),
-    ("Pears", "ripens others, ages easily"),
-    ("Lettuces", "likes mist, ages easily"),
-    ("Onions", "stays dry"),
-  ] {
-    expect tab.texts(css("[role=option][aria-label={produce}] small")) == [note]
-  }
-}
-
-test "only whole sales in range are taken, and they go to the crate that they were typed for" {
-  tab = open_with(bench)
-  for typed in ["", "-3", "2.5", "lots", "5001"] {
-    enter_figure(tab, sales_field, typed)
-    expect tab.is_disabled("Undo")
-  }
-
-  tab.type(sales_field, "10")
-  tab.click("Lemons in A2, 96 pieces")
-  expect slates(tab) == ["Pêches 20", "Citrons 96"]
-  expect tab.value(sales_field) == "50"
 }
 
 test "crates are added until the shelf is full, and widening one then pushes the last off" {

@@ -120,6 +120,10 @@ pub const long_weekend = Design {
   week: week_from(:friday, saturday: Day { trade: 150 }, sunday: Day { hours: :closed }),
 }
 
+pub fn peaches_in_trays(pieces: Int) -> Design {
+  stand_of(:bench, [in_trays(usual(:peaches, width: :double), pieces)], days: 2)
+}
+
 // A random design with the most crates that a stand can take.
 pub fn full_stand(seed: u32) -> Design {
   var design = Design { ..random_design(seed, 24), stand: :tiers }

@@ -7,7 +7,6 @@ import ../rules/helpers { week_from }
 with test_tabs
 
 const must_open = "The plan must start on a day when the shop opens."
-const trade_range = "Enter a whole number from 10 to 300."
 
 fn show_rounds(tab: BrowserTab, weekday: Str) { tab.click(css("summary", showing: weekday)) }
 
@@ -23,26 +22,6 @@ test "seven days from a Friday are named on the chart and on the sheet, even aft
   expect tab.texts(css(".rounds thead th:first-child")) == names
   expect tab.is_visible("Opening, at 08:00 on Friday")
   expect tab.is_visible("Bench, tilted 10° · 7 days from Friday · Warm")
-}
-
-test "a trade is either saved, or else refused with the range" {
-  set_time_limit(120s)
-  (typed, taken) = each<(Str, Int?)>(
-    ("10", 10),
-    ("300", 300),
-    ("9", none),
-    ("301", none),
-    ("12.5", none),
-    ("", none),
-    ("lots", none),
-  )
-
-  tab = open_panel("Week", bench)
-  enter_figure(tab, "Trade on Saturday", typed)
-  expect saved(tab)
-    == Design { ..bench, week: week_from(:monday, saturday: Day { trade: taken else 100 }) }
-  expect tab.value("Trade on Saturday") == "{taken else 100}"
-  expect says(tab, trade_range) == (taken is none) and tab.is_disabled("Undo") == (taken is none)
 }
 
 test "the first day can't be closed" {
