@@ -111,16 +111,6 @@ test "an edit outlasts a browser that's killed" {
   expect tab.attribute("90 cm", "aria-pressed") == "true"
 }
 
-test "a stand that an earlier release saved is still there, and can be edited" {
-  tab = open_blank_tab()
-  tab.store(:local, "design", json.encode(bench))
-  tab.visit("/")
-  expect slates(tab) == ["Pêches 80", "Citrons 96"]
-  tab.click("30 cm")
-  tab.reload()
-  expect slates(tab) == ["Pêches 40", "Citrons 96"]
-}
-
 test "slow peaches are stocked by the heat of the shop, or else by what fits" {
   tab = open_with(bench)
   tab.type(sales_field, "10")

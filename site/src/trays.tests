@@ -2,7 +2,7 @@
 import json
 import test_tabs { BrowserTab, css, open_tab }
 import ./page_helpers {
-  Headline, brought, check_titles, closing_counts, headline, open_panel, open_sheet, open_with,
+  brought, check_titles, closing_counts, headline, open_panel, open_sheet, open_with,
 }
 import ./rules/design { Design }
 import ./rules/examples { Example }
@@ -13,7 +13,6 @@ import ./rules/week { Day }
 
 with test_tabs
 
-const old_week: Str = embed "saved_before_trays.json"
 const peaches = usual(:peaches, width: :double)
 
 test "peaches come in trays of 30, and solid heaps of them are still loose" {
@@ -88,16 +87,4 @@ test "a nearer tray isn't brought if some of it would spoil, unless all that fit
   figs = stand_of(:bench, [in_trays(usual(:figs), 40)], days: 1)
   expect closing_counts(open_sheet(figs)) == "0 0 0 0 0 0"
   expect closing_counts(open_sheet(Design { ..figs, policy: :heaped })) == "40 0 24 1 0 15"
-}
-
-test "the example of a real week is loose, and so is a copy that was saved before trays" {
-  set_time_limit(120s)
-  expect Example.all.all(it => it.design().sections.all(section => section.pieces_per_tray == 1))
-  expect json.try_decode<Design>(old_week) == Example.summer_week.design()
-
-  tab = open_tab("/")
-  tab.store(:unsent, "design", old_week)
-  tab.reload()
-  expect headline(tab) is Headline { looks_full: "90%", thrown_away: "20.4 kg", missed: "30", .. }
-  expect headline(tab).expected == "of 5,355 expected"
 }

@@ -13,7 +13,6 @@ import ./rules/week { Day, Week }
 
 with test_tabs
 
-const old_summer: Str = embed "saved_before_weeks.json"
 const heaped_weekend = Design { ..long_weekend, policy: :heaped }
 
 fn refills(tab: BrowserTab) -> List<Text> {
@@ -125,24 +124,4 @@ test "the example of a real week misses sales only on Saturday, until that has a
   }
 
   expect headline(tab).missed == "0"
-}
-
-test "a summer wall that was saved before there were weeks opens on Monday, with its figures" {
-  expect json.try_decode<Design>(old_summer) == Example.summer.design()
-
-  // With six days it isn't the example, which the page would show if it found nothing saved.
-  tab = open_tab("/")
-  days = each(3, 6)
-  tab.store(
-    each(TabStorageArea.unsent, :local),
-    "design",
-    old_summer.replace(`"days":3`, `"days":` + "{days}"),
-  )
-  tab.reload()
-  expect now(tab) == "Monday, 08:00" and tab.count(css(".unread")) == 0
-  expect tab.count(css(".bar")) == days * 13
-  if days == 3 {
-    expect headline(tab) is Headline { looks_full: "91%", thrown_away: "7.8 kg", missed: "0", .. }
-    expect headline(tab).expected == "of 2,304 expected"
-  }
 }

@@ -1,4 +1,5 @@
-import ./helpers { crate_of, numbered }
+import ./helpers { crate_of, numbered, week_from }
+import ./week { Day }
 
 const cart = Design {
   stand: :cart,
@@ -41,4 +42,11 @@ test "a saved design reads back, unless it repeats an id or has a false bottom t
   expect json.try_decode<Design>(saved) == cart
   expect json.try_decode<Design>(saved.replace(`"id":2`, `"id":1`)) is none
   expect json.try_decode<Design>(saved.replace(`bottom_cm":0`, `bottom_cm":9`)) is none
+}
+
+test "a saved week that starts on a closed day, or has too large a trade, can't be read" {
+  text = json.encode(Design { ..cart, week: week_from(:monday, sunday: Day { hours: :closed }) })
+  expect json.try_decode<Design>(text.replace("monday", "saturday")) is not none
+  expect json.try_decode<Design>(text.replace("monday", "sunday")) is none
+  expect json.try_decode<Design>(text.replace(`"trade":100`, `"trade":301`)) is none
 }

@@ -1,4 +1,3 @@
-import json
 import test_tabs { BrowserTab, css, open_blank_tab, wait }
 import ../fixtures { bench }
 import ../page_helpers { enter_figure, open_panel, saved, says, store_design }
@@ -38,13 +37,6 @@ test "another day can be closed, and then can't be the first" {
   tab.type("First day", "Sunday")
   expect says(tab, must_open) and tab.value("First day") == "monday"
   expect saved(tab) == Design { ..bench, week: week_from(:monday, sunday: Day { hours: :closed }) }
-}
-
-test "a saved week that starts on a closed day, or has too large a trade, can't be read" {
-  text = json.encode(Design { ..bench, week: week_from(:monday, sunday: Day { hours: :closed }) })
-  expect json.try_decode<Design>(text.replace("monday", "saturday")) is not none
-  expect json.try_decode<Design>(text.replace("monday", "sunday")) is none
-  expect json.try_decode<Design>(text.replace(`"trade":100`, `"trade":301`)) is none
 }
 
 test "a day keeps its trade and its rounds while it's shut, and a time that's both is one round" {
