@@ -47,7 +47,7 @@ test "following the fixes clears the first example" {
   expect tab.is_visible("30 cm of shelf is bare. Press a + in the picture to fill it.")
 }
 
-test "the tour ends well when every fix is applied at once, and that's undone at once" {
+test "applying every fix mends the peach cart, and is one step to undo" {
   set_time_limit(120s)
   tab = open_with(bench)
   tab.click("Start from")
@@ -114,7 +114,7 @@ test "figs that spoil get a smaller crate, and not a level that's too low for th
   expect brought(tab) == ["24 (1 tray)", "–", "+24 to 24 (1 tray)", "–", "+24 to 24 (1 tray)", "–"]
 }
 
-test "only what will sell is still offered for figs whose tray is small enough" {
+test "only what will sell is offered for figs whose tray is small enough" {
   tab = open_panel("Checks", stand_of(:bench, [slow_figs(8)], days: 3, policy: :heaped))
   expect fixes_for(tab, "Spoils unsold") == [top_up]
 }

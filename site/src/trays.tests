@@ -1,4 +1,4 @@
-// The owner's cases of refills in whole trays, as the page shows them.
+// Stock that comes in whole trays, as the page and the sheet count it.
 import json
 import test_tabs { BrowserTab, css, open_tab }
 import ./page_helpers {
@@ -27,7 +27,7 @@ test "peaches come in trays of 30, and solid heaps of them are still loose" {
     .is_visible("solid heaps would waste 6.0 kg")
 }
 
-test "loose peaches beside those in trays are stocked as before, and ordered with them" {
+test "loose peaches beside those in trays are stocked by the piece, and ordered with them" {
   slow_peaches = Section { ..usual(:peaches), daily_sales: 30 }
   tab = open_sheet(stand_of(:bench, [in_trays(peaches, 30), usual(:lemons), slow_peaches], days: 2))
   expect tab.texts(css(".opening tbody .quantity"))[2] == "62"
@@ -69,10 +69,10 @@ test "figs whose tray is too large are never put out" {
   expect closing_counts(tab) == "0 0 0 0 0 0"
 }
 
-test "a nearer tray isn't brought if it would crush the fruit or overfill the crate" {
+test "only as many trays as fit are brought, even if one more would nearly fit" {
   set_time_limit(120s)
 
-  // Their levels are 160 and 96, so 180 and 100 would be the nearest at opening.
+  // Their levels are 160 and 96, which a second tray at opening would pass by only 20 and 4.
   (section, counts) = each(
     (in_trays(peaches, 90), "90 90 140 5 0 35"),
     (in_trays(usual(:lemons), 50), "50 50 40 0 0 60"),
@@ -82,7 +82,7 @@ test "a nearer tray isn't brought if it would crush the fruit or overfill the cr
   expect closing_counts(tab) == counts
 }
 
-test "a nearer tray isn't brought if some of it would spoil, unless all that fits is asked for" {
+test "a tray isn't brought if some of it would spoil, unless all that fits is asked for" {
   // The crate holds 60 figs, and shoppers take 25 within their life.
   figs = stand_of(:bench, [in_trays(usual(:figs), 40)], days: 1)
   expect closing_counts(open_sheet(figs)) == "0 0 0 0 0 0"

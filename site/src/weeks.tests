@@ -1,4 +1,4 @@
-// The owner's cases of a real week, as the page shows them.
+// Weeks with closed days, mornings and busy days, as the page and the sheet count them.
 import json
 import test_tabs { BrowserTab, TabStorageArea, css, open_tab, wait }
 import ./page_helpers {

@@ -187,7 +187,7 @@ test "the best fix is offered that neither empties a crate nor raises the losses
   expect emptied(design, design.without(design.left_out().map(it => it.id))) == []
 }
 
-test "applying every fix mends a full stand that needs 48" {
+test "applying every fix mends a full stand whose 24 crates need two fixes each" {
   // Each of these is too deep, and can't have the mist that it asks for.
   peaches = misted(Section(0, 0, :peaches, Crate { width: :half, depth: :deep }))
   sections = numbered(List.filled_by(24, i => Section { ..peaches, row: i % 3, daily_sales: 20 }))

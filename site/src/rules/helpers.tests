@@ -114,7 +114,7 @@ pub fn week_from(first: Weekday, saturday: Day = Day {}, sunday: Day = Day {}) -
   Week { first, days: [Day {}, Day {}, Day {}, Day {}, Day {}, saturday, sunday] }
 }
 
-// The ticket's 120 cm of peaches, from Friday, with a busy Saturday and a closed Sunday.
+// A 120 cm crate of peaches, from Friday to Monday, with a busy Saturday and a closed Sunday.
 pub const long_weekend = Design {
   ..stand_of(:bench, [usual(:peaches, width: :double)], days: 4),
   week: week_from(:friday, saturday: Day { trade: 150 }, sunday: Day { hours: :closed }),

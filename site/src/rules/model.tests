@@ -1,4 +1,4 @@
-// The week as the owner describes it, an hour at a time. It calls none of the rules.
+// The week as README.md describes it, an hour at a time. It calls none of the rules.
 import ./clock { RoundTime }
 import ./week { Day, Week }
 

@@ -27,18 +27,12 @@ test "a crate that's heaped wastes what a careful one never puts out" {
   expect (heaped[25].spoiled, heaped[26].spoiled, heaped[36].sold) == (0, 39, 200)
 }
 
-// Tries each number of trays, and keeps the first that comes nearest to the level. It passes over
-// any that would overfill the crate, or put out what won't sell when that's been ruled out.
-fn nearest_trays(held: Int, tray: Int, fits: Int, sells: Int, policy: Policy) -> Int {
+// Adds one tray at a time, for as long as the crate stays within its level.
+fn trays_within_level(held: Int, tray: Int, fits: Int, sells: Int, policy: Policy) -> Int {
   level = if policy == :heaped { fits } else { min(fits, sells) }
-  var best = 0
-  for trays in 1..=fits {
-    filled = held + trays * tray
-    is_allowed = filled <= fits and (policy == :heaped or filled <= sells)
-    if is_allowed and (filled - level).abs() < (held + best * tray - level).abs() { best = trays }
-  }
-
-  best
+  var trays = 0
+  while held + (trays + 1) * tray <= level { trays += 1 }
+  trays
 }
 
 // The model keeps the hour at which each piece arrived, where the real code keeps only totals.
@@ -71,7 +65,7 @@ test "the ledgers match a crate of single pieces" (
 
     if model.has_round(week, rounds, hour) {
       ahead = wanted[hour..hour + life].sum() + bruises[hour..hour + life].sum()
-      trays = nearest_trays(crate.size, pieces_per_tray, capacity, ahead, policy)
+      trays = trays_within_level(crate.size, pieces_per_tray, capacity, ahead, policy)
       for _ in 0..trays * pieces_per_tray {
         crate.push_back(hour)
         received += 1

@@ -130,13 +130,13 @@ test "a crate whose nozzle is shut, but which a neighbor's wets, isn't said to g
   expect radishes[0] == "C3 Radishes" and radishes[6..] == ["Off", "30 h"]
 }
 
-test "a crate that no mist reaches is still said to get none" {
+test "a crate that no mist reaches is said to get none" {
   tab = open_panel("Checks", stand_of(:bench, [misted(usual(:lettuces)), usual(:onions)]))
   expect check_sentences(tab).filter(it => it.contains("mist"))
     == ["The lettuces (A1) get no mist, since it would wet the onions (A2)."]
 }
 
-test "every open nozzle that wets such a crate is named" {
+test "every open nozzle that wets a shut nozzle's crate is named" {
   (front, behind) = (misted(usual(:lettuces)), misted(usual(:carrots, row: 1)))
   tab = open_panel("Checks", stand_of(:island, [
     front,
