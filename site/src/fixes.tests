@@ -4,7 +4,7 @@ import test_tabs { BrowserTab, css, open_tab }
 import ./fixtures { bench }
 import ./page_helpers {
   Headline, brought, check_sentences, check_titles, fixes_for, headline, open_panel, open_with,
-  round_headings, shortages, show_panel, tray_field,
+  round_headings, shortages, show_panel, slates, tray_field,
 }
 import ./rules/design { Design }
 import ./rules/helpers { in_trays, misted, stand_of, usual, week_from }
@@ -60,6 +60,15 @@ test "applying every fix mends the peach cart, and is one step to undo" {
   expect tab.count(css(".add")) == 0 and headline(tab).looks_full == "96%"
   tab.click("Undo")
   expect check_sentences(tab).size == 7
+}
+
+test "slow peaches look thin, until they get a narrow crate with a high false bottom" {
+  peaches = Section { ..usual(:peaches), daily_sales: 10 }
+  tab = open_panel("Checks", stand_of(:bench, [peaches], days: 1))
+  expect slates(tab) == ["Pêches 20"]
+  expect check_sentences(tab) == ["The peaches (A1) look only 34% full on average."]
+  tab.click("Use a 30 cm crate with a false bottom of 16 cm")
+  expect check_titles(tab) == [] and tab.is_visible("Nothing to mend")
 }
 
 test "a swap that would spoil more isn't offered, but can still be made by hand" {

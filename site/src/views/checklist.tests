@@ -12,6 +12,14 @@ import ../rules/section { Section }
 
 with test_tabs
 
+test "with nothing to mend, Checks notes the bare shelf and the sheet says that all is clear" {
+  tab = open_panel("Checks", stand_of(:bench, [usual(:lemons)], days: 1))
+  expect tab.is_visible("Nothing to mend")
+  expect tab.is_visible("180 cm of shelf is bare. Press a + in the picture to fill it.")
+  tab.click("Setup sheet")
+  expect sheet_checks(tab) == ["Crushing depth, ripening neighbors and mist are all clear."]
+}
+
 test "selling out is reported with its time" {
   tab = open_panel("Checks", Design { ..bench, rounds: [] })
   expect check_sentences(tab)[0]
@@ -193,4 +201,12 @@ test "each of several crates with no room has its own sentence" {
   expect tab.texts(css(".findings .fix"))[0] == "Remove them"
   tab.click("Setup sheet")
   expect sheet_checks(tab)[0] == no_room
+}
+
+test "the crates with no room count as one warning, which comes first and has no pin" {
+  tab = open_panel("Checks", Design { ..Example.summer.design(), stand: :island })
+  expect check_titles(tab) == ["No room", "Crushing depth", "Ripening neighbors"]
+  expect tab.texts(css(".count")) == ["3"] and tab.count(css(".pin")) == 2
+  tab.click("Setup sheet")
+  expect sheet_checks(tab).size == 3
 }

@@ -1,4 +1,4 @@
-import test_tabs { BrowserTab, css }
+import test_tabs { BrowserTab, css, open_tab }
 import ../fixtures { bench }
 import ../page_helpers { open_with }
 import ../rules/design { Design }
@@ -27,4 +27,16 @@ test "a row says how much room it has, and takes a new crate" {
   tab.click("Add a crate to row A")
   expect tab.texts(css(".crate-chip b")) == ["Peaches", "Lemons", "Apricots"]
   expect tab.texts("Add a crate to row A") == ["60 cm"]
+}
+
+test "a row with no shelf keeps its crates, which can still be edited" {
+  tab = open_tab("/")
+  for control in ["Stand", "Island 2 × 240 cm"] { tab.click(control) }
+  expect tab.texts(css(`[aria-label="Row C"] .crate-chip small`))
+    == List.filled(4, Text("60 cm, no room"))
+  expect tab.texts(css(".shelf > :is(.code, small)")) == ["C", "No shelf", "B", "Full", "A", "Full"]
+
+  tab.click("Edit the apples")
+  expect tab.texts(css(".crate-heading [aria-label=Produce]")) == ["Apples"]
+  expect tab.is_visible("There's no room for this crate, so it isn't stocked.")
 }

@@ -1,6 +1,7 @@
 import test_tabs { BrowserTab, css, open_blank_tab, wait }
 import ../fixtures { bench }
 import ../page_helpers { enter_figure, open_panel, saved, says, store_design }
+import ../rules/examples { Example }
 import ../rules/helpers { week_from }
 
 with test_tabs
@@ -58,6 +59,17 @@ test "a day keeps its trade and its rounds while it's shut, and a time that's bo
   // Without the round of every day, Tuesday still has its own.
   for control in ["Refills", "14:00"] { tab.click(control) }
   expect tab.count(css(".bar.round")) == 5
+}
+
+test "a day's extra rounds mark the times of every day, unless the shop is shut by then" {
+  tab = open_panel("Week", Example.summer_week.design())
+  show_rounds(tab, "Sunday")
+  marks = round_times().map(oclock => {
+    tab.texts(css(`[aria-label="` + time_text(oclock) + ` on Sunday"] small`)).join("")
+  })
+
+  // The times run from 09:00 to 19:00, and every day has rounds at 11:00 and 16:00.
+  expect marks == ["", "", "every day", "", "shut", "shut", "shut", "shut", "shut", "shut", "shut"]
 }
 
 test "each change to the week is one step to undo" {
