@@ -1,7 +1,8 @@
-// Looks for one change that helps with a finding, by trying the likely ones. A fix is only another
-// design, so it can't break a rule, as long as it keeps the manager's dry marks and trays.
+// Chooses the fix for a finding: the best of the proposed changes that's safe. What's proposed, and
+// how it's ranked, needs no proof, since a poor proposal can only make a fix less useful.
+import ./change { Change }
 import ./checks { Finding, findings, is_blocked }
-import ./clock { RoundTime, round_times, time_text }
+import ./clock { round_times }
 import ./design { Design }
 import ./display { Display }
 import ./furniture { Crate, Tilt, Width }
@@ -13,75 +14,39 @@ import ./ripening { is_ripened }
 import ./section { Section }
 import ./week { Weekday }
 
-// A change that lowers a crate's cost by less than this isn't worth offering.
-const least_gain = 3
-
-// A narrower crate leaves bare shelf, which adds to its cost.
-const bare_cm_per_point = 6
-
 pub data Fix { label: Text, design: Design }
 
-// A lower score is better.
-data Scored { fix: Fix, score: Int }
+// All that a fix must keep. No `Change` can break the first two, and `is_no_worse` turns down any
+// that would break the others. A fix is only another design, so its plan keeps every rule of a
+// plan too.
+spec fn is_safe(fixed: Design, before: Plan) -> Bool {
+  fixed.keeps_marks_and_trays_of(before.design)
+    and fixed.keeps_week_of(before.design)
+    and Plan(fixed).losses() <= before.losses()
+    and Plan(fixed).keeps_crates_stocked(before)
+}
 
-// The best fix that doesn't raise the whole stand's losses, or empty any crate.
 pub fn fix_for(finding: Finding, plan: Plan) -> Fix? {
-  claim if finding.is_about(plan.design) and result is some(fix) {
-    fix.design.keeps_marks_and_trays_of(plan.design)
-  }
+  claim if result is some(fix) { is_safe(fix.design, plan) }
 
-  claim if result is some(fix) { fix.design.keeps_week_of(plan.design) }
-  claim if result is some(fix) { Plan(fix.design).losses() <= plan.losses() }
-  claim if result is some(fix) { Plan(fix.design).keeps_crates_stocked(plan) }
-
-  for fix in candidates(finding, plan.design) {
-    if is_harmless(Plan(fix.design), plan) { return fix }
+  section = finding.display.spot.section
+  for change in proposals(finding, plan.design) {
+    design = change.make(section.id, plan.design) else continue
+    if is_no_worse(Plan(design), plan) { return Fix { label: change.label(section), design } }
   }
 
   none
 }
 
 // Losses alone won't tell, since an empty crate may miss fewer sales than a full one spoils.
-fn is_harmless(fixed: Plan, before: Plan) -> Bool {
+fn is_no_worse(fixed: Plan, before: Plan) -> Bool {
   fixed.losses() <= before.losses() and before.displays.all(was => {
     not was.is_stocked() or fixed.displays.any(now => now.id() == was.id() and now.is_stocked())
   })
 }
 
-// The changes that help with a finding, best first, whatever they cost the other crates.
-fn candidates(finding: Finding, design: Design) -> List<Fix> {
-  claim if finding.is_about(design) {
-    every fix in result { fix.design.keeps_marks_and_trays_of(design) }
-  }
-
-  claim every fix in result { fix.design.keeps_week_of(design) }
-
-  display = finding.display
-  section = display.spot.section
-  match finding.trouble {
-    :crushing => if raise_pile(section, display.pile, design) is some(fix) { [fix] } else { [] }
-    :ripening => swaps(section, design, (spot, spots) => is_ripened(spot, spots))
-    :blocked_mist => {
-      unmisted = design.with_section(Section { ..section, wants_mist: false })
-      swaps(section, design, (spot, spots) => is_blocked(spot, spots, design))
-        + [Fix { label: "Turn its mist off", design: unmisted }]
-    }
-    :tray_too_large => []
-    :sells_out =>
-      restocks(display, design, it => it.closing().missed, round_day: display.only_short_day())
-    :spoils => restocks(display, design, it => it.overstock())
-    :looks_thin => restocks(display, design, it => 100 - it.average_fullness(design))
-  }
-}
-
 pub fn first_fix(found: [Finding], plan: Plan) -> Fix? {
-  claim if (every it in found { it.is_about(plan.design) }) and result is some(fix) {
-    fix.design.keeps_marks_and_trays_of(plan.design)
-  }
-
-  claim if result is some(fix) { fix.design.keeps_week_of(plan.design) }
-  claim if result is some(fix) { Plan(fix.design).losses() <= plan.losses() }
-  claim if result is some(fix) { Plan(fix.design).keeps_crates_stocked(plan) }
+  claim if result is some(fix) { is_safe(fix.design, plan) }
 
   for finding in found {
     if fix_for(finding, plan) is some(fix) { return fix }
@@ -92,20 +57,70 @@ pub fn first_fix(found: [Finding], plan: Plan) -> Fix? {
 
 // One fix can call for another, so this also stops if they lead back to an earlier design.
 pub fn with_every_fix(design: Design) -> Design {
-  claim result.keeps_marks_and_trays_of(design) and result.keeps_week_of(design)
-  claim Plan(result).losses() <= Plan(design).losses()
-  claim Plan(result).keeps_crates_stocked(Plan(design))
+  claim is_safe(result, Plan(design))
 
-  var mended = design
+  var plan = Plan(design)
   var seen = List<Design>()
-  while not seen.has(mended) {
-    seen.push(mended)
-    plan = Plan(mended)
+  while not seen.has(plan.design) {
+    invariant plan == Plan(plan.design) and is_safe(plan.design, Plan(design))
+
+    seen.push(plan.design)
     fix = first_fix(findings(plan), plan) else break
-    mended = fix.design
+    plan = Plan(fix.design)
   }
 
-  mended
+  plan.design
+}
+
+// The changes that help with a finding, best first, whatever they cost the other crates.
+fn proposals(finding: Finding, design: Design) -> List<Change> {
+  display = finding.display
+  section = display.spot.section
+  match finding.trouble {
+    :crushing => if raised_crate(display.pile) is some(crate) { [:use_crate(crate)] } else { [] }
+    :ripening => rank_by_clashes(swaps(design), display, design, is_ripened)
+    :blocked_mist => {
+      changes = swaps(design)
+      rank_by_clashes(changes, display, design, (spot, spots) => is_blocked(spot, spots, design))
+        + [:turn_mist_off]
+    }
+    :tray_too_large => []
+    :sells_out => {
+      changes = crates_and_refills(section, design, round_day: display.only_short_day())
+      rank_by_cost(changes, display, design, it => it.closing().missed)
+    }
+    :spoils => {
+      changes = crates_and_refills(section, design)
+      rank_by_cost(changes, display, design, it => it.overstock())
+    }
+    :looks_thin => {
+      changes = crates_and_refills(section, design)
+      rank_by_cost(changes, display, design, it => 100 - it.average_fullness(design))
+    }
+  }
+}
+
+fn swaps(design: Design) -> List<Change> { design.spots().map(spot => Change.swap_with(spot)) }
+
+// Each crate that there's room for, the careful policy and each round. A round is added on
+// `round_day` alone, or else on every day. Of two that do equally well, the earlier is offered.
+fn crates_and_refills(
+  section: Section,
+  design: Design,
+  round_day: Weekday? = none,
+) -> List<Change> {
+  var changes = List<Change>()
+  room = section.crate.width.cm + design.free_cm(section.row)
+  for width in reverse Width.all {
+    if width.cm > room { continue }
+    for _, crate in snug_crates(section.produce, Crate { ..section.crate, width }, design.tilt) {
+      changes.push(:use_crate(crate))
+    }
+  }
+
+  changes.push(:use_only_what_sells)
+  for oclock in round_times() { changes.push(:add_round(oclock, round_day)) }
+  changes
 }
 
 // For each number of layers, the crate with the highest false bottom that still holds them.
@@ -119,71 +134,53 @@ fn snug_crates(produce: Produce, crate: Crate, tilt: Tilt) -> Map<Int, Crate> {
   crates
 }
 
-fn raise_pile(section: Section, pile: Pile, design: Design) -> Fix? {
-  crates = snug_crates(pile.produce, pile.crate, pile.tilt)
-  change_crate(section, try crates.get(pile.layers), design)
+// The crate that holds this same pile as high as it can go.
+fn raised_crate(pile: Pile) -> Crate? {
+  snug_crates(pile.produce, pile.crate, pile.tilt).get(pile.layers)
 }
 
-fn change_crate(section: Section, crate: Crate, design: Design) -> Fix {
-  bottom = if crate.false_bottom_cm == 0 {
-    "no false bottom"
-  } else {
-    "a false bottom of {crate.false_bottom_cm} cm"
-  }
+// A change that lowers a crate's cost by less than this isn't worth offering.
+const least_gain = 3
 
-  Fix {
-    label: if crate.width == section.crate.width {
-      "Use {bottom}"
-    } else {
-      "Use a {crate.width.cm} cm crate with {bottom}"
-    },
-    design: design.with_section(Section { ..section, crate }),
-  }
+// A narrower crate leaves bare shelf, which adds to its cost.
+const bare_cm_per_point = 6
+
+// A lower score is better.
+data Scored { change: Change, score: Int }
+
+fn best_first(scored: [Scored]) -> List<Change> {
+  scored.sorted_by(it => it.score).map(it => it.change)
 }
 
+// The crates that are ripened by a neighbor, plus those whose mist is held back.
 fn clashes(design: Design) -> Int {
   spots = design.spots()
   spots.count(spot => is_ripened(spot, spots))
     + spots.count(spot => is_blocked(spot, spots, design))
 }
 
-fn best_first(scored: [Scored]) -> List<Fix> {
-  claim every fix in result { scored.any(it => it.fix == fix) }
-
-  scored.sorted_by(it => it.score).map(it => it.fix)
-}
-
-// A swap has to cure this section, push no crate off the stand, and leave fewer clashes.
-fn swaps(section: Section, design: Design, is_troubled: fn(Spot, [Spot]) -> Bool) -> List<Fix> {
-  claim if design.sections.has(section) {
-    every fix in result { fix.design.keeps_marks_and_trays_of(design) }
-  }
-
-  claim every fix in result { fix.design.keeps_week_of(design) }
-
+// The changes that cure this crate, push no crate off the stand and leave fewer
+// clashes, in order of how few they leave.
+fn rank_by_clashes(
+  changes: [Change],
+  display: Display,
+  design: Design,
+  is_troubled: fn(Spot, [Spot]) -> Bool,
+) -> List<Change> {
   clashes_now = clashes(design)
-  var found = List<Scored>()
-  for other in design.spots() {
-    invariant if design.sections.has(section) {
-      every it in found { it.fix.design.keeps_marks_and_trays_of(design) }
-    }
+  var helpful = List<Scored>()
+  for change in changes {
+    changed = change.make(display.id(), design) else continue
+    spots = changed.spots()
+    if spots.any(spot => spot.section.id == display.id() and is_troubled(spot, spots)) { continue }
 
-    invariant every it in found { it.fix.design.keeps_week_of(design) }
+    score = clashes(changed)
+    if score >= clashes_now or changed.crates_pushed_off(design) > 0 { continue }
 
-    swapped = design.with_swap(section, other.section)
-    spots = swapped.spots()
-    if spots.any(spot => spot.section.id == section.id and is_troubled(spot, spots)) { continue }
-
-    score = clashes(swapped)
-    if score < clashes_now and swapped.crates_pushed_off(design) == 0 {
-      found.push(Scored {
-        fix: Fix { label: "Swap with the {other.name()}", design: swapped },
-        score,
-      })
-    }
+    helpful.push(Scored { change, score })
   }
 
-  best_first(found)
+  best_first(helpful)
 }
 
 // Each percent of sales that's missed or spoiled counts as three points of fullness.
@@ -194,74 +191,28 @@ fn cost(display: Display, design: Design) -> Int {
   lost + 100 - display.average_fullness(design)
 }
 
-// The changes that lessen `harm`, in order of how well off they leave the crate overall. A round is
-// added on `round_day` alone, or else on every day.
-fn restocks(
+// The changes that lessen this crate's `harm` and its cost, add no clash and push no crate off the
+// stand, in order of what the crate then costs.
+fn rank_by_cost(
+  changes: [Change],
   display: Display,
   design: Design,
   harm: fn(Display) -> Int,
-  round_day: Weekday? = none,
-) -> List<Fix> {
-  claim if design.sections.has(display.spot.section) {
-    every fix in result { fix.design.keeps_marks_and_trays_of(design) }
-  }
-
-  claim every fix in result { fix.design.keeps_week_of(design) }
-
-  clashes_now = clashes(design)
-  to_beat = cost(display, design) - least_gain + 1
-  var found = List<Scored>()
-  for fix in restocking_options(display.spot.section, design, round_day) {
-    invariant if design.sections.has(display.spot.section) {
-      every it in found { it.fix.design.keeps_marks_and_trays_of(design) }
-    }
-
-    invariant every it in found { it.fix.design.keeps_week_of(design) }
-
-    spots = fix.design.spots()
+) -> List<Change> {
+  (clashes_now, cost_now) = (clashes(design), cost(display, design))
+  var helpful = List<Scored>()
+  for change in changes {
+    changed = change.make(display.id(), design) else continue
+    spots = changed.spots()
     spot = spots.first_where(it => it.section.id == display.id()) else continue
-    tried = Display(spot, spots, fix.design)
+    tried = Display(spot, spots, changed)
     bared_cm = max(0, display.pile.crate.width.cm - tried.pile.crate.width.cm)
     score = cost(tried, design) + bared_cm / bare_cm_per_point
-    if harm(tried) >= harm(display) or score >= to_beat { continue }
-    if clashes(fix.design) > clashes_now or fix.design.crates_pushed_off(design) > 0 { continue }
+    if harm(tried) >= harm(display) or cost_now - score < least_gain { continue }
+    if clashes(changed) > clashes_now or changed.crates_pushed_off(design) > 0 { continue }
 
-    found.push(Scored { fix, score })
+    helpful.push(Scored { change, score })
   }
 
-  best_first(found)
-}
-
-fn restocking_options(section: Section, design: Design, round_day: Weekday?) -> List<Fix> {
-  claim if design.sections.has(section) {
-    every fix in result { fix.design.keeps_marks_and_trays_of(design) }
-  }
-
-  claim every fix in result { fix.design.keeps_week_of(design) }
-
-  var options = List<Fix>()
-  room = section.crate.width.cm + design.free_cm(section.row)
-  for width in reverse Width.all {
-    if width.cm > room { continue }
-    for _, crate in snug_crates(section.produce, Crate { ..section.crate, width }, design.tilt) {
-      options.push(change_crate(section, crate, design))
-    }
-  }
-
-  options.push(Fix {
-    label: "Top up with only what will sell",
-    design: Design { ..design, policy: :what_sells },
-  })
-
-  for oclock in round_times() { options.push(add_round(oclock, round_day, design)) }
-  options
-}
-
-fn add_round(oclock: RoundTime, round_day: Weekday?, design: Design) -> Fix {
-  label = "Add a round at {time_text(oclock)}"
-  weekday = round_day else return Fix { label, design: design.with_round(oclock, true) }
-  Fix {
-    label: "{label} on {weekday.label}",
-    design: Design { ..design, week: design.week.with_round(weekday, oclock) },
-  }
+  best_first(helpful)
 }

@@ -89,11 +89,13 @@ test "a fix adds a round to one weekday just if its crate misses sales on that d
     }
 
     is_for_one_day = finding.trouble == :sells_out and short_days.size == 1
-    for fix in candidates(finding, design) {
-      is_round = fix.label.starts_with("Add a round")
-      expect (fix.design.rounds != design.rounds) == (is_round and not is_for_one_day)
+    section = finding.display.spot.section
+    for change in proposals(finding, design) {
+      changed = change.make(section.id, design) else panic("a proposal can't be made")
+      is_round = change.label(section).starts_with("Add a round")
+      expect (changed.rounds != design.rounds) == (is_round and not is_for_one_day)
       for weekday in 0..7 {
-        expect (fix.design.week.days[weekday] != design.week.days[weekday])
+        expect (changed.week.days[weekday] != design.week.days[weekday])
           == (is_round and is_for_one_day and short_days.has(weekday))
       }
     }
@@ -105,9 +107,10 @@ test "a pile that stops short can always be raised without losing a piece" (
   tilt: Tilt,
 ) {
   pile = Pile(section.produce, section.crate, tilt)
-  fix = raise_pile(section, pile, Design { stand: :tiers, tilt, sections: [section] })
-    else panic("no fix")
-  raised = Pile(section.produce, fix.design.sections[0].crate, tilt)
+  crate = raised_crate(pile) else panic("no crate is proposed")
+  design = Design { stand: :tiers, tilt, sections: [section] }
+  changed = Change.use_crate(crate).make(section.id, design) else panic("it can't be used")
+  raised = Pile(section.produce, changed.sections[0].crate, tilt)
   expect not stops_short(raised) and raised.capacity() == pile.capacity()
 }
 
@@ -176,11 +179,13 @@ test "the best fix is offered that neither empties a crate nor raises the losses
   design = in_large_trays(random_design(seed, 4))
   plan = Plan(design)
   for finding in findings(plan) {
-    allowed = candidates(finding, design).first_where(it => {
-      emptied(design, it.design).is_empty() and pieces_lost(it.design) <= pieces_lost(design)
+    section = finding.display.spot.section
+    allowed = proposals(finding, design).first_where(change => {
+      changed = change.make(section.id, design) else panic("a proposal can't be made")
+      emptied(design, changed).is_empty() and pieces_lost(changed) <= pieces_lost(design)
     })
 
-    expect fix_for(finding, plan)?.label == allowed?.label
+    expect fix_for(finding, plan)?.label == allowed.map(it => it.label(section))
   }
 
   expect emptied(design, with_every_fix(design)) == []

@@ -56,6 +56,7 @@ pub fn Design.open_days(self) -> List<Size> { @week.open_days(@days) }
 pub fn Design.open_hours(self) -> List<Size> { @week.open_hours(@days) }
 pub fn Design.is_round(self, hour: Size) -> Bool { @week.is_round(hour, @rounds) }
 
+pub fn Design.section(self, id: Int) -> read Section? { @sections.first_where(it => it.id == id) }
 pub fn Design.spots(self) -> List<Spot> { lay_out(@stand, @sections) }
 
 // The sections that the stand has no room for. They aren't stocked.
