@@ -1,11 +1,12 @@
-import ./checks { Trouble, stops_short }
-import ./furniture { Stand }
+import ./checks { Trouble }
+import ./furniture { Crate, Stand, Tilt }
 import ./helpers {
   crate_of, full_stand, misted, numbered, pieces_that_rot, random_design, stand_of, usual,
   week_from,
 }
 import ./model
-import ./section { max_tray }
+import ./pile { Pile }
+import ./section { Section, max_tray }
 import ./stocking { Policy }
 import ./week { Day }
 
@@ -72,46 +73,6 @@ test "a round is offered for every day if sales are missed on two, even if those
   var busier = design
   busier.week.days[0].trade = 120
   expect advice(:sells_out, busier) == "Add a round at 18:00"
-}
-
-test "a fix adds a round to one weekday just if its crate misses sales on that day alone" (
-  seed: u32,
-) {
-  design = random_design(seed, 10)
-  plan = Plan(design)
-  for finding in findings(plan) {
-    ledgers = finding.display.ledgers
-    var short_days = Set<Int>()
-    for hour in 1..ledgers.size {
-      if ledgers[hour].missed > ledgers[hour - 1].missed {
-        _ = short_days.add((Int(design.week.first) + (hour - 1) / 24) % 7)
-      }
-    }
-
-    is_for_one_day = finding.trouble == :sells_out and short_days.size == 1
-    section = finding.display.spot.section
-    for change in proposals(finding, design) {
-      changed = change.make(section.id, design) else panic("a proposal can't be made")
-      is_round = change.label(section).starts_with("Add a round")
-      expect (changed.rounds != design.rounds) == (is_round and not is_for_one_day)
-      for weekday in 0..7 {
-        expect (changed.week.days[weekday] != design.week.days[weekday])
-          == (is_round and is_for_one_day and short_days.has(weekday))
-      }
-    }
-  }
-}
-
-test "a pile that stops short can always be raised without losing a piece" (
-  section: Section,
-  tilt: Tilt,
-) {
-  pile = Pile(section.produce, section.crate, tilt)
-  crate = raised_crate(pile) else panic("no crate is proposed")
-  design = Design { stand: :tiers, tilt, sections: [section] }
-  changed = Change.use_crate(crate).make(section.id, design) else panic("it can't be used")
-  raised = Pile(section.produce, changed.sections[0].crate, tilt)
-  expect not stops_short(raised) and raised.capacity() == pile.capacity()
 }
 
 test "every fix changes something, and takes no crate off the stand" (

@@ -69,8 +69,8 @@ fn greens_sections() -> List<Section> {
   ])
 }
 
-// This is the tour, so its fixes have to end well. The bananas ripen the peaches, but one swap
-// parts them, which it couldn't if they were in the middle of their row.
+// README.md walks through this one, so its fixes have to end well. The bananas ripen the peaches,
+// but one swap parts them, which it couldn't if they were in the middle of their row.
 fn cart_sections() -> List<Section> {
   slow_peaches = Section { ..deep(:peaches, :double, 0), daily_sales: 60 }
   in_rows([
