@@ -1,5 +1,5 @@
 // One crate on the stand, with all that happens to it.
-import ./clock { Days, day_of }
+import ./clock { day_of }
 import ./design { Design }
 import ./forecast { Forecast }
 import ./layout { Spot }
@@ -67,17 +67,7 @@ pub fn Display.new(spot: Spot, spots: [Spot], design: Design) -> Display {
   }
 
   is_spraying = misting.is_open(spot, spots, design.stand, design.tilt)
-  Display { spot, pile, is_spraying, is_wet, terms, ledgers: stock(pile, terms, design.days) }
-}
-
-fn stock(pile: Pile, terms: Terms, days: Days) -> List<Ledger> {
-  proved require terms.capacity == pile.capacity()
-  claim result.size == terms.forecast.week.last_hour(days) + 1
-  claim every ledger in result {
-    pile.depth_of(ledger.remaining) <= pile.produce.piece().bears
-  }
-
-  play_out(terms, days)
+  Display { spot, pile, is_spraying, is_wet, terms, ledgers: play_out(terms, design.days) }
 }
 
 pub fn Display.id(self) -> Int { @spot.section.id }

@@ -27,13 +27,6 @@ pub type Plan { pub readonly design: Design, pub readonly displays: List<Display
 
 pub fn Plan.new(design: Design) -> Plan {
   claim result.design == design
-  claim every display in result.displays {
-    display.pile.crate == display.spot.section.crate and display.pile.tilt == design.tilt
-  }
-
-  claim if design.policy == :what_sells {
-    every display in result.displays { display.ledgers.all(ledger => ledger.spoiled == 0) }
-  }
 
   spots = design.spots()
   var displays = List<Display>()

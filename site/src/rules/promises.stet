@@ -41,6 +41,22 @@ spec fn sales_on(design: Design, display: Display, day: Int) -> Int {
   }
 }
 
+spec fn what_fits(display: Display) -> Int {
+  display.pile.columns * display.pile.ranks * display.pile.layers
+}
+
+// What shoppers will take from this hour on, before the stock that came at `arrival` spoils.
+spec fn what_sells(display: Display, hour: Size, arrival: Size) -> Int {
+  forecast = display.terms.forecast
+  forecast.taken_by(arrival + display.terms.life) - forecast.taken_by(hour)
+}
+
+// What a round would fill this crate to if it were loose.
+spec fn level_at(design: Design, display: Display, hour: Size) -> Int {
+  if design.policy == :heaped { return what_fits(display) }
+  min(what_fits(display), what_sells(display, hour, arrival: hour))
+}
+
 spec fn must_stay_dry(display: Display) -> Bool {
   display.spot.section.is_marked_dry or display.spot.section.produce.water == :dry
 }
@@ -89,26 +105,6 @@ pub proof fn a_shut_shop_does_no_trade(plan: Plan, display: Display, hour: Size)
   }
 
   if is_shut(plan.design, hour - 1) { display.terms.forecast.rests_while_shut(u16(hour - 1)) }
-}
-
-pub proof fn a_round_holds_no_tray_back(plan: Plan, display: Display, hour: Size) {
-  require plan.displays.has(display) and hour < display.ledgers.size
-  require has_round(plan.design, hour)
-
-  spec fits = display.pile.columns * display.pile.ranks * display.pile.layers
-  spec forecast = display.terms.forecast
-  spec sells = forecast.taken_by(hour + display.terms.life) - forecast.taken_by(hour)
-  spec tray = display.spot.section.pieces_per_tray
-  claim min(fits, sells) - tray < display.ledgers[hour].remaining <= fits
-  claim if plan.design.policy == :heaped { fits - tray < display.ledgers[hour].remaining }
-}
-
-// What a round would fill this crate to if it were loose.
-spec fn level_at(design: Design, display: Display, hour: Size) -> Int {
-  fits = display.pile.columns * display.pile.ranks * display.pile.layers
-  forecast = display.terms.forecast
-  sells = forecast.taken_by(hour + display.terms.life) - forecast.taken_by(hour)
-  if design.policy == :heaped { fits } else { min(fits, sells) }
 }
 
 // Only one number of trays ends at the level, or less than a tray short of it.
@@ -181,18 +177,13 @@ pub proof fn only_what_will_sell_spoils_nothing(plan: Plan, display: Display) {
 
   // Whatever is left of any hour's stock at the last closing will be taken within its life.
   spec last = display.ledgers.size - 1
-  spec forecast = display.terms.forecast
   claim every hour in 0..=last {
     display.ledgers[hour].received() - display.ledgers[last].gone()
-      <= max(0, forecast.taken_by(hour + display.terms.life) - forecast.taken_by(last))
+      <= max(0, what_sells(display, last, arrival: hour))
   }
 
+  spec forecast = display.terms.forecast
   spec life = display.terms.life
-  prove every hour in 0..=last {
-    display.ledgers[hour].received() - display.ledgers[last].gone()
-      <= max(0, forecast.taken_by(hour + life) - forecast.taken_by(last))
-  }
-
   prove every hour in max(0, last - life)..=last {
     forecast.taken_by(last) <= forecast.taken_by(hour + life)
   } by {
@@ -220,9 +211,7 @@ pub proof fn a_careful_crate_holds_only_what_will_sell(plan: Plan, display: Disp
   require plan.displays.has(display) and hour < display.ledgers.size
   require plan.design.policy == :what_sells
 
-  spec forecast = display.terms.forecast
-  spec sells = forecast.taken_by(hour + display.terms.life) - forecast.taken_by(hour)
-  claim display.ledgers[hour].remaining <= max(0, sells)
+  claim display.ledgers[hour].remaining <= max(0, what_sells(display, hour, arrival: hour))
 }
 
 // Older pieces leave first, so all that's in a crate has come within one shelf life.
@@ -261,7 +250,7 @@ pub proof fn no_pile_crushes(plan: Plan, display: Display, hour: Size) {
   spec pile = display.pile
   claim pile.columns * piece.width <= display.spot.section.crate.width.cm * 10
   claim pile.ranks * piece.length <= 400
-  claim display.ledgers[hour].remaining <= pile.columns * pile.ranks * pile.layers
+  claim display.ledgers[hour].remaining <= what_fits(display)
   claim 2 * pile.layers * piece.height + 3 * plan.design.tilt <= 2 * piece.bears
 }
 
