@@ -1,6 +1,7 @@
 // Which nozzles may open. There's one over each crate that asks for mist.
 import ./furniture { Stand, Tilt }
 import ./layout { Spot }
+import ./section { Section }
 
 // Spray drifts this far past each side of its crate.
 pub const drift_cm = 15
@@ -38,6 +39,14 @@ pub fn is_open(nozzle: Spot, spots: [Spot], stand: Stand, tilt: Tilt) -> Bool {
   claim result == (stand.has_water and nozzle.section.wants_mist and is_harmless)
 
   stand.has_water and nozzle.section.wants_mist and dry_in_reach(nozzle, spots, tilt).is_empty()
+}
+
+pub type ShutReason = no_water | kept_dry | dry_neighbor
+
+// Why a nozzle that's asked for doesn't open. Of several reasons, this is the first.
+pub fn why_shut(section: Section, stand: Stand) -> ShutReason {
+  if not stand.has_water { return :no_water }
+  if section.stays_dry() { :kept_dry } else { :dry_neighbor }
 }
 
 // A crate may be wetted by a neighbor's nozzle as well as by its own.

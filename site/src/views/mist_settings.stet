@@ -1,5 +1,6 @@
 import ../editor
 import ../rules/display { Display }
+import ../rules/misting { why_shut }
 import ../rules/section { Section }
 
 pub view MistSettings(section: Section, on.save: Section) {
@@ -36,8 +37,11 @@ pub view MistSettings(section: Section, on.save: Section) {
 fn explain(display: Display) -> Str? {
   if display.is_spraying { return "The nozzle is open." }
   if display.spot.section.wants_mist {
-    if not editor.design.stand.has_water { return "This stand has no water." }
-    return "The nozzle stays shut, since it would wet produce that's kept dry."
+    return match why_shut(display.spot.section, editor.design.stand) {
+      :no_water => "This stand has no water."
+      :kept_dry | :dry_neighbor =>
+        "The nozzle stays shut, since it would wet produce that's kept dry."
+    }
   }
 
   if display.is_wet { "Mist reaches this crate from a neighbor's nozzle." } else { none }

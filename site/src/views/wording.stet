@@ -4,7 +4,7 @@ import ../rules/clock { day_of, oclock_of, time_text }
 import ../rules/design { Design }
 import ../rules/display { Display }
 import ../rules/layout { Spot, row_letter }
-import ../rules/misting { dry_in_reach, wetted_by }
+import ../rules/misting { dry_in_reach, wetted_by, why_shut }
 import ../rules/ripening { ripening_neighbors, shelf_life }
 import ../rules/section { Section }
 import ./units { centimeters }
@@ -56,9 +56,14 @@ fn ripened(display: Display, design: Design) -> Text {
 }
 
 fn held_back(spot: Spot, design: Design) -> Text {
-  if not design.stand.has_water { return "get no mist, since this stand has no water" }
-  if spot.section.stays_dry() { return "get no mist, since they're kept dry" }
+  match why_shut(spot.section, design.stand) {
+    :no_water => "get no mist, since this stand has no water"
+    :kept_dry => "get no mist, since they're kept dry"
+    :dry_neighbor => shut_for_neighbors(spot, design)
+  }
+}
 
+fn shut_for_neighbors(spot: Spot, design: Design) -> Text {
   spots = design.spots()
   reason = "since it would wet the {names(dry_in_reach(spot, spots, design.tilt))}"
   sources = wetted_by(spot, spots, design.stand, design.tilt)
