@@ -17,6 +17,9 @@ pub fn Spot.code(self) -> Text { "{row_letter(@row())}{@number}" }
 // The name of a crate in a sentence, such as "peaches (B2)".
 pub fn Spot.name(self) -> Text { "{@section.produce.name} ({@code()})" }
 
+// The name of a crate in a table, such as "B2 Peaches".
+pub fn Spot.title(self) -> Text { "{@code()} {@section.produce.label}" }
+
 // Crates touch if they share some of an edge. Meeting at a corner isn't enough.
 pub fn Spot.touches(self, other: Spot) -> Bool {
   if @row() == other.row() { return @right() == other.left or other.right() == @left }

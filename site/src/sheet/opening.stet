@@ -3,7 +3,6 @@ import fields { Fields }
 import extra/data_table { column }
 import ../rules/display { Display }
 import ../rules/plan { Plan }
-import ../views/stock_table { crate_title }
 import ../views/units { kilograms, tray_note }
 
 data Line is Fields {
@@ -20,7 +19,7 @@ data Line is Fields {
 fn line_for(display: Display) -> Line {
   crate = display.pile.crate
   Line {
-    crate: crate_title(display),
+    crate: display.spot.title(),
     size: "{crate.width.cm} × {crate.depth.cm} cm",
     false_bottom: if crate.false_bottom_cm == 0 { "None" } else { "{crate.false_bottom_cm} cm" },
     water: water_note(display),

@@ -6,7 +6,6 @@ import ../rules/display { Display }
 import ../rules/plan { Plan }
 import ../rules/section { loose }
 import ../rules/week { Weekday }
-import ../views/stock_table { crate_title }
 import ../views/units { kilograms, tray_note }
 
 // More than this wouldn't fit across a sheet of paper. Counts of trays make the columns wider.
@@ -20,7 +19,7 @@ data Line is Fields { crate: Text, refills: List<Refill> }
 
 fn line_for(display: Display, hours: [Size]) -> Line {
   Line {
-    crate: crate_title(display),
+    crate: display.spot.title(),
     refills: hours.map(hour => Refill {
       pieces: display.brought_at(hour),
       level: display.ledgers[hour].remaining,

@@ -3,7 +3,8 @@ import ../editor
 import ../selection { Panel }
 import ./checklist { Checklist }
 import ./crate_settings { CrateSettings }
-import ./stand_settings { RefillSettings, StandSettings }
+import ./refill_settings { RefillSettings }
+import ./stand_settings { StandSettings }
 import ./week_settings { WeekSettings }
 
 pub view Sidebar() {

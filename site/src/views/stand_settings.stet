@@ -1,11 +1,9 @@
-// The choices that apply to the whole stand.
+// The kind of stand, its tilt and the heat of the shop.
 import ../editor
-import ../rules/clock { opens_at, round_times, time_text }
 import ../rules/design { Design }
 import ../rules/furniture { Stand, max_tilt }
 import ../rules/misting { runoff_tilt }
 import ../rules/ripening { Climate }
-import ../rules/stocking { Policy }
 import ./choices { Choices }
 
 live current = editor.design
@@ -60,43 +58,4 @@ view Profile(stand: Stand) {
     }
     if stand == :cart { <circle cx="32" cy="33" r="6"/> }
   </svg>
-}
-
-table explain(policy: Policy) -> Str {
-  :what_sells => "Nothing is put out that would spoil first, so a slow seller may look thin."
-  :heaped     => "Each round fills every crate as far as its fruit can bear, even if some will spoil."
-}
-
-pub view RefillSettings() {
-  <div>
-    <Choices
-      legend="Top up with"
-      items={Policy.all}
-      chosen={@current.policy}
-      on.choose={editor.set(Design { ..@current, policy: value })}
-    >
-      view label(policy) { {policy.label} }
-    </Choices>
-    <p class="hint">{explain(@current.policy)}</p>
-  </div>
-  <div>
-    <fieldset class="choices" style.--columns="4">
-      <legend>"Refill rounds"</legend>
-      <button type="button" aria-pressed="true" disabled>{time_text(opens_at)}</button>
-      for oclock in round_times() {
-        is_made = @current.rounds.has(oclock)
-        <button
-          type="button"
-          aria-pressed={is_made}
-          on.click={editor.set(@current.with_round(oclock, not is_made))}
-        >
-          {time_text(oclock)}
-        </button>
-      }
-    </fieldset>
-    <p class="hint">
-      "There's always one at opening. The rushes are at 11:00 and 18:00. "
-      "Under Week, a day can have extra rounds of its own."
-    </p>
-  </div>
 }

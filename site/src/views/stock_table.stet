@@ -15,15 +15,13 @@ data Line is Fields {
   fullness: Int,
 }
 
-pub fn crate_title(display: Display) -> Text { "{display.spot.code()} {display.produce().label}" }
-
 fn line_for(display: Display, hour: Size) -> Line {
   claim result.opening + result.refilled
     == result.sold + result.bruised + result.spoiled + result.remaining
 
   ledger = display.ledgers[hour]
   Line {
-    crate: crate_title(display),
+    crate: display.spot.title(),
     opening: ledger.opening,
     refilled: ledger.refills,
     sold: ledger.sold,
