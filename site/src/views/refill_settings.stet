@@ -1,9 +1,10 @@
 // How far a round tops the crates up, and the rounds of every day.
 import ../editor
-import ../rules/clock { opens_at, round_times, time_text }
+import ../rules/clock { opens_at, time_text }
 import ../rules/design { Design }
 import ../rules/stocking { Policy }
 import ./choices { Choices }
+import ./round_buttons { RoundButtons }
 
 live current = editor.design
 
@@ -28,16 +29,10 @@ pub view RefillSettings() {
     <fieldset class="choices" style.--columns="4">
       <legend>"Refill rounds"</legend>
       <button type="button" aria-pressed="true" disabled>{time_text(opens_at)}</button>
-      for oclock in round_times() {
-        is_made = @current.rounds.has(oclock)
-        <button
-          type="button"
-          aria-pressed={is_made}
-          on.click={editor.set(@current.with_round(oclock, not is_made))}
-        >
-          {time_text(oclock)}
-        </button>
-      }
+      <RoundButtons
+        rounds={@current.rounds}
+        on.choose={editor.set(@current.with_round(value.oclock, value.is_made))}
+      />
     </fieldset>
     <p class="hint">
       "There's always one at opening. The rushes are at 11:00 and 18:00. "

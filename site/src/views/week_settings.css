@@ -8,4 +8,4 @@ details { margin: 0; padding: 0; border: 0 }
 summary { padding: 0.4rem 0; color: var(--muted-foreground); font-size: 0.85rem; font-weight: 400 }
 .times { flex: 1; color: var(--foreground) }
 .choices { margin-bottom: 0.6rem }
-.choices button { min-height: 2.75rem; line-height: 1.15 }
+.choices :global(button) { min-height: 2.75rem; line-height: 1.15 }

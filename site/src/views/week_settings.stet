@@ -1,10 +1,11 @@
 // The days to plan, and each weekday's hours, trade and extra rounds.
 import widgets/toasts
 import ../editor
-import ../rules/clock { max_days, opens_at, round_times, time_text }
+import ../rules/clock { max_days, opens_at, time_text }
 import ../rules/design { Design }
 import ../rules/week { Day, Hours, Week, Weekday, max_trade, min_trade }
 import ./number_field { NumberField }
+import ./round_buttons { RoundButtons }
 
 live current = editor.design
 
@@ -85,22 +86,19 @@ view ExtraRounds(weekday: Weekday, day: Day) {
       <span class="times">{day.rounds.map(it => time_text(it)).join(", ")}</span>
     </summary>
     <div class="choices" style.--columns="4">
-      for oclock in round_times() {
-        is_made = day.rounds.has(oclock)
-        <button
-          type="button"
-          aria-label="{time_text(oclock)} on {weekday.label}"
-          aria-pressed={is_made}
-          on.click={save_day(weekday, day.with_round(oclock, not is_made))}
-        >
-          {time_text(oclock)}
+      <RoundButtons
+        rounds={day.rounds}
+        weekday={weekday}
+        on.choose={save_day(weekday, day.with_round(value.oclock, value.is_made))}
+      >
+        view note(oclock) {
           if oclock >= opens_at + day.hours.length {
             <small>"shut"</small>
           } else if @current.rounds.has(oclock) {
             <small>"every day"</small>
           }
-        </button>
-      }
+        }
+      </RoundButtons>
     </div>
   </details>
 }

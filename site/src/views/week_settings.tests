@@ -1,6 +1,7 @@
 import test_tabs { BrowserTab, css, open_blank_tab, wait }
 import ../fixtures { bench }
 import ../page_helpers { enter_figure, open_panel, saved, says, store_design }
+import ../rules/clock { round_times }
 import ../rules/examples { Example }
 import ../rules/helpers { week_from }
 
