@@ -3,11 +3,13 @@ import icons { Icon }
 import widgets/menus
 import ../editor
 import ../playback
+import ../rules/design { Design }
 import ../rules/furniture { Crate, Depth, Width }
 import ../rules/produce { Produce }
 import ../rules/section { Section, loose, max_daily_sales, max_tray }
 import ./choices { Choices }
 import ./cutaway { Cutaway }
+import ./design_slider { DesignSlider }
 import ./mist_settings { MistSettings }
 import ./number_field { NumberField }
 import ./picture { Picture }
@@ -94,15 +96,15 @@ fn temperament(produce: Produce) -> Text {
 view CrateSize(section: Section) {
   live crate = section.crate
 
-  fn resize(resized: Crate, slider: editor.Slider? = none) {
-    editor.set(editor.design.with_section(Section { ..section, crate: resized }), slider)
+  fn design_with(resized: Crate) -> Design {
+    editor.design.with_section(Section { ..section, crate: resized })
   }
 
   <Choices
     legend="Width"
     items={Width.all}
     chosen={@crate.width}
-    on.choose={resize(Crate { ..@crate, width: value })}
+    on.choose={editor.set(design_with(Crate { ..@crate, width: value }))}
   >
     view label(width) { "{width.cm} cm" }
   </Choices>
@@ -110,20 +112,17 @@ view CrateSize(section: Section) {
     legend="Depth"
     items={Depth.all}
     chosen={@crate.depth}
-    on.choose={resize(@crate.with_depth(value))}
+    on.choose={editor.set(design_with(@crate.with_depth(value)))}
   >
     view label(depth) { "{depth.cm} cm" }
   </Choices>
-  <label class="slider">
-    <span>"False bottom" <b>"{@crate.false_bottom_cm} cm"</b></span>
-    <input
-      type="range"
-      aria-label="False bottom"
-      min="0"
-      max={@crate.depth.highest_false_bottom()}
-      value={@crate.false_bottom_cm}
-      on.input={resize(@crate.with_false_bottom(value), slider: :false_bottom)}
-      on.change={editor.release_slider()}
-    />
-  </label>
+  <DesignSlider
+    slider={:false_bottom}
+    label="False bottom"
+    number={@crate.false_bottom_cm}
+    unit=" cm"
+    low={0}
+    high={@crate.depth.highest_false_bottom()}
+    design_at={cm => design_with(@crate.with_false_bottom(cm))}
+  />
 }

@@ -5,6 +5,7 @@ import ../rules/furniture { Stand, max_tilt }
 import ../rules/misting { runoff_tilt }
 import ../rules/ripening { Climate }
 import ./choices { Choices }
+import ./design_slider { DesignSlider }
 
 live current = editor.design
 
@@ -24,22 +25,20 @@ pub view StandSettings() {
       </small>
     }
   </Choices>
-  <label class="slider">
-    <span>"Tilt" <b>"{@current.tilt}°"</b></span>
-    <input
-      type="range"
-      aria-label="Tilt"
-      min="0"
-      max={max_tilt}
-      value={@current.tilt}
-      on.input={editor.set(Design { ..@current, tilt: value }, slider: :tilt)}
-      on.change={editor.release_slider()}
-    />
+  <DesignSlider
+    slider={:tilt}
+    label="Tilt"
+    number={@current.tilt}
+    unit="°"
+    low={0}
+    high={max_tilt}
+    design_at={tilt => Design { ..@current, tilt }}
+  >
     <small>
       "A steeper shelf looks fuller, but leans the fruit on the pieces at its low edge. "
       "From {runoff_tilt}°, mist runs down every row."
     </small>
-  </label>
+  </DesignSlider>
   <Choices
     legend="The shop is"
     items={Climate.all}

@@ -4,6 +4,7 @@ import ../editor
 import ../rules/clock { max_days, opens_at, time_text }
 import ../rules/design { Design }
 import ../rules/week { Day, Hours, Week, Weekday, max_trade, min_trade }
+import ./design_slider { DesignSlider }
 import ./number_field { NumberField }
 import ./round_buttons { RoundButtons }
 
@@ -26,18 +27,14 @@ pub view WeekSettings() {
       for weekday in Weekday.all { <option value={weekday.name}>{weekday.label}</option> }
     </select>
   </label>
-  <label class="slider">
-    <span>"Days to plan" <b>{@current.days}</b></span>
-    <input
-      type="range"
-      aria-label="Days to plan"
-      min="1"
-      max={max_days}
-      value={@current.days}
-      on.input={editor.set(Design { ..@current, days: value }, slider: :days)}
-      on.change={editor.release_slider()}
-    />
-  </label>
+  <DesignSlider
+    slider={:days}
+    label="Days to plan"
+    number={@current.days}
+    low={1}
+    high={max_days}
+    design_at={days => Design { ..@current, days }}
+  />
   <div>
     <div class="line headings" aria-hidden="true">
       <span></span><span>"Hours"</span><span>"Trade"</span>
