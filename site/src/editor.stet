@@ -25,8 +25,7 @@ pub live design = @saved.value
 pub live is_unreadable = @saved.is_unreadable or (@saved.found is none and @earlier.is_unreadable)
 pub live plan = Plan(@design)
 pub live findings = checks.findings(@plan)
-pub live left_out = @design.left_out()
-pub live warnings = @findings.size + min(1, @left_out.size)
+pub live warnings = checks.warnings(@design, @findings)
 pub live can_undo = @history.can_undo()
 pub live can_redo = @history.can_redo()
 

@@ -7,6 +7,7 @@ import ./misting { is_open }
 import ./pile { Pile }
 import ./plan { Plan }
 import ./ripening { is_ripened }
+import ./section { Section }
 
 // A pile that can never look this full is too low for its crate.
 const heaped_percent = 90
@@ -64,6 +65,16 @@ pub fn findings(plan: Plan) -> List<Finding> {
   }
 
   found
+}
+
+// One entry under Checks, and on the sheet. A finding is about a crate that's on the stand, and
+// those that have no room share a single warning.
+pub type Warning = no_room(sections: List<Section>) | in_crate(finding: Finding)
+
+pub fn warnings(design: Design, found: [Finding]) -> List<Warning> {
+  left_out = design.left_out()
+  in_crates = found.map(finding => Warning.in_crate(finding))
+  if left_out.is_empty() { in_crates } else { [Warning.no_room(left_out)] + in_crates }
 }
 
 fn has_trouble(trouble: Trouble, display: Display, spots: [Spot], design: Design) -> Bool {

@@ -68,10 +68,14 @@ view StandMap(plan: Plan) {
 view Warnings() {
   <h3>"Checks"</h3>
   <ul>
-    if editor.warnings == 0 {
+    if editor.warnings.is_empty() {
       <li>"Crushing depth, ripening neighbors and mist are all clear."</li>
     }
-    if not editor.left_out.is_empty() { <li>{describe_left_out(editor.left_out)}</li> }
-    for i, finding in editor.findings key i { <li>{describe(finding, editor.design)}</li> }
+    for i, warning in editor.warnings key i {
+      match warning {
+        :no_room(sections) => <li>{describe_left_out(sections)}</li>
+        :in_crate(finding) => <li>{describe(finding, editor.design)}</li>
+      }
+    }
   </ul>
 }

@@ -1,15 +1,15 @@
-// The plan's findings, each with a fix if one was found.
+// The plan's warnings, each with a fix if one was found.
 import icons { Icon }
 import ../editor
 import ../rules/advice { first_fix, fix_for, with_every_fix }
-import ../rules/checks { Finding }
+import ../rules/checks { Finding, Warning }
 import ../rules/section { Section }
 import ../selection
 import ./picture { Picture }
 import ./wording { describe, describe_left_out }
 
 pub view Checklist() {
-  if editor.warnings == 0 {
+  if editor.warnings.is_empty() {
     <div class="all-clear">
       <Icon name={icons.circle_check}/>
       <h2>"Nothing to mend"</h2>
@@ -22,15 +22,24 @@ pub view Checklist() {
     </button>
   }
   <ul class="findings" tabindex="-1">
-    if not editor.left_out.is_empty() { <LeftOut sections={editor.left_out}/> }
-    for finding in editor.findings key "{finding.trouble.name} {finding.display.id()}" {
-      <Advice finding={finding}/>
+    for warning in editor.warnings key key_of(warning) {
+      match warning {
+        :no_room(sections) => <LeftOut sections={sections}/>
+        :in_crate(finding) => <Advice finding={finding}/>
+      }
     }
   </ul>
   if editor.design.bare_cm() > 0 {
     <p class="muted">
       "{editor.design.bare_cm()} cm of shelf is bare. Press a + in the picture to fill it."
     </p>
+  }
+}
+
+fn key_of(warning: Warning) -> Text {
+  match warning {
+    :no_room(_) => "no room"
+    :in_crate(finding) => "{finding.trouble.name} {finding.display.id()}"
   }
 }
 

@@ -18,7 +18,9 @@ pub view Sidebar() {
     >
       view label(tab) {
         {tab.label}
-        if tab == :checks and editor.warnings > 0 { <span class="count">{editor.warnings}</span> }
+        if tab == :checks and not editor.warnings.is_empty() {
+          <span class="count">{editor.warnings.size}</span>
+        }
       }
     </tabs.Tabs>
     <tabs.Panel id="settings">
