@@ -340,7 +340,8 @@ pub proof fn losses_are_what_spoils_and_what_is_missed(plan: Plan) {
 }
 
 // ---- The counts and the sheet ----
-// The balance is claimed on `Ledger`, and the orders in order.stet.
+// The balance is claimed on `Ledger`, the orders in order.stet, and the word for mist in
+// sheet/opening.stet.
 
 pub proof fn the_sheet_has_each_round_once(plan: Plan, hour: Size) {
   spec is_due = hour <= plan.design.last_hour() and has_round(plan.design, hour)
@@ -382,3 +383,6 @@ proof fn rounds_add_up(display: Display, hours: [Size], until: Size) {
     rounds_add_up(display, hours, until - 1)
   }
 }
+
+// ---- Editing and saving ----
+// These are claimed on the methods of `Design` and `Section`.
